@@ -1,0 +1,65 @@
+// These tests run the real main on a simulated network, disk and clock.
+import tasks
+import server/scenarios { checkpoint, power_loss, send_sigterm, start, write_bytes }
+
+with scenarios
+
+fn with_server(scenario: fn()) {
+  scenarios.run(main, settings: ["--listen", "127.0.0.1:8090"], scenario)
+}
+
+// Sends lines on the named connection, which stays open, and returns the replies. An error's
+// explanation is left out.
+fn send(connection: Str, lines: Str) -> Text {
+  replies = write_bytes(connection, "{lines}\n", 10s).bytes().utf8_lossy()
+  replies.lines().map(line => without_explanation(line)).join("\n")
+}
+
+fn without_explanation(line: Str) -> Text {
+  if line.words().list() is ["ERR", code, ..] { "ERR {code}" } else { line }
+}
+
+test "a policy version's categories are declared once, and survive a power failure" {
+  with_server(() => {
+    expect send("lead", "POLICY v1 spam fine") == "OK"
+    power_loss()
+    start([])
+    expect send("again", "POLICY v1 fine spam") == "OK"
+    expect send("again", "POLICY v1 fine spam hate") == "ERR policy_exists"
+    expect send("again", "POLICY v2 fine spam hate") == "OK"
+    expect send("again", "POLICIES") == "OK 2\nv1 fine spam\nv2 fine hate spam"
+  })
+}
+
+test "when two leads declare one version differently at once, only one succeeds" {
+  with_server(() => {
+    replies =
+      simulate(only: [], () => tasks.map_index(2, i => send("lead-{i}", "POLICY v1 a b{i}")))
+    expect replies.sorted() == ["ERR policy_exists", "OK"]
+  })
+}
+
+test "a line that isn't a command closes the connection, and the lines after it aren't run" {
+  with_server(() => {
+    reply = write_bytes("lead", "HELLO\nPOLICY v1 a b\n", 1s)
+    expect reply.bytes() == "ERR unknown_command there's no such command\n"
+    expect reply.is_closed()
+    expect send("other", "POLICIES") == "OK 0"
+  })
+}
+
+test "a line that's too long is refused" {
+  with_server(() => {
+    expect send("lead", "POLICY {"a".repeat(9_000)}") == "ERR too_long"
+  })
+}
+
+test "a shutdown doesn't wait for an idle client" {
+  with_server(() => {
+    expect send("lead", "POLICIES") == "OK 0"
+    since = checkpoint()
+    send_sigterm()
+    expect since.exit_codes() == [0]
+    expect checkpoint().at - since.at < 1000
+  })
+}

@@ -1,0 +1,28 @@
+// Parses a line into a request. README.md describes the protocol.
+import ./names { Name }
+import ./policy { Policy }
+import ./refusal { Refusal }
+
+pub const max_line_size = 8_192  // The longest POLICY line takes about half of this.
+
+pub type Request = declare(version: Name, policy: Policy) | list_policies
+
+pub fn parse(line: [u8]) -> Request fails Refusal {
+  text = line.utf8_lossy()
+  words = text.words().list()
+  command = words.first() else fail Refusal.unknown_command
+  arguments = words[1..]
+  match command {
+    "POLICY" => {
+      [version, ..] = arguments else fail Refusal.bad_arguments
+      :declare(parse_name(version), Policy(arguments[1..].map(word => parse_name(word))))
+    }
+    "POLICIES" => {
+      [] = arguments else fail Refusal.bad_arguments
+      :list_policies
+    }
+    else => fail Refusal.unknown_command
+  }
+}
+
+fn parse_name(word: Str) -> Name { names.parse(word) else fail Refusal.bad_name }

@@ -1,0 +1,58 @@
+// Handles one connection. A write gets its reply only once it's on disk, and a read sees only
+// what's on disk.
+import error
+import net
+import server/listener
+import server/rules
+import ./protocol { Request }
+import ./refusal { Refusal }
+import ./reports
+import ./state { database }
+
+pub const options: listener.Options = listener.Options {
+  idle_timeout: 10m,
+  request_read_timeout: 30s,
+  shutdown_timeout: 4s,
+  files_per_connection: 0,
+}
+
+pub fn handle_connection(edit connection: listener.Connection) {
+  loop {
+    connection.mark_idle()  // A shutdown doesn't wait for a connection that is between requests.
+    line = connection.read_line(protocol.max_line_size)
+    reply = respond(protocol.parse(line)) catch e {
+      match e {
+        // The client may be speaking another protocol, so its later lines mustn't run as commands.
+        Refusal(:unknown_command) => return connection.send("{refused(:unknown_command)}\n")
+        Refusal(reason) => refused(reason)
+        error.Error(failure) => {
+          Log.line("can't save a change: {failure}")
+          return connection.send("ERR down the write may not have been saved, so send it again\n")
+        }
+      }
+    }
+
+    connection.send("{reply}\n")
+  }
+}
+
+fn refused(reason: Refusal) -> Text { "ERR {reason.name} {reason.explanation}" }
+
+fn respond(request: Request) -> Text {
+  match request {
+    :declare(version, policy) => {
+      database.change(rules.no_caller(), (state, _) => state.declare(version, policy))
+      "OK"
+    }
+    :list_policies => reports.policies(database.state())
+  }
+}
+
+// The listener calls this whenever a connection ends, unless handle_connection returned normally.
+pub fn send_goodbye(socket: net.Conn, reason: listener.EndReason) {
+  match reason {
+    :full => _ = Net.write(socket, "ERR busy the server has too many connections\n")
+    :too_long => _ = Net.write(socket, "ERR too_long the line is too long\n")
+    :draining | :idle | :stopped(_) | :closed | :aborted => {}
+  }
+}
