@@ -2,6 +2,7 @@
 //
 // Collects overlapping moderation decisions, and estimates each reviewer's habits of error.
 // README.md describes the protocol. The data is kept in the folder that DATA names, or in ./data.
+// TOOL_TOKENS and LEAD_TOKENS each hold a list of name:token pairs, with commas between them.
 
 import cli
 import net
@@ -9,6 +10,7 @@ import system
 import tasks
 import server/listener
 import server/saved_state
+import ./access { Tokens }
 import ./state { database }
 import ./talk
 
@@ -16,13 +18,13 @@ data Options is cli.Cli {
   listen: net.Address,  // where clients connect
 }
 
-fn serve(address: net.Address) {
+fn serve(address: net.Address, tokens: Tokens) {
   has_listened = listener.serve(
     address.host,
     address.port,
     talk.options,
     port => Console.line("listening on {address.line_with_port(port)}"),
-    connection => talk.handle_connection(edit connection),
+    connection => talk.handle_connection(edit connection, tokens),
     talk.send_goodbye,
   )
   if not has_listened { tasks.quit(1) }
@@ -33,5 +35,8 @@ fn serve(address: net.Address) {
 fn main() {
   system.private_file_modes()  // so that this machine's other users can't read what it saves
   options = cli.read<Options>("verdicts")
-  with saved_state.Store = database.open() { database.upkeep().run(() => serve(options.listen)) }
+  tokens = Tokens.from_env()
+  with saved_state.Store = database.open() {
+    database.upkeep().run(() => serve(options.listen, tokens))
+  }
 }

@@ -4,9 +4,28 @@ import server/scenarios { checkpoint, power_loss, send_sigterm, start, write_byt
 
 with scenarios
 
+const tool_token = "tool-0123456789abcdef"
+const lead_token = "lead-0123456789abcdef"
+
+// Starts the server, and signs in the connections "tool" and "lead".
 fn with_server(scenario: fn()) {
-  scenarios.run(main, settings: ["--listen", "127.0.0.1:8090"], scenario)
+  settings: List<Text> = [
+    "--listen",
+    "127.0.0.1:8090",
+    "TOOL_TOKENS=queue:{tool_token}",
+    "LEAD_TOKENS=lee:{lead_token}",
+  ]
+
+  scenarios.run(main, settings: settings.map(setting => setting[..]), () => {
+    sign_in_tool("tool")
+    sign_in_lead("lead")
+    scenario()
+  })
 }
+
+fn sign_in_tool(connection: Str) { expect send(connection, "AUTH tool {tool_token}") == "OK" }
+
+fn sign_in_lead(connection: Str) { expect send(connection, "AUTH lead {lead_token}") == "OK" }
 
 // Sends lines on the named connection, which stays open, and returns the replies. An error's
 // explanation is left out.
@@ -24,6 +43,7 @@ test "a policy version's categories are declared once, and survive a power failu
     expect send("lead", "POLICY v1 spam fine") == "OK"
     power_loss()
     start([])
+    sign_in_lead("again")
     expect send("again", "POLICY v1 fine spam") == "OK"
     expect send("again", "POLICY v1 fine spam hate") == "ERR policy_exists"
     expect send("again", "POLICY v2 fine spam hate") == "OK"
@@ -33,9 +53,32 @@ test "a policy version's categories are declared once, and survive a power failu
 
 test "when two leads declare one version differently at once, only one succeeds" {
   with_server(() => {
+    for i in 0..2 { sign_in_lead("lead-{i}") }
     replies =
       simulate(only: [], () => tasks.map_index(2, i => send("lead-{i}", "POLICY v1 a b{i}")))
     expect replies.sorted() == ["ERR policy_exists", "OK"]
+  })
+}
+
+test "a stranger is turned away before any command is run" {
+  with_server(() => {
+    for (first_line, refusal) in [
+      ("POLICIES", "ERR not_signed_in"),
+      ("AUTH admin {lead_token}", "ERR not_signed_in"),
+      ("AUTH lead guess-0123456789abcdef", "ERR bad_token"),
+      ("AUTH lead {tool_token}", "ERR bad_token"),
+    ] {
+      expect send(first_line, "{first_line}\nAUTH lead {lead_token}\nPOLICY v1 a b") == refusal
+    }
+
+    expect send("lead", "POLICIES") == "OK 0"
+  })
+}
+
+test "a tool can't do what only leads may" {
+  with_server(() => {
+    expect send("tool", "POLICY v1 a b") == "ERR forbidden"
+    expect send("tool", "POLICIES") == "OK 0"
   })
 }
 
@@ -44,7 +87,7 @@ test "a line that isn't a command closes the connection, and the lines after it 
     reply = write_bytes("lead", "HELLO\nPOLICY v1 a b\n", 1s)
     expect reply.bytes() == "ERR unknown_command there's no such command\n"
     expect reply.is_closed()
-    expect send("other", "POLICIES") == "OK 0"
+    expect send("tool", "POLICIES") == "OK 0"
   })
 }
 

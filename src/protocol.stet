@@ -1,4 +1,5 @@
 // Parses a line into a request. README.md describes the protocol.
+import ./access { Role }
 import ./names { Name }
 import ./policy { Policy }
 import ./refusal { Refusal }
@@ -6,6 +7,13 @@ import ./refusal { Refusal }
 pub const max_line_size = 8_192  // The longest POLICY line takes about half of this.
 
 pub type Request = declare(version: Name, policy: Policy) | list_policies
+
+// Parses a connection's first line, and returns the role and the token that it gives.
+pub fn parse_sign_in(line: [u8]) -> (Role, Text) fails Refusal {
+  text = line.utf8_lossy()
+  ["AUTH", role, token] = text.words().list() else fail Refusal.not_signed_in
+  (Role.from_name(role) else fail Refusal.not_signed_in, token)
+}
 
 pub fn parse(line: [u8]) -> Request fails Refusal {
   text = line.utf8_lossy()

@@ -4,6 +4,7 @@ import error
 import net
 import server/listener
 import server/rules
+import ./access { Role, Tokens }
 import ./protocol { Request }
 import ./refusal { Refusal }
 import ./reports
@@ -16,14 +17,17 @@ pub const options: listener.Options = listener.Options {
   files_per_connection: 0,
 }
 
-pub fn handle_connection(edit connection: listener.Connection) {
+pub fn handle_connection(edit connection: listener.Connection, tokens: Tokens) {
+  role = sign_in(connection.socket, next_line(edit connection), tokens) catch Refusal(reason) {
+    return connection.send("{refused(reason)}\n")
+  }
+
+  connection.send("OK\n")
   loop {
-    connection.mark_idle()  // A shutdown doesn't wait for a connection that is between requests.
-    line = connection.read_line(protocol.max_line_size)
-    reply = respond(protocol.parse(line)) catch e {
+    line = next_line(edit connection)
+    reply = respond(role, protocol.parse(line)) catch e {
       match e {
-        // The client may be speaking another protocol, so its later lines mustn't run as commands.
-        Refusal(:unknown_command) => return connection.send("{refused(:unknown_command)}\n")
+        Refusal(reason) if reason.closes => return connection.send("{refused(reason)}\n")
         Refusal(reason) => refused(reason)
         error.Error(failure) => {
           Log.line("can't save a change: {failure}")
@@ -36,9 +40,20 @@ pub fn handle_connection(edit connection: listener.Connection) {
   }
 }
 
+fn next_line(edit connection: listener.Connection) -> List<u8> {
+  connection.mark_idle()  // A shutdown doesn't wait for a connection that is between requests.
+  connection.read_line(protocol.max_line_size)
+}
+
+fn sign_in(socket: net.Conn, line: [u8], tokens: Tokens) -> Role {
+  (role, token) = protocol.parse_sign_in(line)
+  tokens.sign_in(socket, role, token)
+}
+
 fn refused(reason: Refusal) -> Text { "ERR {reason.name} {reason.explanation}" }
 
-fn respond(request: Request) -> Text {
+fn respond(role: Role, request: Request) -> Text {
+  if not access.is_allowed(role, request) { fail Refusal.forbidden }
   match request {
     :declare(version, policy) => {
       database.change(rules.no_caller(), (state, _) => state.declare(version, policy))
