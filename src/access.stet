@@ -34,10 +34,10 @@ pub fn Tokens.sign_in(self, socket: net.Conn, role: Role, token: Str) -> Role fa
 
 pub fn is_allowed(role: Role, request: Request) -> Bool {
   claim if role is :lead { result }
-  claim if role is :tool { result == (request is :list_policies) }
+  claim if role is :tool { result == (request is :decide(_) | :list_policies) }
 
   match request {
-    :list_policies => true
+    :decide(_) | :list_policies => true
     :declare(_, _) => role is :lead
   }
 }

@@ -60,6 +60,18 @@ test "when two leads declare one version differently at once, only one succeeds"
   })
 }
 
+test "a replayed verdict doesn't undo its correction, even after a power failure" {
+  with_server(() => {
+    expect send("lead", "POLICY v1 fine spam") == "OK"
+    expect send("tool", "VERDICT v1 7 ann spam 2020-01-01T09:05:00Z") == "OK"
+    power_loss()
+    start([])
+    sign_in_tool("again")
+    expect send("again", "VERDICT v1 7 ANN fine 2020-01-01T09:00:00Z") == "OK outdated"
+    expect send("again", "VERDICT v1 7 ann fine 9999-01-01T00:00:00Z") == "ERR future_time"
+  })
+}
+
 test "a stranger is turned away before any command is run" {
   with_server(() => {
     for (first_line, refusal) in [

@@ -1,12 +1,14 @@
 // Parses a line into a request. README.md describes the protocol.
+import time
 import ./access { Role }
+import ./decision { Decision, ItemNumber }
 import ./names { Name }
 import ./policy { Policy }
 import ./refusal { Refusal }
 
 pub const max_line_size = 8_192  // The longest POLICY line takes about half of this.
 
-pub type Request = declare(version: Name, policy: Policy) | list_policies
+pub type Request = declare(version: Name, policy: Policy) | decide(Decision) | list_policies
 
 // Parses a connection's first line, and returns the role and the token that it gives.
 pub fn parse_sign_in(line: [u8]) -> (Role, Text) fails Refusal {
@@ -25,6 +27,7 @@ pub fn parse(line: [u8]) -> Request fails Refusal {
       [version, ..] = arguments else fail Refusal.bad_arguments
       :declare(parse_name(version), Policy(arguments[1..].map(word => parse_name(word))))
     }
+    "VERDICT" => :decide(parse_decision(arguments))
     "POLICIES" => {
       [] = arguments else fail Refusal.bad_arguments
       :list_policies
@@ -32,5 +35,18 @@ pub fn parse(line: [u8]) -> Request fails Refusal {
     else => fail Refusal.unknown_command
   }
 }
+
+fn parse_decision(arguments: [Str]) -> Decision {
+  [version, item, judge, category, at] = arguments else fail Refusal.bad_arguments
+  Decision {
+    version: parse_name(version),
+    item: parse_item(item),
+    judge: parse_name(judge),
+    category: parse_name(category),
+    at: time.parse(at) else fail Refusal.bad_time,
+  }
+}
+
+fn parse_item(word: Str) -> ItemNumber { word.to_u64() else fail Refusal.bad_item }
 
 fn parse_name(word: Str) -> Name { names.parse(word) else fail Refusal.bad_name }

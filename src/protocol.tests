@@ -14,3 +14,18 @@ test "a malformed line is refused with its reason" {
   expect parse(each("POLICY", "POLICIES v1")) fails :bad_arguments
   expect parse("POLICY v1 spam fi/ne") fails :bad_name
 }
+
+test "a verdict has an item, a reviewer, a category and a time in any zone" {
+  expect parse("VERDICT v1 18446744073709551615 Ann SPAM 1970-01-01T01:00:02+01:00")
+    == :decide(Decision {
+      version: "v1",
+      item: u64.max_value(),
+      judge: "ann",
+      category: "spam",
+      at: Moment.epoch() + 2s,
+    })
+
+  expect parse("VERDICT v1 7 ann spam") fails :bad_arguments
+  expect parse("VERDICT v1 {each("-1", "x", "18446744073709551616")} a b c") fails :bad_item
+  expect parse("VERDICT v1 7 ann spam {each("1700000000", "2020-02-30T00:00:00Z")}") fails :bad_time
+}

@@ -1,13 +1,30 @@
 // The stored data, and the rules that every change to it has to follow.
 import server/saved_state
 import server/store
+import ./decision { Decision, ItemNumber, Receipt }
 import ./names { Name }
-import ./policy { Policy }
+import ./policy { Category, Policy }
 import ./refusal { Refusal }
 
 const max_policies = 1_000
 
-pub type State { pub readonly policies: store.Table<Name, Policy> = store.Table() }
+// These are for each policy version. They bound the time and memory that one report takes.
+const max_reviewers = 2_000
+const max_verdicts = 1_000_000
+
+// A decision that's dated further ahead than this would block its own correction.
+const max_clock_skew = 1m
+
+pub data Verdict { category: Category, at: Moment }
+pub data Reviewer {}
+
+// Every key begins with a policy version. A verdict's key goes on with its item and its reviewer,
+// so there's only ever room for one verdict from a reviewer on an item.
+pub type State {
+  pub readonly policies: store.Table<Name, Policy> = store.Table(),
+  pub readonly reviewers: store.Table<(Name, Name), Reviewer> = store.Table(),
+  pub readonly verdicts: store.Table<(Name, ItemNumber, Name), Verdict> = store.Table(),
+}
 
 pub State is store.Tables
 
@@ -21,6 +38,13 @@ pub State is saved_state.Stored {
     policies_are_fixed = after.policies.all_old_rows(before.policies, _ => false)
     kept_policies = tx.keeps_rule("a policy version's categories never change", policies_are_fixed)
     proved require kept_policies
+
+    verdicts_advance = after.verdicts.all_changes(before.verdicts, (_, was, now) => {
+      now is some(newer) and (was?.at else newer.at) <= newer.at
+    })
+
+    kept_verdicts = tx.keeps_rule("a verdict only gives way to a later one", verdicts_advance)
+    proved require kept_verdicts
   }
 }
 
@@ -33,4 +57,57 @@ pub fn State.declare(edit self, version: Name, policy: Policy) fails Refusal {
 
   if @policies.size() >= max_policies { fail Refusal.full }
   @policies.insert(version, policy)
+}
+
+pub fn State.policy(self, version: Name) -> Policy fails Refusal {
+  @policies.get(version) else fail Refusal.no_policy
+}
+
+pub fn State.record(edit self, decision: Decision, now: Moment) -> Receipt fails Refusal {
+  // Whatever order a reviewer's verdicts on an item arrive in, the latest is the one that's kept.
+  spec key = (decision.version, decision.item, decision.judge)
+  spec is_outdated = old @verdicts.row(key) is some(kept) and kept.at > decision.at
+  claim if succeeds { (result is :outdated) == is_outdated }
+  claim if succeeds and not is_outdated {
+    @verdicts.row(key) is some(kept) and kept.at == decision.at and @names(decision, kept.category)
+  }
+
+  claim if fails or is_outdated { identical(self, old self) }
+
+  // Nobody else's verdict is touched, and nor is one on another item or under another version.
+  claim @verdicts.differs_only_at(old @verdicts, key)
+
+  // No verdict is dated so far ahead that its reviewer can't correct it.
+  claim if succeeds { decision.at <= now + 1m }
+
+  policy = @policy(decision.version)
+  category = policy.category_named(decision.category) else fail Refusal.no_category
+  if decision.at > now + max_clock_skew { fail Refusal.future_time }
+  @record_verdict(decision, category)
+}
+
+// Whether `category` is the one that the decision names.
+spec fn State.names(self, decision: Decision, category: Category) -> Bool {
+  @policies.row(decision.version) is some(policy)
+    and policy.categories.get(category) == some(decision.category)
+}
+
+fn State.record_verdict(edit self, decision: Decision, category: Category) -> Receipt
+    fails Refusal {
+  key = (decision.version, decision.item, decision.judge)
+  if @verdicts.get(key) is some(kept) {
+    if kept.at > decision.at { return :outdated }
+  } else {
+    if @verdicts.count_under(decision.version) >= max_verdicts { fail Refusal.full }
+    @enroll(decision.version, decision.judge)
+  }
+
+  @verdicts.put(key, Verdict { category, at: decision.at })
+  :recorded
+}
+
+fn State.enroll(edit self, version: Name, reviewer: Name) fails Refusal {
+  if @reviewers.has((version, reviewer)) { return }
+  if @reviewers.count_under(version) >= max_reviewers { fail Refusal.full }
+  @reviewers.insert((version, reviewer), Reviewer {})
 }

@@ -59,6 +59,12 @@ fn respond(role: Role, request: Request) -> Text {
       database.change(rules.no_caller(), (state, _) => state.declare(version, policy))
       "OK"
     }
+    :decide(decision) => {
+      match database.change(rules.no_caller(), (state, tx) => state.record(decision, tx.now)) {
+        :recorded => "OK"
+        :outdated => "OK outdated"
+      }
+    }
     :list_policies => reports.policies(database.state())
   }
 }

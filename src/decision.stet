@@ -1,0 +1,15 @@
+// A decision, as a moderation tool reports it.
+import ./names { Name }
+
+pub type ItemNumber = u64
+
+pub data Decision {
+  version: Name,
+  item: ItemNumber,
+  judge: Name,
+  category: Name,
+  at: Moment,  // when the judge decided, which can be long before the decision arrives
+}
+
+// A decision is outdated if a later one had already taken its place.
+pub type Receipt = recorded | outdated

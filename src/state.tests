@@ -1,0 +1,81 @@
+const now = Moment.epoch() + 1h
+
+fn new_state() -> State {
+  var state = State.new()
+  state.declare("v1", Policy(["fine", "hate", "spam"]))
+  state.declare("v2", Policy(["fine", "spam"]))
+  state
+}
+
+fn verdict(judge: Name, category: Name, minute: Int) -> Decision {
+  Decision { version: "v1", item: 7, judge, category, at: Moment.epoch() + 1m * minute }
+}
+
+fn kept_verdict(state: State, version: Name, judge: Name) -> Name? {
+  kept = try state.verdicts.get((version, 7, judge))
+  (try state.policies.get(version)).categories[kept.category]
+}
+
+test "the latest verdict counts, whichever arrives first" {
+  var state = new_state()
+  expect state.record(verdict("ann", "fine", 1), now) == :recorded
+  expect state.record(verdict("ann", "spam", 3), now) == :recorded
+  expect state.record(verdict("ann", "hate", 2), now) == :outdated
+  expect kept_verdict(state, "v1", "ann") == "spam" and state.verdicts.size() == 1
+}
+
+test "of two verdicts with the same time, the later arrival counts" {
+  var state = new_state()
+  expect state.record(verdict("ann", "fine", 1), now) == :recorded
+  expect state.record(verdict("ann", "spam", 1), now) == :recorded
+  expect kept_verdict(state, "v1", "ann") == "spam"
+}
+
+test "each policy version keeps its own verdict" {
+  var state = new_state()
+  expect state.record(verdict("ann", "hate", 2), now) == :recorded
+  expect state.record(Decision { ..verdict("ann", "spam", 1), version: "v2" }, now) == :recorded
+  expect kept_verdict(state, "v1", "ann") == "hate" and kept_verdict(state, "v2", "ann") == "spam"
+}
+
+test "a verdict needs a declared version, one of its categories and a believable time" {
+  var state = new_state()
+  hateful = verdict("ann", "hate", 1)
+  expect state.record(Decision { ..hateful, version: "v3" }, now) fails :no_policy
+  expect state.record(Decision { ..hateful, version: "v2" }, now) fails :no_category
+  expect state.record(Decision { ..hateful, at: now + 61s }, now) fails :future_time
+  expect state.record(Decision { ..hateful, at: now + 60s }, now) == :recorded
+}
+
+test "a version with no room for another reviewer still takes verdicts from those it has" {
+  var state = new_state()
+  for i in 0..2_000 { _ = state.record(verdict("r{i}", "fine", 1), now) }
+  expect state.record(verdict("ann", "fine", 1), now) fails :full
+  expect state.record(Decision { ..verdict("r0", "fine", 1), item: 8 }, now) == :recorded
+  expect state.record(Decision { ..verdict("ann", "fine", 1), version: "v2" }, now) == :recorded
+}
+
+test "there's room for 1,000 policy versions" {
+  var state = State.new()
+  for i in 0..1_000 { state.declare("v{i}", Policy(["a", "b"])) }
+  expect state.declare("another", Policy(["a", "b"])) fails :full
+}
+
+// Returns whether the stored rules allow this edit, which no command makes.
+fn is_allowed(make_edit: fn(edit State)) -> Bool {
+  var before = new_state()
+  _ = before.record(verdict("ann", "fine", 5), now)
+
+  var after = copy before, tx = saved_state.fake_tx("", now)
+  make_edit(edit after)
+  saved_state.run_rules(before, after, edit tx)
+  tx.broken_rule is none
+}
+
+test "the stored rules refuse a change that would lose something" {
+  key: (Name, ItemNumber, Name) = ("v1", 7, "ann")
+  expect is_allowed(state => state.verdicts.put(key, Verdict { category: 1, at: now }))
+  expect not is_allowed(state => state.verdicts.put(key, Verdict { category: 1, at: now - 1h }))
+  expect not is_allowed(state => state.verdicts.remove(key))
+  expect not is_allowed(state => state.policies.put("v1", Policy { categories: ["a", "b"] }))
+}
