@@ -38,6 +38,6 @@ pub fn is_allowed(role: Role, request: Request) -> Bool {
 
   match request {
     :decide(_) | :list_policies => true
-    :declare(_, _) => role is :lead
+    :declare(_, _) | :report(_, _) => role is :lead
   }
 }

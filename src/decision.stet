@@ -3,7 +3,10 @@ import ./names { Name }
 
 pub type ItemNumber = u64
 
+pub type Kind = verdict | expert_answer
+
 pub data Decision {
+  kind: Kind,
   version: Name,
   item: ItemNumber,
   judge: Name,

@@ -72,6 +72,30 @@ test "a replayed verdict doesn't undo its correction, even after a power failure
   })
 }
 
+test "an item shows its expert answer and its latest verdicts, under one policy version" {
+  with_server(() => {
+    expect send("lead", "POLICY v1 fine spam\nPOLICY v10 fine spam") == "OK\nOK"
+    for line in [
+      "VERDICT v1 7 bob fine 2020-01-01T09:00:00Z",
+      "EXPERT v1 7 eve spam 2020-01-01T09:01:00Z",
+      "VERDICT v1 7 ann spam 2020-01-01T09:02:00Z",
+      "VERDICT v1 7 ann fine 2020-01-01T09:03:00Z",
+      "VERDICT v10 7 cy fine 2020-01-01T09:04:00Z",
+      "VERDICT v10 8 cy fine 2020-01-01T09:04:00Z",
+    ] {
+      expect send("tool", line) == "OK"
+    }
+
+    expect send("lead", "ITEM v1 7") == """
+      OK 3
+      answer=spam basis=expert expert=eve
+      reviewer=ann chose=fine
+      reviewer=bob chose=fine
+      """
+    expect send("lead", "ITEM v1 8\nITEM v2 7") == "ERR no_item\nERR no_policy"
+  })
+}
+
 test "a stranger is turned away before any command is run" {
   with_server(() => {
     for (first_line, refusal) in [
@@ -90,6 +114,7 @@ test "a stranger is turned away before any command is run" {
 test "a tool can't do what only leads may" {
   with_server(() => {
     expect send("tool", "POLICY v1 a b") == "ERR forbidden"
+    expect send("tool", "ITEM v1 7") == "ERR forbidden"
     expect send("tool", "POLICIES") == "OK 0"
   })
 }

@@ -1,14 +1,21 @@
 // Parses a line into a request. README.md describes the protocol.
 import time
 import ./access { Role }
-import ./decision { Decision, ItemNumber }
+import ./decision { Decision, ItemNumber, Kind }
 import ./names { Name }
 import ./policy { Policy }
 import ./refusal { Refusal }
 
 pub const max_line_size = 8_192  // The longest POLICY line takes about half of this.
 
-pub type Request = declare(version: Name, policy: Policy) | decide(Decision) | list_policies
+pub type Request =
+  | declare(version: Name, policy: Policy)
+  | decide(Decision)
+  | list_policies
+  | report(version: Name, report: Report)
+
+// What a team lead can ask about one policy version.
+pub type Report = item(ItemNumber)
 
 // Parses a connection's first line, and returns the role and the token that it gives.
 pub fn parse_sign_in(line: [u8]) -> (Role, Text) fails Refusal {
@@ -27,18 +34,24 @@ pub fn parse(line: [u8]) -> Request fails Refusal {
       [version, ..] = arguments else fail Refusal.bad_arguments
       :declare(parse_name(version), Policy(arguments[1..].map(word => parse_name(word))))
     }
-    "VERDICT" => :decide(parse_decision(arguments))
+    "VERDICT" => :decide(parse_decision(:verdict, arguments))
+    "EXPERT" => :decide(parse_decision(:expert_answer, arguments))
     "POLICIES" => {
       [] = arguments else fail Refusal.bad_arguments
       :list_policies
+    }
+    "ITEM" => {
+      [version, item] = arguments else fail Refusal.bad_arguments
+      :report(parse_name(version), :item(parse_item(item)))
     }
     else => fail Refusal.unknown_command
   }
 }
 
-fn parse_decision(arguments: [Str]) -> Decision {
+fn parse_decision(kind: Kind, arguments: [Str]) -> Decision {
   [version, item, judge, category, at] = arguments else fail Refusal.bad_arguments
   Decision {
+    kind,
     version: parse_name(version),
     item: parse_item(item),
     judge: parse_name(judge),

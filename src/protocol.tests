@@ -11,13 +11,14 @@ test "a policy version has 2 to 64 different categories" {
 
 test "a malformed line is refused with its reason" {
   expect parse(each("", "  ", "HELLO", "policies")) fails :unknown_command
-  expect parse(each("POLICY", "POLICIES v1")) fails :bad_arguments
+  expect parse(each("POLICY", "POLICIES v1", "EXPERT v1", "ITEM v1")) fails :bad_arguments
   expect parse("POLICY v1 spam fi/ne") fails :bad_name
 }
 
 test "a verdict has an item, a reviewer, a category and a time in any zone" {
   expect parse("VERDICT v1 18446744073709551615 Ann SPAM 1970-01-01T01:00:02+01:00")
     == :decide(Decision {
+      kind: :verdict,
       version: "v1",
       item: u64.max_value(),
       judge: "ann",

@@ -14,6 +14,7 @@ pub table Refusal | closes: Bool | explanation: Str {
   future_time     | false        | "that time is over a minute ahead of the server's clock"
   no_policy       | false        | "that policy version hasn't been declared"
   no_category     | false        | "that policy version has no such category"
+  no_item         | false        | "nobody has judged that item under that policy version"
   policy_exists   | false        | "that policy version already has other categories"
   full            | false        | "the server has no room for that"
 }

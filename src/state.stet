@@ -11,11 +11,13 @@ const max_policies = 1_000
 // These are for each policy version. They bound the time and memory that one report takes.
 const max_reviewers = 2_000
 const max_verdicts = 1_000_000
+const max_answers = 100_000
 
 // A decision that's dated further ahead than this would block its own correction.
 const max_clock_skew = 1m
 
 pub data Verdict { category: Category, at: Moment }
+pub data ExpertAnswer { expert: Name, category: Category, at: Moment }
 pub data Reviewer {}
 
 // Every key begins with a policy version. A verdict's key goes on with its item and its reviewer,
@@ -24,6 +26,7 @@ pub type State {
   pub readonly policies: store.Table<Name, Policy> = store.Table(),
   pub readonly reviewers: store.Table<(Name, Name), Reviewer> = store.Table(),
   pub readonly verdicts: store.Table<(Name, ItemNumber, Name), Verdict> = store.Table(),
+  pub readonly answers: store.Table<(Name, ItemNumber), ExpertAnswer> = store.Table(),
 }
 
 pub State is store.Tables
@@ -45,6 +48,13 @@ pub State is saved_state.Stored {
 
     kept_verdicts = tx.keeps_rule("a verdict only gives way to a later one", verdicts_advance)
     proved require kept_verdicts
+
+    answers_advance = after.answers.all_changes(before.answers, (_, was, now) => {
+      now is some(newer) and (was?.at else newer.at) <= newer.at
+    })
+
+    kept_answers = tx.keeps_rule("an expert answer only gives way to a later one", answers_advance)
+    proved require kept_answers
   }
 }
 
@@ -64,26 +74,50 @@ pub fn State.policy(self, version: Name) -> Policy fails Refusal {
 }
 
 pub fn State.record(edit self, decision: Decision, now: Moment) -> Receipt fails Refusal {
+  claim if fails or result is :outdated { identical(self, old self) }
+
   // Whatever order a reviewer's verdicts on an item arrive in, the latest is the one that's kept.
-  spec key = (decision.version, decision.item, decision.judge)
-  spec is_outdated = old @verdicts.row(key) is some(kept) and kept.at > decision.at
-  claim if succeeds { (result is :outdated) == is_outdated }
-  claim if succeeds and not is_outdated {
-    @verdicts.row(key) is some(kept) and kept.at == decision.at and @names(decision, kept.category)
+  spec verdict_key = (decision.version, decision.item, decision.judge)
+  claim if succeeds and decision.kind is :verdict {
+    if old @verdicts.row(verdict_key) is some(earlier) and earlier.at > decision.at {
+      result is :outdated
+    } else {
+      @verdicts.row(verdict_key) is some(kept)
+        and kept.at == decision.at
+        and @names(decision, kept.category)
+    }
   }
 
-  claim if fails or is_outdated { identical(self, old self) }
+  // The same goes for the expert answers on an item.
+  spec answer_key = (decision.version, decision.item)
+  claim if succeeds and decision.kind is :expert_answer {
+    if old @answers.row(answer_key) is some(earlier) and earlier.at > decision.at {
+      result is :outdated
+    } else {
+      @answers.row(answer_key) is some(kept)
+        and kept.at == decision.at
+        and kept.expert == decision.judge
+        and @names(decision, kept.category)
+    }
+  }
 
-  // Nobody else's verdict is touched, and nor is one on another item or under another version.
-  claim @verdicts.differs_only_at(old @verdicts, key)
+  // Nobody else's verdict is touched, and nor is another item or another policy version. However
+  // late a verdict is, it never displaces an expert's answer.
+  claim @verdicts.differs_only_at(old @verdicts, verdict_key)
+  claim @answers.differs_only_at(old @answers, answer_key)
+  claim if decision.kind is :verdict { identical(@answers, old @answers) }
+  claim if decision.kind is :expert_answer { identical(@verdicts, old @verdicts) }
 
-  // No verdict is dated so far ahead that its reviewer can't correct it.
+  // No decision is dated so far ahead that it can't be corrected.
   claim if succeeds { decision.at <= now + 1m }
 
   policy = @policy(decision.version)
   category = policy.category_named(decision.category) else fail Refusal.no_category
   if decision.at > now + max_clock_skew { fail Refusal.future_time }
-  @record_verdict(decision, category)
+  match decision.kind {
+    :verdict => @record_verdict(decision, category)
+    :expert_answer => @record_answer(decision, category)
+  }
 }
 
 // Whether `category` is the one that the decision names.
@@ -103,6 +137,18 @@ fn State.record_verdict(edit self, decision: Decision, category: Category) -> Re
   }
 
   @verdicts.put(key, Verdict { category, at: decision.at })
+  :recorded
+}
+
+fn State.record_answer(edit self, decision: Decision, category: Category) -> Receipt fails Refusal {
+  key = (decision.version, decision.item)
+  if @answers.get(key) is some(kept) {
+    if kept.at > decision.at { return :outdated }
+  } else if @answers.count_under(decision.version) >= max_answers {
+    fail Refusal.full
+  }
+
+  @answers.put(key, ExpertAnswer { expert: decision.judge, category, at: decision.at })
   :recorded
 }
 

@@ -8,7 +8,18 @@ fn new_state() -> State {
 }
 
 fn verdict(judge: Name, category: Name, minute: Int) -> Decision {
-  Decision { version: "v1", item: 7, judge, category, at: Moment.epoch() + 1m * minute }
+  Decision {
+    kind: :verdict,
+    version: "v1",
+    item: 7,
+    judge,
+    category,
+    at: Moment.epoch() + 1m * minute,
+  }
+}
+
+fn answer(judge: Name, category: Name, minute: Int) -> Decision {
+  Decision { ..verdict(judge, category, minute), kind: :expert_answer }
 }
 
 fn kept_verdict(state: State, version: Name, judge: Name) -> Name? {
@@ -29,6 +40,15 @@ test "of two verdicts with the same time, the later arrival counts" {
   expect state.record(verdict("ann", "fine", 1), now) == :recorded
   expect state.record(verdict("ann", "spam", 1), now) == :recorded
   expect kept_verdict(state, "v1", "ann") == "spam"
+}
+
+test "the latest expert answer counts, whoever gave it, and no verdict displaces it" {
+  var state = new_state()
+  expect state.record(answer("eve", "fine", 1), now) == :recorded
+  expect state.record(answer("max", "spam", 3), now) == :recorded
+  expect state.record(answer("eve", "hate", 2), now) == :outdated
+  expect state.record(verdict("max", "hate", 4), now) == :recorded
+  expect state.answers.get(("v1", 7)) is some(ExpertAnswer { expert: "max", category: 2, .. })
 }
 
 test "each policy version keeps its own verdict" {
@@ -65,6 +85,7 @@ test "there's room for 1,000 policy versions" {
 fn is_allowed(make_edit: fn(edit State)) -> Bool {
   var before = new_state()
   _ = before.record(verdict("ann", "fine", 5), now)
+  _ = before.record(answer("eve", "fine", 5), now)
 
   var after = copy before, tx = saved_state.fake_tx("", now)
   make_edit(edit after)
@@ -77,5 +98,6 @@ test "the stored rules refuse a change that would lose something" {
   expect is_allowed(state => state.verdicts.put(key, Verdict { category: 1, at: now }))
   expect not is_allowed(state => state.verdicts.put(key, Verdict { category: 1, at: now - 1h }))
   expect not is_allowed(state => state.verdicts.remove(key))
+  expect not is_allowed(state => state.answers.remove(("v1", 7)))
   expect not is_allowed(state => state.policies.put("v1", Policy { categories: ["a", "b"] }))
 }

@@ -5,6 +5,7 @@ import net
 import server/listener
 import server/rules
 import ./access { Role, Tokens }
+import ./evidence
 import ./protocol { Request }
 import ./refusal { Refusal }
 import ./reports
@@ -66,6 +67,7 @@ fn respond(role: Role, request: Request) -> Text {
       }
     }
     :list_policies => reports.policies(database.state())
+    :report(version, report) => reports.write(evidence.gather(database.state(), version), report)
   }
 }
 
