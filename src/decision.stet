@@ -1,5 +1,6 @@
 // A decision, as a moderation tool reports it.
 import ./names { Name }
+import ./refusal { Refusal }
 
 pub type ItemNumber = u64
 
@@ -15,4 +16,4 @@ pub data Decision {
 }
 
 // A decision is outdated if a later one had already taken its place.
-pub type Receipt = recorded | outdated
+pub type Receipt = recorded | outdated | refused(Refusal)

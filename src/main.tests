@@ -1,6 +1,9 @@
 // These tests run the real main on a simulated network, disk and clock.
 import tasks
-import server/scenarios { checkpoint, power_loss, send_sigterm, start, write_bytes }
+import server/scenarios {
+  checkpoint, close, power_loss, send_sigterm, set_disk_fault, start, write_bytes,
+  write_bytes_until,
+}
 
 with scenarios
 
@@ -36,6 +39,17 @@ fn send(connection: Str, lines: Str) -> Text {
 
 fn without_explanation(line: Str) -> Text {
   if line.words().list() is ["ERR", code, ..] { "ERR {code}" } else { line }
+}
+
+// Returns the reviewer and the category of each verdict on an item, read on a new connection.
+fn verdicts_on(item: Int) -> List<Text> {
+  sign_in_lead("reader")
+  reply = send("reader", "ITEM v1 {item}")
+  close("reader")
+  reply.lines().filter_map(line => {
+    [reviewer, chose, ..] = line.words().list() else return none
+    some("{try reviewer.strip_prefix("reviewer=")} {try chose.strip_prefix("chose=")}")
+  })
 }
 
 test "a policy version's categories are declared once, and survive a power failure" {
@@ -93,6 +107,71 @@ test "an item shows its expert answer and its latest verdicts, under one policy 
       reviewer=bob chose=fine
       """
     expect send("lead", "ITEM v1 8\nITEM v2 7") == "ERR no_item\nERR no_policy"
+  })
+}
+
+test "a stream gets a reply for each line, in order, and a bad line doesn't spoil the rest" {
+  with_server(() => {
+    stream = """
+      POLICY v1 fine spam
+      VERDICT v1 7 ann spam 2020-01-01T09:05:00Z
+      VERDICT v1 7 bob hate 2020-01-01T09:05:00Z
+      VERDICT v1 7 ann fine 2020-01-01T09:00:00Z\r
+      VERDICT v1 7 bob fine yesterday
+      EXPERT v1 7 eve spam 2020-01-01T09:06:00Z
+      POLICIES
+      VERDICT v1 7 bob spam 2020-01-01T09:05:00Z
+      """
+    expect send("lead", stream)
+      == "OK\nOK\nERR no_category\nOK outdated\nERR bad_time\nOK\nOK 1\nv1 fine spam\nOK"
+    expect verdicts_on(7) == ["ann spam", "bob spam"]
+  })
+}
+
+test "a stream doesn't wait for the disk once for each line" {
+  with_server(() => {
+    expect send("lead", "POLICY v1 fine spam") == "OK"
+    set_disk_fault(:slow(1s))
+    stream = List.filled_by(100, i => "VERDICT v1 {i} ann spam 2020-01-01T09:00:00Z\n").join("")
+    expected = "OK\n".repeat(100)
+    reply = write_bytes_until("tool", stream, 5s, so_far => so_far.bytes() == expected)
+    expect reply.bytes() == expected
+  })
+}
+
+test "when several tools send one reviewer's verdicts at once, the latest counts" {
+  with_server(() => {
+    expect send("lead", "POLICY v1 c0 c1 c2") == "OK"
+    for i in 0..3 { sign_in_tool("tool-{i}") }
+    replies = simulate(only: [], () => {
+      tasks.map_index(3, i => send("tool-{i}", "VERDICT v1 7 ann c{i} 2020-01-01T09:00:0{i}Z"))
+    })
+
+    expect replies[2] == "OK" and verdicts_on(7) == ["ann c2"]
+  })
+}
+
+test "a decision that can't be saved isn't confirmed or shown" {
+  with_server(() => {
+    expect send("lead", "POLICY v1 fine spam") == "OK"
+    set_disk_fault(:full)
+    expect send("tool", "VERDICT v1 7 ann spam 2020-01-01T09:00:00Z") == "ERR down"
+    expect send("lead", "ITEM v1 7") == "ERR no_item"
+  })
+}
+
+// This runs many times, with a crash, a power loss, a full disk or a failed sync at each step.
+test "whatever fails, a confirmed decision is kept, and sending it again counts it once" {
+  with_server(() => {
+    expect send("lead", "POLICY v1 fine spam") == "OK"
+    stream =
+      "VERDICT v1 7 ann spam 2020-01-01T09:00:00Z\nVERDICT v1 7 bob fine 2020-01-01T09:00:00Z"
+    replies = simulate(() => send("tool", stream))
+    if replies.starts_with("OK") { expect verdicts_on(7) == ["ann spam", "bob fine"] }
+
+    sign_in_tool("again")
+    expect send("again", stream) == "OK\nOK"
+    expect verdicts_on(7) == ["ann spam", "bob fine"]
   })
 }
 

@@ -73,6 +73,34 @@ pub fn State.policy(self, version: Name) -> Policy fails Refusal {
   @policies.get(version) else fail Refusal.no_policy
 }
 
+// A decision that's refused changes nothing, so the rest of its batch still counts.
+pub fn State.record_all(edit self, batch: [Decision], now: Moment) -> List<Receipt> {
+  claim @follows(old self)
+
+  var receipts = List<Receipt>()
+  for decision in batch {
+    invariant @follows(old self)
+
+    receipts.push(@record(decision, now) catch reason { Receipt.refused(reason) })
+  }
+
+  receipts
+}
+
+// Whether each decision in `before` is still here, or has given way to one that's no earlier.
+spec fn State.follows(self, before: State) -> Bool {
+  every key: (Name, ItemNumber, Name) {
+    if before.verdicts.row(key) is some(was) {
+      @verdicts.row(key) is some(now) and was.at <= now.at
+    }
+  }
+    and every key: (Name, ItemNumber) {
+      if before.answers.row(key) is some(was) {
+        @answers.row(key) is some(now) and was.at <= now.at
+      }
+    }
+}
+
 pub fn State.record(edit self, decision: Decision, now: Moment) -> Receipt fails Refusal {
   claim if fails or result is :outdated { identical(self, old self) }
 

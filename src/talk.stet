@@ -5,11 +5,14 @@ import net
 import server/listener
 import server/rules
 import ./access { Role, Tokens }
+import ./decision { Decision, Receipt }
 import ./evidence
 import ./protocol { Request }
 import ./refusal { Refusal }
 import ./reports
 import ./state { database }
+
+const max_batch_size = 1_000  // Other writers wait for a batch.
 
 pub const options: listener.Options = listener.Options {
   idle_timeout: 10m,
@@ -26,13 +29,13 @@ pub fn handle_connection(edit connection: listener.Connection, tokens: Tokens) {
   connection.send("OK\n")
   loop {
     line = next_line(edit connection)
-    reply = respond(role, protocol.parse(line)) catch e {
+    reply = respond(edit connection, role, protocol.parse(line)) catch e {
       match e {
         Refusal(reason) if reason.closes => return connection.send("{refused(reason)}\n")
         Refusal(reason) => refused(reason)
         error.Error(failure) => {
           Log.line("can't save a change: {failure}")
-          return connection.send("ERR down the write may not have been saved, so send it again\n")
+          return connection.send("ERR down nothing from here on is confirmed, so send it again\n")
         }
       }
     }
@@ -53,21 +56,48 @@ fn sign_in(socket: net.Conn, line: [u8], tokens: Tokens) -> Role {
 
 fn refused(reason: Refusal) -> Text { "ERR {reason.name} {reason.explanation}" }
 
-fn respond(role: Role, request: Request) -> Text {
+fn respond(edit connection: listener.Connection, role: Role, request: Request) -> Text {
   if not access.is_allowed(role, request) { fail Refusal.forbidden }
   match request {
     :declare(version, policy) => {
       database.change(rules.no_caller(), (state, _) => state.declare(version, policy))
       "OK"
     }
-    :decide(decision) => {
-      match database.change(rules.no_caller(), (state, tx) => state.record(decision, tx.now)) {
-        :recorded => "OK"
-        :outdated => "OK outdated"
-      }
-    }
+    :decide(decision) => record_all(read_batch(edit connection, decision))
     :list_policies => reports.policies(database.state())
     :report(version, report) => reports.write(evidence.gather(database.state(), version), report)
+  }
+}
+
+// Returns `first` and the decisions that have already arrived right behind it. They're saved
+// together, so that a stream doesn't wait for the disk once for each line.
+fn read_batch(edit connection: listener.Connection, first: Decision) -> List<Decision> {
+  var batch: List<Decision> = [first]
+  while batch.size < max_batch_size {
+    line_size = connection.buffered().find('\n') else break
+    if line_size > protocol.max_line_size { break }
+
+    // Any other line stays in the buffer, and gets its own reply after this batch's.
+    request = protocol.parse(connection.buffered()[..line_size]) catch _ { break }
+    :decide(decision) = request else break
+    batch.push(decision)
+    connection.skip(line_size + 1)
+  }
+
+  batch
+}
+
+// Returns a line for each decision.
+fn record_all(batch: [Decision]) -> Text {
+  receipts = database.change(rules.no_caller(), (state, tx) => state.record_all(batch, tx.now))
+  receipts.map(receipt => receipt_line(receipt)).join("\n")
+}
+
+fn receipt_line(receipt: Receipt) -> Text {
+  match receipt {
+    :recorded => "OK"
+    :outdated => "OK outdated"
+    :refused(reason) => refused(reason)
   }
 }
 
