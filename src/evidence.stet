@@ -8,6 +8,27 @@ pub data Opinion { judge: Name, category: Category }
 pub data Item { verdicts: List<Opinion> = [], expert: Opinion? = none }
 pub data Evidence { policy: Policy, items: Map<ItemNumber, Item> }
 
+// Whether a reviewer's verdict on this item can be compared with another person's decision.
+pub fn Item.is_shared(self) -> Bool {
+  claim result == any verdict in @verdicts { @has_judge_besides(verdict.judge) }
+  claim if result {
+    every verdict in @verdicts { @has_judge_besides(verdict.judge) }
+  }
+
+  first = @verdicts.first() else return false
+  @verdicts.any(verdict => verdict.judge != first.judge)
+    or (@expert is some(expert) and expert.judge != first.judge)
+}
+
+pub spec fn Item.has_judge_besides(self, person: Name) -> Bool {
+  (@expert is some(expert) and expert.judge != person)
+    or any verdict in @verdicts { verdict.judge != person }
+}
+
+pub fn Item.votes_for(self, category: Size) -> Size {
+  @verdicts.count(verdict => verdict.category == category)
+}
+
 pub fn gather(state: State, version: Name) -> Evidence {
   // Every verdict and expert answer here is the one that's stored under this policy version.
   claim if succeeds {

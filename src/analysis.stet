@@ -1,0 +1,106 @@
+// Weighs the evidence for one policy version, to find each item's answer and the doubtful ones.
+import ./dawid_skene { Case, Estimate, Vote }
+import ./decision { ItemNumber }
+import ./evidence { Evidence, Item, Opinion }
+import ./names { Name }
+
+const sure_enough = 0.9
+
+// An item is unchecked if only one person has judged it.
+pub type Answer = expert(Opinion) | estimated(Estimate) | unchecked(Opinion)
+
+// An estimate is contested if it's sure enough, but another category got at least as many votes.
+pub type DoubtReason = uncertain | contested
+pub data Doubt { item: ItemNumber, estimate: Estimate, reason: DoubtReason }
+
+pub type Analysis {
+  pub readonly evidence: Evidence,
+  estimates: Map<ItemNumber, Estimate>,
+  pub readonly doubts: List<Doubt>,  // the least certain first
+  pub readonly rounds: Int,
+  pub readonly has_settled: Bool,
+}
+  // Nobody is asked to look again at what an expert has answered.
+  claim every doubt in @doubts {
+    @evidence.items.get(doubt.item) is some(item) and item.expert is none
+  }
+
+pub fn analyze(take evidence: Evidence) -> Analysis {
+  claim identical(result.evidence, old evidence)
+
+  var sample = Sample {}
+  for number, item in evidence.items {
+    if item.is_shared() { sample.add(number, item) }
+  }
+
+  fit = dawid_skene.fit(sample.cases, sample.reviewers.size, evidence.policy.categories.size)
+  var estimates = Map<ItemNumber, Estimate>()
+  for i, number in sample.numbers { estimates[number] = fit.estimates[i] }
+
+  doubts = find_doubts(evidence, estimates)
+  Analysis { evidence, estimates, doubts, rounds: fit.rounds, has_settled: fit.has_settled }
+}
+
+pub fn Analysis.shared_item_count(self) -> Size { @estimates.size }
+
+// Returns none if nobody has judged the item.
+pub fn Analysis.answer(self, number: ItemNumber) -> Answer? {
+  // An expert's answer outranks the estimate, whatever that is.
+  claim if @evidence.items.get(number) is some(item) and item.expert is some(expert) {
+    result is some(:expert(given)) and given == expert
+  }
+
+  item = try @evidence.items.get(number)
+  if item.expert is some(expert) { return :expert(expert) }
+  if @estimates.get(number) is some(estimate) { return :estimated(estimate) }
+  :unchecked(item.verdicts.first() else panic("an item has a verdict or an expert answer"))
+}
+
+// All that the estimator is shown. It numbers the reviewers in the order that they're met.
+type Sample {
+  numbers: List<ItemNumber> = [],
+  cases: List<Case> = [],
+  reviewers: Map<Name, Size> = Map(),
+}
+
+fn Sample.add(edit self, number: ItemNumber, item: Item) {
+  // Nobody is rated on an item that no one else judged.
+  proved require every verdict in item.verdicts { item.has_judge_besides(verdict.judge) }
+
+  var votes = List<Vote>()
+  for verdict in item.verdicts {
+    reviewer = @reviewers.get_or_insert(verdict.judge, @reviewers.size)
+    votes.push(Vote { reviewer, category: verdict.category })
+  }
+
+  @numbers.push(number)
+  @cases.push(Case { votes, known: item.expert?.category })
+}
+
+fn find_doubts(evidence: Evidence, estimates: Map<ItemNumber, Estimate>) -> List<Doubt> {
+  claim every doubt in result {
+    evidence.items.get(doubt.item) is some(item) and item.expert is none
+  }
+
+  var doubts = List<Doubt>()
+  for number, estimate in estimates {
+    item = evidence.items.get(number) else panic("only known items are estimated")
+    if reason_to_doubt(item, estimate) is some(reason) {
+      doubts.push(Doubt { item: number, estimate, reason })
+    }
+  }
+
+  doubts.sort_by(doubt => (doubt.estimate.confidence, doubt.item))
+  doubts
+}
+
+fn reason_to_doubt(item: Item, estimate: Estimate) -> DoubtReason? {
+  if item.expert is not none { return none }
+  if estimate.confidence < sure_enough { return :uncertain }
+
+  support = item.votes_for(estimate.best)
+  chosen = Set.of(item.verdicts.map(verdict => verdict.category))
+  is_contested = chosen.any(rival => rival != estimate.best and item.votes_for(rival) >= support)
+
+  if is_contested { :contested } else { none }
+}

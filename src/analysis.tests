@@ -1,0 +1,57 @@
+import ./teams { evidence_of, fine, hate, judged, spam }
+
+test "an expert outranks any number of reviewers" {
+  expert = Opinion { judge: "eve", category: hate }
+  analysis = analyze(evidence_of([Item { ..judged(List.filled(50, fine)), expert }]))
+  expect analysis.answer(0) == :expert(expert)
+  expect analysis.estimates.get(0) is some(Estimate { best: 1, .. })
+  expect analysis.doubts.is_empty()
+}
+
+test "an item that one person judged isn't estimated, even if they answered as an expert too" {
+  own_answer = Opinion { judge: "r0", category: hate }
+  analysis = analyze(evidence_of([
+    judged([spam]),
+    Item { ..judged([spam]), expert: own_answer },
+    Item { expert: own_answer },
+  ]))
+
+  expect analysis.shared_item_count() == 0
+  expect analysis.answer(0) == :unchecked(Opinion { judge: "r0", category: spam })
+  expect analysis.answer(each(1, 2)) == :expert(own_answer)
+  expect analysis.answer(3) is none
+}
+
+test "one verdict and someone else's expert answer make an item shared" {
+  item = Item { ..judged([spam]), expert: Opinion { judge: "eve", category: hate } }
+  expect analyze(evidence_of([item])).shared_item_count() == 1
+}
+
+test "an even split is doubted, and agreement or a lone slip isn't" {
+  var items: List<Item> = [
+    judged([spam, spam, spam]),
+    judged([spam, fine, spam]),
+    judged([spam, fine]),
+  ]
+  items.append(teams.simulated(1, 3, 400, (_, truth, _) => truth))
+  doubts = analyze(evidence_of(items)).doubts
+  expect doubts.filter(doubt => doubt.item < 3).map(doubt => (doubt.item, doubt.reason))
+    == [(2, :uncertain)]
+  expect doubts.map(doubt => doubt.estimate.confidence).is_sorted()
+}
+
+test "a sure estimate is doubted if it goes against the majority" {
+  var items: List<Item> = [judged([fine, fine, hate])]
+  for _ in 0..40 {
+    items.push(Item {
+      ..judged([fine, fine, hate]),
+      expert: Opinion { judge: "eve", category: hate },
+    })
+
+    items.push(judged([fine, fine, fine]))
+  }
+
+  doubts = analyze(evidence_of(items)).doubts
+  expect doubts.map(doubt => (doubt.item, doubt.estimate.best, doubt.reason))
+    == [(0, 1, :contested)]
+}

@@ -1,0 +1,46 @@
+// Made-up teams, for tests of the analysis.
+import random
+import ./decision { ItemNumber }
+import ./evidence { Evidence, Item, Opinion }
+import ./policy { Category, Policy }
+
+pub const fine: Category = 0
+pub const hate: Category = 1
+pub const insult: Category = 2
+pub const spam: Category = 3
+
+pub fn evidence_of(items: [Item]) -> Evidence {
+  Evidence {
+    policy: Policy { categories: ["fine", "hate", "insult", "spam"] },
+    items: Map.of_pairs(List.filled_by(items.size, i => (ItemNumber(i), items[i]))),
+  }
+}
+
+// Reviewer ri chose `choices[i]`.
+pub fn judged(choices: [Category]) -> Item {
+  Item {
+    verdicts: List.filled_by(choices.size, i => Opinion { judge: "r{i}", category: choices[i] }),
+  }
+}
+
+// Returns items that three of the reviewers each judged. Everyone makes a random slip on 3% of
+// them. Apart from that, reviewer ri chooses `choose(i, truth, roll)`, where roll is from 0 to 1.
+pub fn simulated(
+  seed: Int,
+  reviewer_count: Size,
+  item_count: Size,
+  choose: fn(Int, Category, F64) -> Category,
+) -> List<Item> {
+  var rng = random.new(seed), reviewers = List.filled_by(reviewer_count, i => i)
+  List.filled_by(item_count, _ => {
+    truth: Category = rng.below(4)
+    rng.shuffle(edit reviewers)
+    verdicts = reviewers[..3].map(i => {
+      slip: Category = (truth + 1 + rng.below(3)) % 4
+      category = if rng.float() < 0.03 { slip } else { choose(i, truth, rng.float()) }
+      Opinion { judge: "r{i}", category }
+    })
+
+    Item { verdicts }
+  })
+}
