@@ -14,7 +14,7 @@ pub type DoubtReason = uncertain | contested
 pub data Doubt { item: ItemNumber, estimate: Estimate, reason: DoubtReason }
 
 pub type Analysis {
-  pub readonly evidence: Evidence,
+  pub readonly evidence: Frozen<Evidence>,
   estimates: Map<ItemNumber, Estimate>,
   pub readonly doubts: List<Doubt>,  // the least certain first
   pub readonly rounds: Int,
@@ -25,7 +25,7 @@ pub type Analysis {
     @evidence.items.get(doubt.item) is some(item) and item.expert is none
   }
 
-pub fn analyze(take evidence: Evidence) -> Analysis {
+pub fn analyze(take evidence: Frozen<Evidence>) -> Analysis {
   claim identical(result.evidence, old evidence)
 
   var sample = Sample {}

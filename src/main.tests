@@ -110,6 +110,37 @@ test "an item shows its expert answer and its latest verdicts, under one policy 
   })
 }
 
+// Sends a verdict under v1 for each line of the form "item reviewer category".
+fn send_verdicts(lines: [Str]) {
+  for line in lines {
+    expect send("tool", "VERDICT v1 {line} 2020-01-01T09:00:00Z") == "OK"
+  }
+}
+
+test "leads read the doubtful items, until an expert or a correction settles them" {
+  with_server(() => {
+    expect send("lead", "POLICY v1 fine hate spam\nDOUBTS v1") == "OK\nOK 0"
+    send_verdicts(["1 ann spam", "1 bob spam", "2 ann fine", "2 bob hate"])
+    send_verdicts(["3 cy fine", "3 di spam", "4 ann hate"])
+
+    first = "item=3 reason=uncertain answer=spam confidence=59.6% runner_up=fine"
+    second = "item=2 reason=uncertain answer=fine confidence=63.9% runner_up=hate"
+    expect send("lead", "DOUBTS v1") == "OK 2\n{first}\n{second}"
+    expect send("lead", "DOUBTS v1 1") == "OK 1\n{first}"
+    expect send("lead", "DOUBTS v1 5 1") == "OK 1\n{second}"
+    expect send("lead", "DOUBTS v1 5 9") == "OK 0"
+    expect send("lead", "ITEM v1 1")
+      .starts_with("OK 3\nanswer=spam basis=estimate confidence=98.4% runner_up=fine\n")
+    expect send("lead", "ITEM v1 4") == "OK 2\nanswer=hate basis=unchecked\nreviewer=ann chose=hate"
+    expect send("lead", "SUMMARY v1")
+      == "OK 1\nitems=4 shared=3 verdicts=7 expert_answers=0 doubts=2 rounds=10 settled=yes"
+
+    expect send("tool", "EXPERT v1 2 eve spam 2020-01-01T10:00:00Z") == "OK"
+    expect send("tool", "VERDICT v1 3 cy spam 2020-01-01T10:00:00Z") == "OK"
+    expect send("lead", "DOUBTS v1") == "OK 0"
+  })
+}
+
 test "a stream gets a reply for each line, in order, and a bad line doesn't spoil the rest" {
   with_server(() => {
     stream = """

@@ -15,7 +15,10 @@ pub type Request =
   | report(version: Name, report: Report)
 
 // What a team lead can ask about one policy version.
-pub type Report = item(ItemNumber)
+pub type Report = summary | item(ItemNumber) | doubts(Page)
+
+pub type PageSize = Int where 1 <= it <= 10_000
+pub data Page { count: PageSize = 100, skip: Size = 0 }
 
 // Parses a connection's first line, and returns the role and the token that it gives.
 pub fn parse_sign_in(line: [u8]) -> (Role, Text) fails Refusal {
@@ -40,6 +43,11 @@ pub fn parse(line: [u8]) -> Request fails Refusal {
       [] = arguments else fail Refusal.bad_arguments
       :list_policies
     }
+    "SUMMARY" => :report(parse_only_name(arguments), :summary)
+    "DOUBTS" => {
+      [version, ..] = arguments else fail Refusal.bad_arguments
+      :report(parse_name(version), :doubts(parse_page(arguments[1..])))
+    }
     "ITEM" => {
       [version, item] = arguments else fail Refusal.bad_arguments
       :report(parse_name(version), :item(parse_item(item)))
@@ -58,6 +66,27 @@ fn parse_decision(kind: Kind, arguments: [Str]) -> Decision {
     category: parse_name(category),
     at: time.parse(at) else fail Refusal.bad_time,
   }
+}
+
+fn parse_page(arguments: [Str]) -> Page {
+  match arguments {
+    [] => Page {}
+    [count] => Page { count: parse_page_size(count) else fail Refusal.bad_page }
+    [count, skip] => Page {
+      count: parse_page_size(count) else fail Refusal.bad_page,
+      skip: parse_size(skip) else fail Refusal.bad_page,
+    }
+    else => fail Refusal.bad_arguments
+  }
+}
+
+fn parse_page_size(word: Str) -> PageSize? { PageSize.of(try parse_size(word)) }
+
+fn parse_size(word: Str) -> Size? { Size.of(try word.parse_digits(10)) }
+
+fn parse_only_name(arguments: [Str]) -> Name {
+  [name] = arguments else fail Refusal.bad_arguments
+  parse_name(name)
 }
 
 fn parse_item(word: Str) -> ItemNumber { word.to_u64() else fail Refusal.bad_item }

@@ -30,3 +30,12 @@ test "a verdict has an item, a reviewer, a category and a time in any zone" {
   expect parse("VERDICT v1 {each("-1", "x", "18446744073709551616")} a b c") fails :bad_item
   expect parse("VERDICT v1 7 ann spam {each("1700000000", "2020-02-30T00:00:00Z")}") fails :bad_time
 }
+
+test "doubts come in pages" {
+  expect parse("DOUBTS v1") == :report("v1", :doubts(Page { count: 100, skip: 0 }))
+  expect parse("DOUBTS v1 10000 5") == :report("v1", :doubts(Page { count: 10_000, skip: 5 }))
+  expect parse(
+    "DOUBTS v1 {each("0", "10001", "x", "5 -1", "5 99999999999999999999")}"
+  ) fails :bad_page
+  expect parse(each("DOUBTS", "DOUBTS v1 1 2 3", "SUMMARY", "SUMMARY v1 v2")) fails :bad_arguments
+}

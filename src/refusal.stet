@@ -10,11 +10,13 @@ pub table Refusal | closes: Bool | explanation: Str {
   bad_name        | false        | "a name is 1 to 64 letters, digits or any of - _ . @ +"
   bad_categories  | false        | "a policy version has 2 to 64 different categories"
   bad_item        | false        | "an item's number is from 0 to 18446744073709551615"
+  bad_page        | false        | "a page has a count from 1 to 10000, and may skip 0 or more"
   bad_time        | false        | "a time is written like 2027-01-08T09:30:00Z"
   future_time     | false        | "that time is over a minute ahead of the server's clock"
   no_policy       | false        | "that policy version hasn't been declared"
   no_category     | false        | "that policy version has no such category"
   no_item         | false        | "nobody has judged that item under that policy version"
   policy_exists   | false        | "that policy version already has other categories"
+  busy            | false        | "the server is too busy, so try again later"
   full            | false        | "the server has no room for that"
 }

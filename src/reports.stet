@@ -1,7 +1,8 @@
 // The text of the replies that team leads read.
+import ./analysis { Analysis }
+import ./dawid_skene { Estimate }
 import ./decision { ItemNumber }
-import ./evidence { Evidence }
-import ./protocol { Report }
+import ./protocol { Page, Report }
 import ./refusal { Refusal }
 import ./state { State }
 
@@ -16,19 +17,37 @@ pub fn policies(state: State) -> Text {
   listing(state.policies.all().map(row => "{row.key()} {row.value().categories.join(" ")}"))
 }
 
-pub fn write(evidence: Evidence, report: Report) -> Text {
+pub fn write(analysis: Analysis, report: Report) -> Text {
   listing(match report {
-    :item(number) => item_lines(evidence, number)
+    :summary => [summary_line(analysis)]
+    :item(number) => item_lines(analysis, number)
+    :doubts(page) => doubt_lines(analysis, page)
   })
 }
 
-fn item_lines(evidence: Evidence, number: ItemNumber) -> List<Text> {
-  item = evidence.items.get(number) else fail Refusal.no_item
-  categories = evidence.policy.categories
-  var lines = List<Text>()
-  if item.expert is some(expert) {
-    lines.push("answer={categories[expert.category]} basis=expert expert={expert.judge}")
-  }
+fn summary_line(analysis: Analysis) -> Text {
+  items = analysis.evidence.items
+  var verdict_count = 0
+  for _, item in items { verdict_count += item.verdicts.size }
+  answer_count = items.count((_, item) => item.expert is not none)
+
+  "items={items.size} shared={analysis.shared_item_count()} verdicts={verdict_count}"
+    + " expert_answers={answer_count} doubts={analysis.doubts.size}"
+    + " rounds={analysis.rounds} settled={if analysis.has_settled { "yes" } else { "no" }}"
+}
+
+fn item_lines(analysis: Analysis, number: ItemNumber) -> List<Text> {
+  item = analysis.evidence.items.get(number) else fail Refusal.no_item
+  answer = analysis.answer(number) else panic("every known item has an answer")
+  categories = analysis.evidence.policy.categories
+  var lines: List<Text> = [
+    match answer {
+      :expert(expert) => "answer={categories[expert.category]} basis=expert expert={expert.judge}"
+      :estimated(estimate) =>
+        "answer={categories[estimate.best]} basis=estimate {odds(analysis, estimate)}"
+      :unchecked(verdict) => "answer={categories[verdict.category]} basis=unchecked"
+    },
+  ]
 
   for verdict in item.verdicts {
     lines.push("reviewer={verdict.judge} chose={categories[verdict.category]}")
@@ -36,3 +55,18 @@ fn item_lines(evidence: Evidence, number: ItemNumber) -> List<Text> {
 
   lines
 }
+
+fn doubt_lines(analysis: Analysis, page: Page) -> List<Text> {
+  if page.skip >= analysis.doubts.size { return [] }
+  analysis.doubts[page.skip..].first_items(page.count).map(doubt => {
+    answer = analysis.evidence.policy.categories[doubt.estimate.best]
+    "item={doubt.item} reason={doubt.reason.name} answer={answer} {odds(analysis, doubt.estimate)}"
+  })
+}
+
+fn odds(analysis: Analysis, estimate: Estimate) -> Text {
+  runner_up = analysis.evidence.policy.categories[estimate.runner_up]
+  "confidence={percent(estimate.confidence)} runner_up={runner_up}"
+}
+
+fn percent(fraction: F64) -> Text { "{(100.0 * fraction).to_fixed(1)}%" }

@@ -5,8 +5,8 @@ import net
 import server/listener
 import server/rules
 import ./access { Role, Tokens }
+import ./analyst
 import ./decision { Decision, Receipt }
-import ./evidence
 import ./protocol { Request }
 import ./refusal { Refusal }
 import ./reports
@@ -33,6 +33,7 @@ pub fn handle_connection(edit connection: listener.Connection, tokens: Tokens) {
       match e {
         Refusal(reason) if reason.closes => return connection.send("{refused(reason)}\n")
         Refusal(reason) => refused(reason)
+        listener.EndReason(reason) => fail reason
         error.Error(failure) => {
           Log.line("can't save a change: {failure}")
           return connection.send("ERR down nothing from here on is confirmed, so send it again\n")
@@ -65,7 +66,10 @@ fn respond(edit connection: listener.Connection, role: Role, request: Request) -
     }
     :decide(decision) => record_all(read_batch(edit connection, decision))
     :list_policies => reports.policies(database.state())
-    :report(version, report) => reports.write(evidence.gather(database.state(), version), report)
+    :report(version, report) => {
+      connection.flush()  // Earlier replies shouldn't wait for a long analysis.
+      reports.write(analyst.current_analysis(version), report)
+    }
   }
 }
 

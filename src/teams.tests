@@ -9,11 +9,11 @@ pub const hate: Category = 1
 pub const insult: Category = 2
 pub const spam: Category = 3
 
-pub fn evidence_of(items: [Item]) -> Evidence {
-  Evidence {
+pub fn evidence_of(items: [Item]) -> Frozen<Evidence> {
+  Frozen.of(Evidence {
     policy: Policy { categories: ["fine", "hate", "insult", "spam"] },
     items: Map.of_pairs(List.filled_by(items.size, i => (ItemNumber(i), items[i]))),
-  }
+  })
 }
 
 // Reviewer ri chose `choices[i]`.
