@@ -11,6 +11,7 @@ import tasks
 import server/listener
 import server/saved_state
 import ./access { Tokens }
+import ./analyst { Analyses }
 import ./state { database }
 import ./talk
 
@@ -36,7 +37,7 @@ fn main() {
   system.private_file_modes()  // so that this machine's other users can't read what it saves
   options = cli.read<Options>("verdicts")
   tokens = Tokens.from_env()
-  with saved_state.Store = database.open() {
+  with saved_state.Store = database.open(), Analyses = analyst.Cache() {
     database.upkeep().run(() => serve(options.listen, tokens))
   }
 }

@@ -141,6 +141,32 @@ test "leads read the doubtful items, until an expert or a correction settles the
   })
 }
 
+test "each lead sees their own expert answer at once, while others write and read too" {
+  with_server(() => {
+    expect send("lead", "POLICY v1 fine spam") == "OK"
+    for i in 0..3 { sign_in_lead("lead-{i}") }
+    replies = simulate(only: [], () => tasks.map_index(3, i => {
+      send("lead-{i}", "DOUBTS v1\nEXPERT v1 {i} eve spam 2020-01-01T09:00:00Z\nITEM v1 {i}")
+    }))
+
+    expect replies.all(reply => reply == "OK 0\nOK\nOK 1\nanswer=spam basis=expert expert=eve")
+  })
+}
+
+test "versions with equally many decisions don't share an analysis" {
+  with_server(() => {
+    for i in 0..6 {
+      expect send("lead", "POLICY v{i} a c{i}\nVERDICT v{i} 7 ann c{i} 2020-01-01T09:00:00Z")
+        == "OK\nOK"
+    }
+
+    for i in [0, 1, 0, 2, 3, 4, 5, 0, 1] {
+      expect send("lead", "ITEM v{i} 7")
+        == "OK 2\nanswer=c{i} basis=unchecked\nreviewer=ann chose=c{i}"
+    }
+  })
+}
+
 test "a stream gets a reply for each line, in order, and a bad line doesn't spoil the rest" {
   with_server(() => {
     stream = """

@@ -27,6 +27,7 @@ pub type State {
   pub readonly reviewers: store.Table<(Name, Name), Reviewer> = store.Table(),
   pub readonly verdicts: store.Table<(Name, ItemNumber, Name), Verdict> = store.Table(),
   pub readonly answers: store.Table<(Name, ItemNumber), ExpertAnswer> = store.Table(),
+  revisions: store.Table<Name, Int> = store.Table(),
 }
 
 pub State is store.Tables
@@ -71,6 +72,12 @@ pub fn State.declare(edit self, version: Name, policy: Policy) fails Refusal {
 
 pub fn State.policy(self, version: Name) -> Policy fails Refusal {
   @policies.get(version) else fail Refusal.no_policy
+}
+
+// How many decisions have been recorded under a version, including those that were later replaced.
+pub fn State.revision(self, version: Name) -> Int fails Refusal {
+  if not @policies.has(version) { fail Refusal.no_policy }
+  @revisions.get(version) else 0
 }
 
 // A decision that's refused changes nothing, so the rest of its batch still counts.
@@ -136,16 +143,25 @@ pub fn State.record(edit self, decision: Decision, now: Moment) -> Receipt fails
   claim if decision.kind is :verdict { identical(@answers, old @answers) }
   claim if decision.kind is :expert_answer { identical(@verdicts, old @verdicts) }
 
+  // Any change makes the version's earlier analyses out of date.
+  claim if succeeds and result is not :outdated {
+    @revisions.row(decision.version) == (old @revisions.row(decision.version) else 0) + 1
+  }
+
   // No decision is dated so far ahead that it can't be corrected.
   claim if succeeds { decision.at <= now + 1m }
 
   policy = @policy(decision.version)
   category = policy.category_named(decision.category) else fail Refusal.no_category
   if decision.at > now + max_clock_skew { fail Refusal.future_time }
-  match decision.kind {
+  revision = @revision(decision.version)
+  receipt = match decision.kind {
     :verdict => @record_verdict(decision, category)
     :expert_answer => @record_answer(decision, category)
   }
+
+  if receipt is :recorded { @revisions.put(decision.version, revision + 1) }
+  receipt
 }
 
 // Whether `category` is the one that the decision names.
