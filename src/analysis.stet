@@ -1,4 +1,5 @@
 // Weighs the evidence for one policy version, to find each item's answer and the doubtful ones.
+import ./confusions { Confusion }
 import ./dawid_skene { Case, Estimate, Vote }
 import ./decision { ItemNumber }
 import ./evidence { Evidence, Item, Opinion }
@@ -17,6 +18,7 @@ pub type Analysis {
   pub readonly evidence: Frozen<Evidence>,
   estimates: Map<ItemNumber, Estimate>,
   pub readonly doubts: List<Doubt>,  // the least certain first
+  pub readonly confusions: List<Confusion>,
   pub readonly rounds: Int,
   pub readonly has_settled: Bool,
 }
@@ -37,8 +39,14 @@ pub fn analyze(take evidence: Frozen<Evidence>) -> Analysis {
   var estimates = Map<ItemNumber, Estimate>()
   for i, number in sample.numbers { estimates[number] = fit.estimates[i] }
 
-  doubts = find_doubts(evidence, estimates)
-  Analysis { evidence, estimates, doubts, rounds: fit.rounds, has_settled: fit.has_settled }
+  Analysis {
+    doubts: find_doubts(evidence, estimates),
+    confusions: confusions.find(evidence, fit.counts, sample.reviewers.size),
+    evidence,
+    estimates,
+    rounds: fit.rounds,
+    has_settled: fit.has_settled,
+  }
 }
 
 pub fn Analysis.shared_item_count(self) -> Size { @estimates.size }

@@ -71,6 +71,13 @@ pub fn Counts.votes(self, reviewer: Size, truth: Size, chosen: Size) -> F64 {
   @grid.cells[@grid.start_of(Vote { reviewer, category: chosen }) + truth]
 }
 
+// How many items of the category `truth` the reviewer is expected to have judged.
+pub fn Counts.seen(self, reviewer: Size, truth: Size) -> F64 {
+  var total = 0.0
+  for chosen in 0..@grid.by_truth.size { total += @votes(reviewer, truth, chosen) }
+  total
+}
+
 // A vote's cells are side by side, one for each right answer, since the hot loops go along them.
 fn Grid.start_of(self, vote: Vote) -> Int {
   (vote.reviewer * @by_truth.size + vote.category) * @by_truth.size

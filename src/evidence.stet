@@ -29,6 +29,11 @@ pub fn Item.votes_for(self, category: Size) -> Size {
   @verdicts.count(verdict => verdict.category == category)
 }
 
+// The votes for a category, with an expert's answer as one more.
+pub fn Item.backing(self, category: Size) -> Int {
+  @votes_for(category) + Int(@expert is some(expert) and expert.category == category)
+}
+
 pub fn gather(state: State, version: Name) -> Evidence {
   // Every verdict and expert answer here is the one that's stored under this policy version.
   claim if succeeds {

@@ -141,6 +141,30 @@ test "leads read the doubtful items, until an expert or a correction settles the
   })
 }
 
+// Eve answers 20 insults and 20 spam posts. Each of three reviewers calls a different five of the
+// insults hate. Cy also passes eight of the spam posts as fine, and Bob passes one.
+fn send_audit() {
+  expect send("lead", "POLICY v1 fine hate insult spam") == "OK"
+  for item in 0..40 {
+    truth = if item < 20 { "insult" } else { "spam" }
+    var stream = "EXPERT v1 {item} eve {truth} 2020-01-01T09:00:00Z"
+    for i, name in ["ann", "bob", "cy"] {
+      is_lax = (name == "cy" and 20 <= item < 28) or (name == "bob" and item == 39)
+      choice = if item / 5 == i { "hate" } else if is_lax { "fine" } else { truth }
+      stream.add("\nVERDICT v1 {item} {name} {choice} 2020-01-01T09:00:00Z")
+    }
+
+    expect send("tool", stream) == "OK\nOK\nOK\nOK"
+  }
+}
+
+test "leads read the pair that confuses everyone, and not one reviewer's habit" {
+  with_server(() => {
+    send_audit()
+    expect send("lead", "PAIRS v1") == "OK 1\nright=insult chose=hate typical=25.0% reviewers=3/3"
+  })
+}
+
 test "each lead sees their own expert answer at once, while others write and read too" {
   with_server(() => {
     expect send("lead", "POLICY v1 fine spam") == "OK"

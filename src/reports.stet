@@ -1,5 +1,6 @@
 // The text of the replies that team leads read.
 import ./analysis { Analysis }
+import ./confusions { Confusion, Mixup }
 import ./dawid_skene { Estimate }
 import ./decision { ItemNumber }
 import ./protocol { Page, Report }
@@ -22,6 +23,7 @@ pub fn write(analysis: Analysis, report: Report) -> Text {
     :summary => [summary_line(analysis)]
     :item(number) => item_lines(analysis, number)
     :doubts(page) => doubt_lines(analysis, page)
+    :pairs => analysis.confusions.map(confusion => confusion_line(analysis, confusion))
   })
 }
 
@@ -62,6 +64,17 @@ fn doubt_lines(analysis: Analysis, page: Page) -> List<Text> {
     answer = analysis.evidence.policy.categories[doubt.estimate.best]
     "item={doubt.item} reason={doubt.reason.name} answer={answer} {odds(analysis, doubt.estimate)}"
   })
+}
+
+fn confusion_line(analysis: Analysis, confusion: Confusion) -> Text {
+  team = confusion.team
+  "{mixup_fields(analysis, confusion.mixup)} typical={percent(team.typical_rate)}"
+    + " reviewers={team.prone}/{team.compared}"
+}
+
+fn mixup_fields(analysis: Analysis, mixup: Mixup) -> Text {
+  categories = analysis.evidence.policy.categories
+  "right={categories[mixup.truth]} chose={categories[mixup.chosen]}"
 }
 
 fn odds(analysis: Analysis, estimate: Estimate) -> Text {

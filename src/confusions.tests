@@ -1,0 +1,90 @@
+import ./analysis
+import ./evidence { Item, Opinion }
+import ./policy { Category }
+import ./teams { evidence_of, fine, hate, insult, judged, simulated }
+
+fn confused(items: [Item]) -> List<(Size, Size)> {
+  found = analysis.analyze(evidence_of(items)).confusions
+  found.map(confusion => (confusion.mixup.truth, confusion.mixup.chosen)).sorted()
+}
+
+// Calls this share of the insults hate.
+fn harsh(truth: Category, roll: F64, share: F64) -> Category {
+  if truth == insult and roll < share { hate } else { truth }
+}
+
+test "random slips confuse nobody" {
+  expect confused(simulated(each(0..10), 6, each(30, 100, 1_000), (_, truth, _) => truth)) == []
+}
+
+test "a pair that everyone mixes up is found, in the direction that they do" {
+  items = simulated(each(0..5), each(3, 8, 40), 2_000, (_, truth, roll) => harsh(truth, roll, 0.3))
+  found = analysis.analyze(evidence_of(items)).confusions
+  expect found.map(confusion => confusion.mixup) == [Mixup { truth: insult, chosen: hate }]
+  expect 0.2 < found[0].team.typical_rate < 0.4
+}
+
+test "a pair that's mixed up both ways is found both ways" {
+  items = simulated(each(0..5), 8, 2_000, (_, truth, roll) => {
+    if truth == hate and roll < 0.25 { insult } else { harsh(truth, roll, 0.25) }
+  })
+
+  expect confused(items) == [(1, 2), (2, 1)]
+}
+
+test "a minority's habit isn't the team's, however strong it is" {
+  (reviewer_count, harsh_count) = each((3, 1), (8, 1), (8, 3))
+  share = each(0.5, 1.0)
+  items = simulated(each(0..3), reviewer_count, 2_000, (i, truth, roll) => {
+    if i < harsh_count { harsh(truth, roll, share) } else { truth }
+  })
+
+  expect confused(items) == []
+}
+
+test "one erratic reviewer who gives every second opinion doesn't make a pair look unclear" {
+  items = List.filled_by(8_000, i => {
+    truth = if i % 2 == 0 { hate } else { insult }
+    second = if i % 3 == 0 { hate } else { truth }
+    first = Opinion { judge: "r{i % 5}", category: truth }
+    Item { verdicts: [first, Opinion { judge: "hub", category: second }] }
+  })
+
+  expect confused(items) == []
+}
+
+test "experts can show a mixup that the reviewers all agree on" {
+  overruled = Item { ..judged([fine, fine]), expert: Opinion { judge: "eve", category: hate } }
+  expect confused(List.filled(4, overruled)) == []
+  expect confused(List.filled(5, overruled)) == [(1, 0)]
+}
+
+test "the typical rate is the median of the reviewers who have seen enough" {
+  tallies: List<Tally> = [
+    Tally { made: 900, seen: 1_000 },
+    Tally { made: 4, seen: 4 },
+    Tally { made: 1, seen: 10 },
+    Tally { made: 1, seen: 11 },
+  ]
+
+  expect team_record(tallies) == TeamRecord { compared: 3, prone: 2, typical_rate: 0.1 }
+}
+
+type Choice = Int where 0 <= it < 3
+
+test "the splits are those left when any one reviewer is taken out" (
+  drawn: [([Choice; 3], Choice?)],
+) {
+  items = drawn.map(((choices, known)) => Item {
+    ..judged(choices.map(choice => Category(choice))),
+    expert: known.map(category => Opinion { judge: "eve", category }),
+  })
+
+  left = ["r0", "r1", "r2"].map(absent => items.count(item => {
+    var chosen = item.verdicts.filter(it => it.judge != absent).map(it => it.category)
+    if item.expert is some(expert) { chosen.push(expert.category) }
+    chosen.has(0) and chosen.has(1)
+  }))
+
+  expect splits_without_any_one(evidence_of(items), Mixup { truth: 0, chosen: 1 }) == left.min()
+}
