@@ -1,5 +1,5 @@
 // Weighs the evidence for one policy version, to find each item's answer and the doubtful ones.
-import ./confusions { Confusion }
+import ./confusions { Cause, Findings, Mixup }
 import ./dawid_skene { Case, Estimate, Vote }
 import ./decision { ItemNumber }
 import ./evidence { Evidence, Item, Opinion }
@@ -18,7 +18,7 @@ pub type Analysis {
   pub readonly evidence: Frozen<Evidence>,
   estimates: Map<ItemNumber, Estimate>,
   pub readonly doubts: List<Doubt>,  // the least certain first
-  pub readonly confusions: List<Confusion>,
+  pub readonly findings: Findings,
   pub readonly rounds: Int,
   pub readonly has_settled: Bool,
 }
@@ -41,7 +41,7 @@ pub fn analyze(take evidence: Frozen<Evidence>) -> Analysis {
 
   Analysis {
     doubts: find_doubts(evidence, estimates),
-    confusions: confusions.find(evidence, fit.counts, sample.reviewers.size),
+    findings: confusions.study(evidence, fit.counts, sample.reviewers.keys()),
     evidence,
     estimates,
     rounds: fit.rounds,
@@ -62,6 +62,17 @@ pub fn Analysis.answer(self, number: ItemNumber) -> Answer? {
   if item.expert is some(expert) { return :expert(expert) }
   if @estimates.get(number) is some(estimate) { return :estimated(estimate) }
   :unchecked(item.verdicts.first() else panic("an item has a verdict or an expert answer"))
+}
+
+// Explains a verdict on an item. Returns none if it matches the answer, or if the item isn't
+// shared.
+pub fn Analysis.cause_of_dissent(self, number: ItemNumber, verdict: Opinion) -> Cause? {
+  estimate = try @estimates.get(number)  // Where an expert has answered, this is their answer.
+  if verdict.category == estimate.best { return none }
+  cause = @findings.cause(verdict.judge, Mixup { truth: estimate.best, chosen: verdict.category })
+
+  // If the answer is uncertain, the dissenter may well be right.
+  if estimate.confidence < sure_enough and cause is not :guidance { :open } else { cause }
 }
 
 // All that the estimator is shown. It numbers the reviewers in the order that they're met.

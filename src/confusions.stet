@@ -27,26 +27,91 @@ pub data TeamRecord { compared: Size, prone: Size, typical_rate: F64 }
 // A mixup that needs clearer guidance.
 pub data Confusion { mixup: Mixup, team: TeamRecord }
 
-// Returns the most frequent first.
-pub fn find(evidence: Evidence, counts: Counts, reviewer_count: Size) -> List<Confusion> {
+// Why a reviewer makes a mixup.
+pub type Cause =
+  | habit     // They make it far more often than their colleagues do.
+  | guidance  // It confuses the whole team.
+  | open      // It happens often, but the evidence can't say whose fault that is.
+  | slip      // It's occasional.
+
+pub data Tendency { mixup: Mixup, tally: Tally, typical_rate: F64, cause: Cause }
+
+// The tendencies are the mixups that the reviewer has made at least once.
+pub data Rating { rated: Size, accuracy: F64, tendencies: List<Tendency> = [] }
+
+// The confusions, and each rating's tendencies, have the most frequent first.
+pub data Findings { confusions: List<Confusion>, ratings: Map<Name, Rating> }
+
+// `reviewers` has the names of those in `counts`, in order.
+pub fn study(evidence: Evidence, counts: Counts, reviewers: [Name]) -> Findings {
   category_count = evidence.policy.categories.size
+  var ratings = List.filled_by(reviewers.size, reviewer => rate(counts, reviewer, category_count))
   var confusions = List<Confusion>()
   for truth in 0..category_count {
-    seen = List.filled_by(reviewer_count, reviewer => whole(counts.seen(reviewer, truth)))
+    seen = List.filled_by(reviewers.size, reviewer => whole(counts.seen(reviewer, truth)))
     for chosen in 0..category_count {
       if chosen == truth { continue }
       mixup = Mixup { truth, chosen }
-      tallies = List.filled_by(reviewer_count, reviewer => {
+      tallies = List.filled_by(reviewers.size, reviewer => {
         Tally { made: whole(counts.votes(reviewer, truth, chosen)), seen: seen[reviewer] }
       })
 
       team = team_record(tallies)
-      if confuses_team(evidence, mixup, team) { confusions.push(Confusion { mixup, team }) }
+      is_team_wide = confuses_team(evidence, mixup, team)
+      if is_team_wide { confusions.push(Confusion { mixup, team }) }
+      for reviewer, tally in tallies {
+        if tally.made == 0 { continue }
+        cause = cause_of(tally, team.typical_rate, is_team_wide)
+        tendency = Tendency { mixup, tally, typical_rate: team.typical_rate, cause }
+        ratings[reviewer].tendencies.push(tendency)
+      }
     }
   }
 
   confusions.sort_by(confusion => -confusion.team.typical_rate)
-  confusions
+  var by_name = Map<Name, Rating>()
+  for reviewer, name in reviewers {
+    var rating = copy ratings[reviewer]
+    rating.tendencies.sort_by(tendency => -tendency.tally.made)
+    by_name[name] = rating
+  }
+
+  Findings { confusions, ratings: by_name }
+}
+
+// Why the reviewer would make this mixup.
+pub fn Findings.cause(self, reviewer: Name, mixup: Mixup) -> Cause {
+  rating = @ratings.get(reviewer) else panic("everyone who judged a shared item is rated")
+  if rating.tendencies.first_where(it => it.mixup == mixup) is some(tendency) {
+    return tendency.cause
+  }
+
+  if @confusions.any(confusion => confusion.mixup == mixup) { :guidance } else { :slip }
+}
+
+fn rate(counts: Counts, reviewer: Size, category_count: Size) -> Rating {
+  var seen = 0.0, right = 0.0
+  for truth in 0..category_count {
+    seen += counts.seen(reviewer, truth)
+    right += counts.votes(reviewer, truth, truth)
+  }
+
+  Rating { rated: whole(seen), accuracy: right / seen }
+}
+
+fn cause_of(tally: Tally, typical_rate: F64, is_team_wide: Bool) -> Cause {
+  // Nobody is said to have a habit for a few mistakes, or for a rare one.
+  claim if result is :habit { tally.made >= 5 and 10 * tally.made >= tally.seen }
+
+  // What confuses the whole team is never put down to a slip, and nothing else to the guidance.
+  claim if is_team_wide { result is :habit | :guidance } else { result is not :guidance }
+
+  is_frequent = tally.is_prone() and tally.made >= min_items
+  expected = typical_rate * F64(tally.seen)
+  stands_out = F64(tally.made) >= max(2.0 * expected, expected + F64(min_items))
+  if is_frequent and stands_out { return :habit }
+  if is_team_wide { return :guidance }
+  if is_frequent { :open } else { :slip }
 }
 
 fn whole(count: F64) -> Size {

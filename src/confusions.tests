@@ -4,7 +4,7 @@ import ./policy { Category }
 import ./teams { evidence_of, fine, hate, insult, judged, simulated }
 
 fn confused(items: [Item]) -> List<(Size, Size)> {
-  found = analysis.analyze(evidence_of(items)).confusions
+  found = analysis.analyze(evidence_of(items)).findings.confusions
   found.map(confusion => (confusion.mixup.truth, confusion.mixup.chosen)).sorted()
 }
 
@@ -19,7 +19,7 @@ test "random slips confuse nobody" {
 
 test "a pair that everyone mixes up is found, in the direction that they do" {
   items = simulated(each(0..5), each(3, 8, 40), 2_000, (_, truth, roll) => harsh(truth, roll, 0.3))
-  found = analysis.analyze(evidence_of(items)).confusions
+  found = analysis.analyze(evidence_of(items)).findings.confusions
   expect found.map(confusion => confusion.mixup) == [Mixup { truth: insult, chosen: hate }]
   expect 0.2 < found[0].team.typical_rate < 0.4
 }
@@ -30,6 +30,46 @@ test "a pair that's mixed up both ways is found both ways" {
   })
 
   expect confused(items) == [(1, 2), (2, 1)]
+}
+
+// Returns each reviewer who has a habit, with the habit.
+fn habits(items: [Item]) -> List<(Name, Size, Size)> {
+  var found = List<(Name, Size, Size)>()
+  for name, rating in analysis.analyze(evidence_of(items)).findings.ratings {
+    for tendency in rating.tendencies {
+      if tendency.cause is :habit {
+        found.push((name, tendency.mixup.truth, tendency.mixup.chosen))
+      }
+    }
+  }
+
+  found.sorted()
+}
+
+test "one reviewer's habit is put down to them alone" {
+  items = simulated(each(0..5), 8, 2_000, (i, truth, roll) => {
+    if i == 4 { harsh(truth, roll, 0.4) } else { truth }
+  })
+
+  expect habits(items) == [("r4", 2, 1)]
+}
+
+test "on a pair that confuses everyone, only someone who's far worse has a habit" {
+  items = simulated(each(0..5), 8, 4_000, (i, truth, roll) => {
+    harsh(truth, roll, if i == 4 { 0.8 } else { 0.2 })
+  })
+
+  expect confused(items) == [(2, 1)] and habits(items) == [("r4", 2, 1)]
+}
+
+test "a habit takes twice the typical rate, and five more items than that rate would give" {
+  expect cause_of(Tally { made: 50, seen: 100 }, 0.25, true) == :habit
+  expect cause_of(Tally { made: 49, seen: 100 }, 0.25, true) == :guidance
+  expect cause_of(Tally { made: 49, seen: 100 }, 0.25, false) == :open
+  expect cause_of(Tally { made: 7, seen: 8 }, 0.25, false) == :habit
+  expect cause_of(Tally { made: 6, seen: 8 }, 0.25, false) == :open
+  expect cause_of(Tally { made: 4, seen: 5 }, 0.0, false) == :slip
+  expect cause_of(Tally { made: 9, seen: 100 }, 0.0, false) == :slip
 }
 
 test "a minority's habit isn't the team's, however strong it is" {
@@ -51,6 +91,7 @@ test "one erratic reviewer who gives every second opinion doesn't make a pair lo
   })
 
   expect confused(items) == []
+  expect habits(items).all(((name, _, _)) => name == "hub")
 }
 
 test "experts can show a mixup that the reviewers all agree on" {

@@ -103,8 +103,8 @@ test "an item shows its expert answer and its latest verdicts, under one policy 
     expect send("lead", "ITEM v1 7") == """
       OK 3
       answer=spam basis=expert expert=eve
-      reviewer=ann chose=fine
-      reviewer=bob chose=fine
+      reviewer=ann chose=fine cause=slip
+      reviewer=bob chose=fine cause=slip
       """
     expect send("lead", "ITEM v1 8\nITEM v2 7") == "ERR no_item\nERR no_policy"
   })
@@ -131,6 +131,7 @@ test "leads read the doubtful items, until an expert or a correction settles the
     expect send("lead", "DOUBTS v1 5 9") == "OK 0"
     expect send("lead", "ITEM v1 1")
       .starts_with("OK 3\nanswer=spam basis=estimate confidence=98.4% runner_up=fine\n")
+    expect send("lead", "ITEM v1 2").ends_with("reviewer=bob chose=hate cause=open")
     expect send("lead", "ITEM v1 4") == "OK 2\nanswer=hate basis=unchecked\nreviewer=ann chose=hate"
     expect send("lead", "SUMMARY v1")
       == "OK 1\nitems=4 shared=3 verdicts=7 expert_answers=0 doubts=2 rounds=10 settled=yes"
@@ -162,6 +163,34 @@ test "leads read the pair that confuses everyone, and not one reviewer's habit" 
   with_server(() => {
     send_audit()
     expect send("lead", "PAIRS v1") == "OK 1\nright=insult chose=hate typical=25.0% reviewers=3/3"
+  })
+}
+
+test "leads read each reviewer's mistakes, and what's behind them" {
+  with_server(() => {
+    send_audit()
+    send_verdicts(["100 ann fine", "101 di fine"])  // Nobody else judges these.
+    expect send("lead", "REVIEWERS v1") == """
+      OK 3
+      reviewer=ann rated=40 accuracy=87.5% habits=0
+      reviewer=bob rated=40 accuracy=85.0% habits=0
+      reviewer=cy rated=40 accuracy=67.5% habits=1
+      """
+    expect send("lead", "REVIEWER v1 cy") == """
+      OK 3
+      reviewer=cy rated=40 accuracy=67.5% habits=1
+      right=spam chose=fine items=8/20 rate=40.0% typical=5.0% cause=habit
+      right=insult chose=hate items=5/20 rate=25.0% typical=25.0% cause=guidance
+      """
+    expect send("lead", "REVIEWER v1 di\nREVIEWER v1 eve") == "ERR unrated\nERR unrated"
+    for (item, dissent) in [
+      (0, "reviewer=ann chose=hate cause=guidance"),
+      (20, "reviewer=cy chose=fine cause=habit"),
+      (39, "reviewer=bob chose=fine cause=slip"),
+    ] {
+      reply = send("lead", "ITEM v1 {item}")
+      expect reply.lines().filter(line => line.contains("cause=")) == [dissent]
+    }
   })
 }
 
@@ -274,7 +303,12 @@ test "a stranger is turned away before any command is run" {
 test "a tool can't do what only leads may" {
   with_server(() => {
     expect send("tool", "POLICY v1 a b") == "ERR forbidden"
-    expect send("tool", "ITEM v1 7") == "ERR forbidden"
+    for line in [
+      "ITEM v1 7", "SUMMARY v1", "DOUBTS v1", "PAIRS v1", "REVIEWERS v1", "REVIEWER v1 ann",
+    ] {
+      expect send("tool", line) == "ERR forbidden"
+    }
+
     expect send("tool", "POLICIES") == "OK 0"
   })
 }

@@ -15,7 +15,7 @@ pub type Request =
   | report(version: Name, report: Report)
 
 // What a team lead can ask about one policy version.
-pub type Report = summary | item(ItemNumber) | doubts(Page) | pairs
+pub type Report = summary | item(ItemNumber) | doubts(Page) | pairs | reviewers | reviewer(Name)
 
 pub type PageSize = Int where 1 <= it <= 10_000
 pub data Page { count: PageSize = 100, skip: Size = 0 }
@@ -45,6 +45,11 @@ pub fn parse(line: [u8]) -> Request fails Refusal {
     }
     "SUMMARY" => :report(parse_only_name(arguments), :summary)
     "PAIRS" => :report(parse_only_name(arguments), :pairs)
+    "REVIEWERS" => :report(parse_only_name(arguments), :reviewers)
+    "REVIEWER" => {
+      [version, name] = arguments else fail Refusal.bad_arguments
+      :report(parse_name(version), :reviewer(parse_name(name)))
+    }
     "DOUBTS" => {
       [version, ..] = arguments else fail Refusal.bad_arguments
       :report(parse_name(version), :doubts(parse_page(arguments[1..])))

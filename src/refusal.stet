@@ -16,6 +16,7 @@ pub table Refusal | closes: Bool | explanation: Str {
   no_policy       | false        | "that policy version hasn't been declared"
   no_category     | false        | "that policy version has no such category"
   no_item         | false        | "nobody has judged that item under that policy version"
+  unrated         | false        | "that reviewer has judged no item that someone else judged too"
   policy_exists   | false        | "that policy version already has other categories"
   busy            | false        | "the server is too busy, so try again later"
   full            | false        | "the server has no room for that"

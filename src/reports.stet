@@ -1,8 +1,9 @@
 // The text of the replies that team leads read.
 import ./analysis { Analysis }
-import ./confusions { Confusion, Mixup }
+import ./confusions { Confusion, Mixup, Rating }
 import ./dawid_skene { Estimate }
 import ./decision { ItemNumber }
+import ./names { Name }
 import ./protocol { Page, Report }
 import ./refusal { Refusal }
 import ./state { State }
@@ -23,7 +24,9 @@ pub fn write(analysis: Analysis, report: Report) -> Text {
     :summary => [summary_line(analysis)]
     :item(number) => item_lines(analysis, number)
     :doubts(page) => doubt_lines(analysis, page)
-    :pairs => analysis.confusions.map(confusion => confusion_line(analysis, confusion))
+    :pairs => analysis.findings.confusions.map(confusion => confusion_line(analysis, confusion))
+    :reviewers => rating_lines(analysis)
+    :reviewer(name) => reviewer_lines(analysis, name)
   })
 }
 
@@ -52,7 +55,9 @@ fn item_lines(analysis: Analysis, number: ItemNumber) -> List<Text> {
   ]
 
   for verdict in item.verdicts {
-    lines.push("reviewer={verdict.judge} chose={categories[verdict.category]}")
+    var line = "reviewer={verdict.judge} chose={categories[verdict.category]}"
+    if analysis.cause_of_dissent(number, verdict) is some(cause) { line.add(" cause={cause.name}") }
+    lines.push(line)
   }
 
   lines
@@ -70,6 +75,32 @@ fn confusion_line(analysis: Analysis, confusion: Confusion) -> Text {
   team = confusion.team
   "{mixup_fields(analysis, confusion.mixup)} typical={percent(team.typical_rate)}"
     + " reviewers={team.prone}/{team.compared}"
+}
+
+fn rating_lines(analysis: Analysis) -> List<Text> {
+  var lines = analysis.findings.ratings.map((name, rating) => rating_line(name, rating))
+  lines.sort()  // Each line begins with the reviewer's name.
+  lines
+}
+
+fn rating_line(name: Name, rating: Rating) -> Text {
+  habit_count = rating.tendencies.count(tendency => tendency.cause is :habit)
+  "reviewer={name} rated={rating.rated} accuracy={percent(rating.accuracy)} habits={habit_count}"
+}
+
+fn reviewer_lines(analysis: Analysis, name: Name) -> List<Text> {
+  rating = analysis.findings.ratings.get(name) else fail Refusal.unrated
+  var lines: List<Text> = [rating_line(name, rating)]
+  for tendency in rating.tendencies {
+    tally = tendency.tally
+    lines.push(
+      "{mixup_fields(analysis, tendency.mixup)} items={tally.made}/{tally.seen}"
+        + " rate={percent(tally.rate())} typical={percent(tendency.typical_rate)}"
+        + " cause={tendency.cause.name}"
+    )
+  }
+
+  lines
 }
 
 fn mixup_fields(analysis: Analysis, mixup: Mixup) -> Text {
