@@ -1,0 +1,93 @@
+// These tests take random streams of decisions from the store to the text that leads read.
+import ./decision { Decision, Kind }
+import ./evidence
+import ./policy { Policy }
+
+// There are few of everything, so that decisions often overlap.
+type Few = Int where 0 <= it < 3
+data Step { kind: Kind, is_under_v1: Bool, item: Few, judge: Few, category: Few, second: Few }
+
+fn analysis_after(steps: [Step]) -> Analysis {
+  var state = State.new()
+  for version in ["v1", "v1.1"] { state.declare(version, Policy(["c0", "c1", "c2"])) }
+  decisions = steps.map(step => Decision {
+    kind: step.kind,
+    version: if step.is_under_v1 { "v1" } else { "v1.1" },
+    item: ItemNumber(step.item),
+    judge: "r{step.judge}",
+    category: "c{step.category}",
+    at: Moment.epoch() + 1s * step.second,
+  })
+
+  receipts = state.record_all(decisions, Moment.epoch() + 1h)
+  expect receipts.all(receipt => receipt is not :refused(_))
+  analysis.analyze(Frozen.of(evidence.gather(state, "v1")))
+}
+
+// The reports that rate people or depend on their ratings.
+fn estimates_after(steps: [Step]) -> List<Text> {
+  found = analysis_after(steps)
+  var reports: List<Report> = [:doubts(Page {}), :pairs, :reviewers]
+  for name in found.findings.ratings.keys().sorted() { reports.push(:reviewer(name)) }
+  reports.map(report => write(found, report))
+}
+
+fn items_after(steps: [Step]) -> List<Text> {
+  found = analysis_after(steps)
+  found.evidence.items.keys().sorted().map(number => write(found, :item(number)))
+    + [write(found, :summary)]
+}
+
+// The steps that count under v1, by the spec's words.
+fn latest_under_v1(steps: [Step]) -> List<Step> {
+  var latest = List<Step>()
+  for i, step in steps {
+    var counts = step.is_under_v1
+    for j, other in steps {
+      competes = other.is_under_v1
+        and other.item == step.item
+        and other.kind == step.kind
+        and (step.kind is :expert_answer or other.judge == step.judge)
+      if competes and (other.second, j) > (step.second, i) { counts = false }
+    }
+
+    if counts { latest.push(step) }
+  }
+
+  latest
+}
+
+fn judged_by_others_too(steps: [Step]) -> List<Step> {
+  steps.filter(step => steps.any(other => other.item == step.item and other.judge != step.judge))
+}
+
+test "replaced decisions and other policy versions affect no report" (steps: [Step]) {
+  latest = latest_under_v1(steps)
+  expect estimates_after(steps) == estimates_after(latest)
+  expect items_after(steps) == items_after(latest)
+}
+
+test "items that only one person judged affect nobody's rating" (steps: [Step]) {
+  expect estimates_after(steps) == estimates_after(judged_by_others_too(latest_under_v1(steps)))
+}
+
+test "each reviewer is rated once on each item that someone else judged too" (steps: [Step]) {
+  shared = judged_by_others_too(latest_under_v1(steps))
+  ratings = analysis_after(steps).findings.ratings
+  for judge in 0..3 {
+    expect (ratings.get("r{judge}")?.rated else 0)
+      == shared.count(step => step.kind is :verdict and step.judge == judge)
+  }
+}
+
+test "an item's answer is the expert's, and every verdict against it is marked" (steps: [Step]) {
+  found = analysis_after(steps)
+  latest = latest_under_v1(steps)
+  for answer in latest.filter(step => step.kind is :expert_answer) {
+    reply = write(found, :item(ItemNumber(answer.item)))
+    expect reply.lines()[1] == "answer=c{answer.category} basis=expert expert=r{answer.judge}"
+    expect reply.count("cause=") == judged_by_others_too(latest).count(step => {
+      step.item == answer.item and step.category != answer.category
+    })
+  }
+}
