@@ -7,8 +7,13 @@ import ./names { Name }
 // Fewer items than this can't show a pattern.
 const min_items = 5
 
+// Everyone slips, so nobody is measured against a lower rate than this.
+const min_norm = 0.05
+
 // An error, which is choosing one category where another is right.
 pub data Mixup { truth: Size, chosen: Size }
+
+fn Mixup.reversed(self) -> Mixup { Mixup { truth: @chosen, chosen: @truth } }
 
 // One reviewer's record of one mixup: of `seen` items in the right category, they made it on
 // `made`. Both are estimates, rounded to whole items.
@@ -18,14 +23,12 @@ pub fn Tally.rate(self) -> F64 { F64(@made) / F64(@seen) }
 
 fn Tally.is_telling(self) -> Bool { @seen >= min_items }
 
-fn Tally.is_prone(self) -> Bool { @is_telling() and 10 * @made >= @seen }
+// How the reviewers fare on one pair of categories: how many have a telling tally in either
+// direction, and how many of those are prone to mix the two up.
+pub data TeamRecord { compared: Size, prone: Size }
 
-// How the reviewers with a telling tally fare on one mixup. The typical rate is the median, so
-// that neither a busy reviewer nor a wild one counts for more than the rest.
-pub data TeamRecord { compared: Size, prone: Size, typical_rate: F64 }
-
-// A mixup that needs clearer guidance.
-pub data Confusion { mixup: Mixup, team: TeamRecord }
+// A pair of categories that needs clearer guidance, with the typical rate in each direction.
+pub data Confusion { a: Size, b: Size, team: TeamRecord, a_as_b: F64, b_as_a: F64 }
 
 // Why a reviewer makes a mixup.
 pub type Cause =
@@ -34,7 +37,7 @@ pub type Cause =
   | open      // It happens often, but the evidence can't say whose fault that is.
   | slip      // It's occasional.
 
-pub data Tendency { mixup: Mixup, tally: Tally, typical_rate: F64, cause: Cause }
+pub data Tendency { mixup: Mixup, tally: Tally, typical: F64, cause: Cause }
 
 // The tendencies are the mixups that the reviewer has made at least once.
 pub data Rating { rated: Size, accuracy: F64, tendencies: List<Tendency> = [] }
@@ -46,29 +49,28 @@ pub data Findings { confusions: List<Confusion>, ratings: Map<Name, Rating> }
 pub fn study(evidence: Evidence, counts: Counts, reviewers: [Name]) -> Findings {
   category_count = evidence.policy.categories.size
   var ratings = List.filled_by(reviewers.size, reviewer => rate(counts, reviewer, category_count))
-  var confusions = List<Confusion>()
-  for truth in 0..category_count {
-    seen = List.filled_by(reviewers.size, reviewer => whole(counts.seen(reviewer, truth)))
-    for chosen in 0..category_count {
-      if chosen == truth { continue }
-      mixup = Mixup { truth, chosen }
-      tallies = List.filled_by(reviewers.size, reviewer => {
-        Tally { made: whole(counts.votes(reviewer, truth, chosen)), seen: seen[reviewer] }
-      })
+  seen = List.filled_by(category_count, truth => {
+    List.filled_by(reviewers.size, reviewer => whole(counts.seen(reviewer, truth)))
+  })
 
-      team = team_record(tallies)
+  var confusions = List<Confusion>()
+  for a in 0..category_count {
+    for b in a + 1..category_count {
+      mixup = Mixup { truth: a, chosen: b }
+      one_way = tallies_of(counts, mixup, seen[a])
+      other_way = tallies_of(counts, mixup.reversed(), seen[b])
+      team = team_record(List.filled_by(reviewers.size, i => (one_way[i], other_way[i])))
+      (a_as_b, b_as_a) = (typical_rate(one_way), typical_rate(other_way))
       is_team_wide = confuses_team(evidence, mixup, team)
-      if is_team_wide { confusions.push(Confusion { mixup, team }) }
-      for reviewer, tally in tallies {
-        if tally.made == 0 { continue }
-        cause = cause_of(tally, team.typical_rate, is_team_wide)
-        tendency = Tendency { mixup, tally, typical_rate: team.typical_rate, cause }
-        ratings[reviewer].tendencies.push(tendency)
-      }
+      if is_team_wide { confusions.push(Confusion { a, b, team, a_as_b, b_as_a }) }
+
+      norm = Norm { pair_rate: a_as_b + b_as_a, is_team_wide }
+      add_tendencies(edit ratings, mixup, one_way, a_as_b, norm)
+      add_tendencies(edit ratings, mixup.reversed(), other_way, b_as_a, norm)
     }
   }
 
-  confusions.sort_by(confusion => -confusion.team.typical_rate)
+  confusions.sort_by(confusion => -(confusion.a_as_b + confusion.b_as_a))
   var by_name = Map<Name, Rating>()
   for reviewer, name in reviewers {
     var rating = copy ratings[reviewer]
@@ -86,7 +88,40 @@ pub fn Findings.cause(self, reviewer: Name, mixup: Mixup) -> Cause {
     return tendency.cause
   }
 
-  if @confusions.any(confusion => confusion.mixup == mixup) { :guidance } else { :slip }
+  pair = (min(mixup.truth, mixup.chosen), max(mixup.truth, mixup.chosen))
+  if @confusions.any(confusion => (confusion.a, confusion.b) == pair) { :guidance } else { :slip }
+}
+
+// Returns a tally for each reviewer, given how many items of the right category each has seen.
+fn tallies_of(counts: Counts, mixup: Mixup, seen: [Size]) -> List<Tally> {
+  List.filled_by(seen.size, reviewer => {
+    Tally { made: whole(counts.votes(reviewer, mixup.truth, mixup.chosen)), seen: seen[reviewer] }
+  })
+}
+
+fn whole(count: F64) -> Size {
+  count.round().to_int(0, Size.largest()) else panic("a count is a sum of probabilities")
+}
+
+// ## One reviewer
+
+// What a reviewer is measured against. `pair_rate` adds up the typical rates in both directions.
+// Where everyone guesses, the model's errors fall unevenly by chance, and a comparison in just one
+// direction would blame the unlucky.
+data Norm { pair_rate: F64, is_team_wide: Bool }
+
+fn add_tendencies(
+  edit ratings: [Rating],
+  mixup: Mixup,
+  tallies: [Tally],
+  typical: F64,
+  norm: Norm,
+) {
+  for reviewer, tally in tallies {
+    if tally.made == 0 { continue }
+    cause = cause_of(tally, norm)
+    ratings[reviewer].tendencies.push(Tendency { mixup, tally, typical, cause })
+  }
 }
 
 fn rate(counts: Counts, reviewer: Size, category_count: Size) -> Rating {
@@ -99,37 +134,48 @@ fn rate(counts: Counts, reviewer: Size, category_count: Size) -> Rating {
   Rating { rated: whole(seen), accuracy: right / seen }
 }
 
-fn cause_of(tally: Tally, typical_rate: F64, is_team_wide: Bool) -> Cause {
+fn cause_of(tally: Tally, norm: Norm) -> Cause {
   // Nobody is said to have a habit for a few mistakes, or for a rare one.
   claim if result is :habit { tally.made >= 5 and 10 * tally.made >= tally.seen }
 
   // What confuses the whole team is never put down to a slip, and nothing else to the guidance.
-  claim if is_team_wide { result is :habit | :guidance } else { result is not :guidance }
+  claim if norm.is_team_wide { result is :habit | :guidance } else { result is not :guidance }
 
-  is_frequent = tally.is_prone() and tally.made >= min_items
-  expected = typical_rate * F64(tally.seen)
+  is_frequent = tally.made >= min_items and 10 * tally.made >= tally.seen
+  expected = max(norm.pair_rate, min_norm) * F64(tally.seen)
   stands_out = F64(tally.made) >= max(2.0 * expected, expected + F64(min_items))
   if is_frequent and stands_out { return :habit }
-  if is_team_wide { return :guidance }
+  if norm.is_team_wide { return :guidance }
   if is_frequent { :open } else { :slip }
 }
 
-fn whole(count: F64) -> Size {
-  count.round().to_int(0, Size.largest()) else panic("a count is a sum of probabilities")
-}
+// ## The team
 
-fn team_record(tallies: [Tally]) -> TeamRecord {
-  claim result.compared == tallies.count(tally => tally.seen >= 5)
-  claim result.prone == tallies.count(tally => tally.seen >= 5 and 10 * tally.made >= tally.seen)
-
+// This is the median, so that neither a busy reviewer nor a wild one counts for more than the rest.
+// One reviewer alone says nothing about what's typical.
+fn typical_rate(tallies: [Tally]) -> F64 {
   var rates = tallies.filter(tally => tally.is_telling()).map(tally => tally.rate())
   rates.sort_by(rate => rate)
+  if rates.size >= 2 { rates[(rates.size - 1) / 2] } else { 0.0 }
+}
+
+// Takes each reviewer's tallies for the two directions of a pair.
+fn team_record(tallies: [(Tally, Tally)]) -> TeamRecord {
+  claim result.compared == tallies.count(both => both.0.seen >= 5 or both.1.seen >= 5)
+
   TeamRecord {
-    compared: rates.size,
-    prone: tallies.count(tally => tally.is_prone()),
-    // One reviewer alone says nothing about what's typical.
-    typical_rate: if rates.size >= 2 { rates[(rates.size - 1) / 2] } else { 0.0 },
+    compared: tallies.count(both => both.0.is_telling() or both.1.is_telling()),
+    prone: tallies.count(both => is_prone(both.0, both.1)),
   }
+}
+
+// Whether the telling rates add up to a tenth. They're added because two verdicts on each item
+// can't show which way a confusion runs, and the model may then put half of it in each direction.
+fn is_prone(one_way: Tally, other_way: Tally) -> Bool {
+  never_made = Tally { made: 0, seen: 1 }
+  x = if one_way.is_telling() { one_way } else { never_made }
+  y = if other_way.is_telling() { other_way } else { never_made }
+  10 * (x.made * y.seen + y.made * x.seen) >= x.seen * y.seen
 }
 
 fn confuses_team(evidence: Evidence, mixup: Mixup, team: TeamRecord) -> Bool {

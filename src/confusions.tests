@@ -5,7 +5,7 @@ import ./teams { evidence_of, fine, hate, insult, judged, simulated }
 
 fn confused(items: [Item]) -> List<(Size, Size)> {
   found = analysis.analyze(evidence_of(items)).findings.confusions
-  found.map(confusion => (confusion.mixup.truth, confusion.mixup.chosen)).sorted()
+  found.map(confusion => (confusion.a, confusion.b)).sorted()
 }
 
 // Calls this share of the insults hate.
@@ -20,8 +20,8 @@ test "random slips confuse nobody" {
 test "a pair that everyone mixes up is found, in the direction that they do" {
   items = simulated(each(0..5), each(3, 8, 40), 2_000, (_, truth, roll) => harsh(truth, roll, 0.3))
   found = analysis.analyze(evidence_of(items)).findings.confusions
-  expect found.map(confusion => confusion.mixup) == [Mixup { truth: insult, chosen: hate }]
-  expect 0.2 < found[0].team.typical_rate < 0.4
+  expect found.map(confusion => (confusion.a, confusion.b)) == [(1, 2)]
+  expect found[0].a_as_b < 0.1 and 0.2 < found[0].b_as_a < 0.4
 }
 
 test "a pair that's mixed up both ways is found both ways" {
@@ -29,7 +29,33 @@ test "a pair that's mixed up both ways is found both ways" {
     if truth == hate and roll < 0.25 { insult } else { harsh(truth, roll, 0.25) }
   })
 
-  expect confused(items) == [(1, 2), (2, 1)]
+  [found] = analysis.analyze(evidence_of(items)).findings.confusions else panic("not one pair")
+  expect (found.a, found.b) == (1, 2) and found.a_as_b > 0.15 and found.b_as_a > 0.15
+}
+
+test "a pair that everyone guesses between is found, and nobody is blamed" {
+  items = simulated(each(0..20), 8, 2_000, (_, truth, roll) => {
+    harsh(if truth == hate { insult } else { truth }, roll, 0.5)
+  })
+
+  expect confused(items) == [(1, 2)] and habits(items) == []
+}
+
+fn two_verdicts_each(items: [Item]) -> List<Item> {
+  items.map(item => Item { verdicts: item.verdicts[..2] })
+}
+
+test "two verdicts on each item are enough to find a pair, though not its direction" {
+  items = simulated(each(0..10), 10, 1_500, (_, truth, roll) => harsh(truth, roll, 0.25))
+  expect confused(two_verdicts_each(items)) == [(1, 2)]
+}
+
+test "two verdicts on each item are enough to tell one reviewer's habit from the team's" {
+  items = two_verdicts_each(simulated(each(0..5), each(3, 10), 3_000, (i, truth, roll) => {
+    if i == 0 { harsh(truth, roll, 0.5) } else { truth }
+  }))
+
+  expect confused(items) == [] and habits(items) == [("r0", 2, 1)]
 }
 
 // Returns each reviewer who has a habit, with the habit.
@@ -59,17 +85,22 @@ test "on a pair that confuses everyone, only someone who's far worse has a habit
     harsh(truth, roll, if i == 4 { 0.8 } else { 0.2 })
   })
 
-  expect confused(items) == [(2, 1)] and habits(items) == [("r4", 2, 1)]
+  expect confused(items) == [(1, 2)] and habits(items) == [("r4", 2, 1)]
 }
 
 test "a habit takes twice the typical rate, and five more items than that rate would give" {
-  expect cause_of(Tally { made: 50, seen: 100 }, 0.25, true) == :habit
-  expect cause_of(Tally { made: 49, seen: 100 }, 0.25, true) == :guidance
-  expect cause_of(Tally { made: 49, seen: 100 }, 0.25, false) == :open
-  expect cause_of(Tally { made: 7, seen: 8 }, 0.25, false) == :habit
-  expect cause_of(Tally { made: 6, seen: 8 }, 0.25, false) == :open
-  expect cause_of(Tally { made: 4, seen: 5 }, 0.0, false) == :slip
-  expect cause_of(Tally { made: 9, seen: 100 }, 0.0, false) == :slip
+  unclear = Norm { pair_rate: 0.25, is_team_wide: true }
+  unexplained = Norm { pair_rate: 0.25, is_team_wide: false }
+  clear = Norm { pair_rate: 0.0, is_team_wide: false }
+  expect cause_of(Tally { made: 50, seen: 100 }, unclear) == :habit
+  expect cause_of(Tally { made: 49, seen: 100 }, unclear) == :guidance
+  expect cause_of(Tally { made: 49, seen: 100 }, unexplained) == :open
+  expect cause_of(Tally { made: 7, seen: 8 }, unexplained) == :habit
+  expect cause_of(Tally { made: 6, seen: 8 }, unexplained) == :open
+  expect cause_of(Tally { made: 4, seen: 5 }, clear) == :slip
+  expect cause_of(Tally { made: 9, seen: 100 }, clear) == :slip
+  expect cause_of(Tally { made: 10, seen: 100 }, clear) == :habit
+  expect cause_of(Tally { made: 8, seen: 73 }, clear) == :open
 }
 
 test "a minority's habit isn't the team's, however strong it is" {
@@ -97,7 +128,7 @@ test "one erratic reviewer who gives every second opinion doesn't make a pair lo
 test "experts can show a mixup that the reviewers all agree on" {
   overruled = Item { ..judged([fine, fine]), expert: Opinion { judge: "eve", category: hate } }
   expect confused(List.filled(4, overruled)) == []
-  expect confused(List.filled(5, overruled)) == [(1, 0)]
+  expect confused(List.filled(5, overruled)) == [(0, 1)]
 }
 
 test "the typical rate is the median of the reviewers who have seen enough" {
@@ -108,7 +139,15 @@ test "the typical rate is the median of the reviewers who have seen enough" {
     Tally { made: 1, seen: 11 },
   ]
 
-  expect team_record(tallies) == TeamRecord { compared: 3, prone: 2, typical_rate: 0.1 }
+  expect typical_rate(tallies) == 0.1 and typical_rate(tallies[..2]) == 0.0
+  expect team_record(tallies.map(tally => (tally, Tally { made: 0, seen: 0 })))
+    == TeamRecord { compared: 3, prone: 2 }
+}
+
+test "a reviewer is prone to a pair if their rates in its two directions add up to a tenth" {
+  expect is_prone(Tally { made: 3, seen: 100 }, Tally { made: 14, seen: 200 })
+  expect not is_prone(Tally { made: 3, seen: 100 }, Tally { made: 13, seen: 200 })
+  expect not is_prone(Tally { made: 3, seen: 100 }, Tally { made: 4, seen: 4 })
 }
 
 type Choice = Int where 0 <= it < 3

@@ -1,6 +1,6 @@
 // The text of the replies that team leads read.
 import ./analysis { Analysis }
-import ./confusions { Confusion, Mixup, Rating }
+import ./confusions { Confusion, Rating }
 import ./dawid_skene { Estimate }
 import ./decision { ItemNumber }
 import ./names { Name }
@@ -72,9 +72,10 @@ fn doubt_lines(analysis: Analysis, page: Page) -> List<Text> {
 }
 
 fn confusion_line(analysis: Analysis, confusion: Confusion) -> Text {
-  team = confusion.team
-  "{mixup_fields(analysis, confusion.mixup)} typical={percent(team.typical_rate)}"
-    + " reviewers={team.prone}/{team.compared}"
+  categories = analysis.evidence.policy.categories
+  "a={categories[confusion.a]} b={categories[confusion.b]}"
+    + " reviewers={confusion.team.prone}/{confusion.team.compared}"
+    + " a_as_b={percent(confusion.a_as_b)} b_as_a={percent(confusion.b_as_a)}"
 }
 
 fn rating_lines(analysis: Analysis) -> List<Text> {
@@ -90,22 +91,19 @@ fn rating_line(name: Name, rating: Rating) -> Text {
 
 fn reviewer_lines(analysis: Analysis, name: Name) -> List<Text> {
   rating = analysis.findings.ratings.get(name) else fail Refusal.unrated
+  categories = analysis.evidence.policy.categories
   var lines: List<Text> = [rating_line(name, rating)]
   for tendency in rating.tendencies {
     tally = tendency.tally
     lines.push(
-      "{mixup_fields(analysis, tendency.mixup)} items={tally.made}/{tally.seen}"
-        + " rate={percent(tally.rate())} typical={percent(tendency.typical_rate)}"
+      "right={categories[tendency.mixup.truth]} chose={categories[tendency.mixup.chosen]}"
+        + " items={tally.made}/{tally.seen}"
+        + " rate={percent(tally.rate())} typical={percent(tendency.typical)}"
         + " cause={tendency.cause.name}"
     )
   }
 
   lines
-}
-
-fn mixup_fields(analysis: Analysis, mixup: Mixup) -> Text {
-  categories = analysis.evidence.policy.categories
-  "right={categories[mixup.truth]} chose={categories[mixup.chosen]}"
 }
 
 fn odds(analysis: Analysis, estimate: Estimate) -> Text {
