@@ -1,0 +1,136 @@
+#!/usr/bin/env python3
+"""Runs the built server on a made-up team, whose faults we know, and checks what it reports.
+
+The test runner sets PROGRAM and PORT. The arguments set the size, for slow/largest.sh:
+
+    run.py [VERDICTS REVIEWERS CATEGORIES VERDICTS_PER_ITEM]
+"""
+import os
+import random
+import socket
+import subprocess
+import sys
+import threading
+import time
+
+MAX_VERDICTS = 1_000_000
+MAX_ANSWERS = 100_000
+VERDICTS, REVIEWERS, CATEGORIES, PER_ITEM = map(int, sys.argv[1:] or [MAX_VERDICTS, 40, 8, 4])
+ITEMS = VERDICTS // PER_ITEM
+TOKENS = {"tool": "tool-0123456789abcdef", "lead": "lead-0123456789abcdef"}
+WHEN = "2020-01-01T09:00:00Z"
+
+
+def start_server():
+    server = subprocess.Popen(
+        [os.environ["PROGRAM"], "--listen", f"127.0.0.1:{os.environ['PORT']}"],
+        env=dict(os.environ, TOOL_TOKENS=f"t:{TOKENS['tool']}", LEAD_TOKENS=f"l:{TOKENS['lead']}"),
+        stdout=subprocess.PIPE,
+    )
+    assert server.stdout.readline().startswith(b"listening"), "the server didn't start"
+    return server
+
+
+class Client:
+    def __init__(self, role):
+        self.socket = socket.create_connection(("127.0.0.1", int(os.environ["PORT"])), timeout=600)
+        self.replies = self.socket.makefile()
+        assert self.ask(f"AUTH {role} {TOKENS[role]}") == "OK"
+
+    def ask(self, line):
+        self.socket.sendall(f"{line}\n".encode())
+        return self.replies.readline().strip()
+
+    def stream(self, lines):
+        """Sends the lines without waiting, and returns their replies."""
+        sender = threading.Thread(target=self.socket.sendall, args=["".join(lines).encode()])
+        sender.start()
+        replies = [self.replies.readline().strip() for _ in lines]
+        sender.join()
+        return replies
+
+    def report(self, line):
+        started = time.monotonic()
+        head = self.ask(line)
+        assert head.startswith("OK "), f"{line} gave {head!r}"
+        rows = [self.replies.readline().split() for _ in range(int(head[3:]))]
+        print(f"{line}: {len(rows)} lines in {time.monotonic() - started:.2f} s")
+        return [dict(field.split("=") for field in row) for row in rows]
+
+
+def made_up_decisions():
+    """Everyone calls 30% of c1 "c2", r0 calls 60% of c3 "c0", and anyone may slip."""
+    rng = random.Random(1)
+    lines = []
+    for item in range(ITEMS):
+        truth = rng.randrange(4 if rng.random() < 0.8 else CATEGORIES)
+        if item % 100 == 0:
+            lines.append(f"EXPERT v1 {item} eve c{truth} {WHEN}\n")
+        for reviewer in rng.sample(range(REVIEWERS), PER_ITEM):
+            choice = truth
+            if rng.random() < 0.03:
+                choice = rng.randrange(CATEGORIES)
+            elif truth == 1 and rng.random() < 0.3:
+                choice = 2
+            elif truth == 3 and reviewer == 0 and rng.random() < 0.6:
+                choice = 0
+            lines.append(f"VERDICT v1 {item} r{reviewer} c{choice} {WHEN}\n")
+    return lines
+
+
+def load():
+    categories = " ".join(f"c{i}" for i in range(CATEGORIES))
+    assert Client("lead").ask(f"POLICY v1 {categories}") == "OK"
+    lines = made_up_decisions()
+    started = time.monotonic()
+    replies = []
+
+    def send(part):
+        replies.extend(Client("tool").stream(part))
+
+    tools = [threading.Thread(target=send, args=[lines[i::4]]) for i in range(4)]
+    for tool in tools:
+        tool.start()
+    for tool in tools:
+        tool.join()
+    assert replies == ["OK"] * len(lines)
+    print(f"{len(lines)} decisions in {time.monotonic() - started:.1f} s")
+
+
+def check_reports():
+    lead = Client("lead")
+    [summary] = lead.report("SUMMARY v1")
+    print(summary)
+    assert (summary["shared"], summary["verdicts"]) == (str(ITEMS), str(VERDICTS))
+    assert [(row["a"], row["b"]) for row in lead.report("PAIRS v1")] == [("c1", "c2")]
+    assert len(lead.report("REVIEWERS v1")) == REVIEWERS
+    habits = [row for row in lead.report("REVIEWER v1 r0")[1:] if row["cause"] == "habit"]
+    assert [(row["right"], row["chose"]) for row in habits] == [("c3", "c0")]
+    assert len(lead.report("DOUBTS v1 10000")) == min(int(summary["doubts"]), 10_000)
+    assert len(lead.report("ITEM v1 1")) == 1 + PER_ITEM
+
+
+def check_quotas():
+    tool = Client("tool")
+    if VERDICTS == MAX_VERDICTS:
+        assert tool.ask(f"VERDICT v1 {ITEMS} r0 c0 {WHEN}").startswith("ERR full")
+        judge = Client("lead").report("ITEM v1 1")[1]["reviewer"]
+        assert tool.ask(f"VERDICT v1 1 {judge} c0 {WHEN}") == "OK", "a correction needs no room"
+    assert Client("lead").ask("POLICY v2 a b") == "OK"
+    replies = tool.stream([f"EXPERT v2 {item} eve a {WHEN}\n" for item in range(MAX_ANSWERS + 1)])
+    assert replies[:-1] == ["OK"] * MAX_ANSWERS and replies[-1].startswith("ERR full")
+    assert tool.ask(f"EXPERT v2 0 eve b {WHEN}") == "OK", "a correction needs no room"
+
+
+server = start_server()
+try:
+    load()
+    server.kill()  # What was confirmed has to survive this.
+    server.wait()
+    server = start_server()
+    check_reports()
+    check_quotas()
+    server.terminate()
+    assert server.wait(20) == 0, "the server didn't stop cleanly"
+finally:
+    server.kill()
