@@ -5,12 +5,25 @@
 - **Does a verdict under a new policy version replace the same reviewer's verdict under an old one?** We say no. Each version keeps its own.
 - **Is an expert "someone else"?** We say yes, so one verdict and an expert answer are enough to rate a reviewer, unless the expert is that same person.
 - **What if two experts disagree?** The latest answer counts, whoever gave it.
+- **How much confusion calls for clearer guidance, and how much doubt for another look?** The thresholds in README.md are our choices.
+- **How long should decisions be kept?** The spec doesn't say, so nothing is ever removed. A version that's full takes only corrections.
 
 ## Rules that must always hold
 1. An expert's answer is the item's answer, however many reviewers disagree.
 2. Only my latest verdict on an item counts, and it counts once.
 3. Nothing decided under one policy version affects a report on another.
 4. I'm never rated on an item that nobody else judged.
-5. One person's mistakes are never reported as a pair of categories that confuses the team.
+5. A pair of categories is never said to confuse the team on the strength of one reviewer's verdicts.
 6. A decision that the server has confirmed is never lost.
 7. Only team leads can read ratings, and nobody without a token can read or send anything.
+
+## Other rules
+- A decision dated over a minute ahead of the server's clock is refused, since it would block its own correction.
+- Declaring a policy version again with the same categories, in any order, succeeds and changes nothing.
+- A tool may report for any reviewer or expert. An expert answer can be replaced, but not withdrawn.
+- An expert answer isn't a verdict, so it doesn't rate the expert.
+- A reviewer with no shared item isn't in `REVIEWERS`, and `REVIEWER` gives `ERR unrated`.
+- If two categories are equally likely, either may be named as the answer. The item is then always a doubt.
+- Each reviewer starts with a few imaginary verdicts, 80% of them right. They steady the estimates, and aren't in any reported count.
+- The server closes the connection after a failed sign-in, an unknown command (a blank line is one), a line over 8,192 bytes, `ERR down`, or ten idle minutes. src/refusal.stet lists the reasons for refusing a request.
+- A report that waits five minutes for other analyses gets `ERR busy`.
