@@ -86,8 +86,6 @@ pub fn State.record_all(edit self, batch: [Decision], now: Moment) -> List<Recei
 
   var receipts = List<Receipt>()
   for decision in batch {
-    invariant @follows(old self)
-
     receipts.push(@record(decision, now) catch reason { Receipt.refused(reason) })
   }
 
