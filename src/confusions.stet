@@ -203,7 +203,9 @@ fn splits_without_any_one(evidence: Evidence, mixup: Mixup) -> Int {
     for verdict in item.verdicts {
       stands_alone = (verdict.category == mixup.truth and for_truth == 1)
         or (verdict.category == mixup.chosen and for_chosen == 1)
-      if stands_alone { made_by.increment(verdict.judge) }
+      if stands_alone or not item.is_shared_without(verdict.judge) {
+        made_by.increment(verdict.judge)
+      }
     }
   }
 

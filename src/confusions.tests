@@ -150,20 +150,47 @@ test "a reviewer is prone to a pair if their rates in its two directions add up 
   expect not is_prone(Tally { made: 3, seen: 100 }, Tally { made: 4, seen: 4 })
 }
 
-type Choice = Int where 0 <= it < 3
+test "one reviewer can't make a pair look unclear by joining items that nobody else shares" {
+  alone = List.filled_by(10, i => {
+    judge: Name = if i < 5 { "ann" } else { "bob" }
+    Item {
+      verdicts: [Opinion { judge, category: fine }],
+      expert: Opinion { judge, category: hate },
+    }
+  })
 
-test "the splits are those left when any one reviewer is taken out" (
-  drawn: [([Choice; 3], Choice?)],
+  with_cy = joined_by(alone, Opinion { judge: "cy", category: each(fine, hate, insult) })
+  expect confused(alone) == [] and confused(with_cy) == []
+  expect confused(joined_by(with_cy, Opinion { judge: "di", category: fine })) == [(0, 1)]
+}
+
+fn joined_by(items: [Item], verdict: Opinion) -> List<Item> {
+  items.map(item => Item { ..item, verdicts: item.verdicts + [verdict] })
+}
+
+type Choice = Int where 0 <= it < 3
+type Person = r0 | r1 | r2 | eve  // Anyone may answer as an expert, and eve does nothing else.
+
+test "the splits are those left when any one reviewer's verdicts are taken out" (
+  drawn: [([Choice?; 3], (Person, Choice)?)],
 ) {
-  items = drawn.map(((choices, known)) => Item {
-    ..judged(choices.map(choice => Category(choice))),
-    expert: known.map(category => Opinion { judge: "eve", category }),
+  items = drawn.map(((choices, answer)) => {
+    var item = Item {
+      expert: answer.map(((who, category)) => Opinion { judge: who.name, category }),
+    }
+
+    for i, choice in choices {
+      if choice is some(category) { item.verdicts.push(Opinion { judge: "r{i}", category }) }
+    }
+
+    item
   })
 
   left = ["r0", "r1", "r2"].map(absent => items.count(item => {
-    var chosen = item.verdicts.filter(it => it.judge != absent).map(it => it.category)
-    if item.expert is some(expert) { chosen.push(expert.category) }
-    chosen.has(0) and chosen.has(1)
+    var opinions = item.verdicts.filter(it => it.judge != absent)
+    if item.expert is some(expert) { opinions.push(expert) }
+    chosen = opinions.map(it => it.category)
+    chosen.has(0) and chosen.has(1) and Set.of(opinions.map(it => it.judge)).size >= 2
   }))
 
   expect splits_without_any_one(evidence_of(items), Mixup { truth: 0, chosen: 1 }) == left.min()

@@ -20,6 +20,13 @@ pub fn Item.is_shared(self) -> Bool {
     or (@expert is some(expert) and expert.judge != first.judge)
 }
 
+// Whether the item would still be shared if this reviewer had given no verdict on it.
+pub fn Item.is_shared_without(self, absent: Name) -> Bool {
+  first = @verdicts.first_where(verdict => verdict.judge != absent) else return false
+  @verdicts.any(verdict => verdict.judge != absent and verdict.judge != first.judge)
+    or (@expert is some(expert) and expert.judge != first.judge)
+}
+
 pub spec fn Item.has_judge_besides(self, person: Name) -> Bool {
   (@expert is some(expert) and expert.judge != person)
     or any verdict in @verdicts { verdict.judge != person }
