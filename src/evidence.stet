@@ -2,7 +2,7 @@
 import ./decision { ItemNumber }
 import ./names { Name }
 import ./policy { Category, Policy }
-import ./state { State }
+import ./state { ExpertAnswer, State }
 
 pub data Opinion { judge: Name, category: Category }
 pub data Item { verdicts: List<Opinion> = [], expert: Opinion? = none }
@@ -32,6 +32,16 @@ pub spec fn Item.has_judge_besides(self, person: Name) -> Bool {
     or any verdict in @verdicts { verdict.judge != person }
 }
 
+pub spec fn Item.has_one_verdict_each(self) -> Bool {
+  every j in 0..@verdicts.size {
+    every i in 0..j { @verdicts[i].judge != @verdicts[j].judge }
+  }
+}
+
+pub spec fn Item.has_verdict_by(self, person: Name) -> Bool {
+  any verdict in @verdicts { verdict.judge == person }
+}
+
 pub fn Item.votes_for(self, category: Size) -> Size {
   @verdicts.count(verdict => verdict.category == category)
 }
@@ -42,47 +52,112 @@ pub fn Item.backing(self, category: Size) -> Int {
 }
 
 pub fn gather(state: State, version: Name) -> Evidence {
-  // Every verdict and expert answer here is the one that's stored under this policy version.
-  claim if succeeds {
-    every number, item in result.items {
-      every verdict in item.verdicts {
-        state.verdicts.row((version, number, verdict.judge))?.category == verdict.category
-      }
-    }
-  }
+  claim fails == (state.policies.row(version) is none)
+  claim if succeeds { state.policies.row(version) == result.policy }
 
+  // It has just the verdicts and expert answers that are stored under this version, each once.
+  claim if succeeds { has_stored_verdicts(result.items, state, version) }
+  claim if succeeds { has_stored_answers(result.items, state, version) }
   claim if succeeds {
-    every number, item in result.items {
-      if item.expert is some(expert) {
-        state.answers.row((version, number)) is some(answer)
-          and answer.expert == expert.judge
-          and answer.category == expert.category
-      }
-    }
-  }
-
-  // No expert answer is left out.
-  claim if succeeds {
-    every number: ItemNumber {
-      if state.answers.row((version, number)) is not none {
-        result.items.get(number) is some(item) and item.expert is not none
-      }
-    }
+    every _, item in result.items { item.has_one_verdict_each() and item.is_judged() }
   }
 
   policy = state.policy(version)
+  var items = gather_verdicts(state, version)
+  add_answers(edit items, state, version)
+  Evidence { policy, items }
+}
+
+// Each verdict in `items` is the one that's stored under the version, and none is left out.
+spec fn has_stored_verdicts(items: Map<ItemNumber, Item>, state: State, version: Name) -> Bool {
+  every number, item in items {
+    every verdict in item.verdicts {
+      state.verdicts.row((version, number, verdict.judge))?.category == verdict.category
+    }
+  }
+    and every key: (Name, ItemNumber, Name) {
+      if key.0 == version and state.verdicts.row(key) is not none {
+        items.get(key.1) is some(item) and item.has_verdict_by(key.2)
+      }
+    }
+}
+
+// The same goes for the expert answers.
+spec fn has_stored_answers(items: Map<ItemNumber, Item>, state: State, version: Name) -> Bool {
+  every number: ItemNumber {
+    if state.answers.row((version, number)) is some(answer) {
+      items.get(number) is some(item) and item.is_answered_by(answer)
+    } else {
+      items.get(number)?.expert is none
+    }
+  }
+}
+
+spec fn Item.is_answered_by(self, answer: ExpertAnswer) -> Bool {
+  @expert is some(expert) and expert.judge == answer.expert and expert.category == answer.category
+}
+
+spec fn Item.is_judged(self) -> Bool { @verdicts.size > 0 or @expert is not none }
+
+fn gather_verdicts(state: State, version: Name) -> Map<ItemNumber, Item> {
+  claim has_stored_verdicts(result, state, version)
+  claim every _, item in result {
+    item.has_one_verdict_each() and item.is_judged() and item.expert is none
+  }
+
   var items = Map<ItemNumber, Item>()
   for row in state.verdicts.all().under(version) {
+    invariant every _, item in items {
+      item.has_one_verdict_each() and item.is_judged() and item.expert is none
+    }
+
+    invariant every number, item in items {
+      every verdict in item.verdicts {
+        state.verdicts.row((version, number, verdict.judge))?.category == verdict.category
+          and not _rest.rows_left().has((version, number, verdict.judge))
+      }
+    }
+
+    invariant every key: (Name, ItemNumber, Name) {
+      if key.0 == version
+          and state.verdicts.row(key) is not none
+          and not _rest.rows_left().has(key) {
+        items.get(key.1) is some(item) and item.has_verdict_by(key.2)
+      }
+    }
+
     (_, number, judge) = row.key()
     edit item = items.get_or_insert(number, Item {})
     item.verdicts.push(Opinion { judge, category: row.value().category })
   }
 
+  items
+}
+
+fn add_answers(edit items: Map<ItemNumber, Item>, state: State, version: Name) {
+  proved require has_stored_verdicts(items, state, version)
+  proved require every _, item in items {
+    item.has_one_verdict_each() and item.is_judged() and item.expert is none
+  }
+
+  claim has_stored_verdicts(items, state, version)
+  claim has_stored_answers(items, state, version)
+  claim every _, item in items { item.has_one_verdict_each() and item.is_judged() }
+
   for row in state.answers.all().under(version) {
+    invariant has_stored_verdicts(items, state, version)
+    invariant every _, item in items { item.has_one_verdict_each() and item.is_judged() }
+    invariant every number: ItemNumber {
+      if state.answers.row((version, number)) is some(answer)
+          and not _rest.rows_left().has((version, number)) {
+        items.get(number) is some(item) and item.is_answered_by(answer)
+      } else {
+        items.get(number)?.expert is none
+      }
+    }
+
     answer = row.value()
     edit item = items.get_or_insert(row.key().1, Item {})
     item.expert = Opinion { judge: answer.expert, category: answer.category }
   }
-
-  Evidence { policy, items }
 }
