@@ -27,7 +27,13 @@ pub type Analysis {
     @evidence.items.get(doubt.item) is some(item) and item.expert is none
   }
 
+  // No pair is said to confuse the team on the strength of one reviewer, or of a minority.
+  claim every pair in @findings.confusions {
+    pair.team.is_a_majority() and confusions.outlasts_any_one(@evidence, pair.a, pair.b)
+  }
+
 pub fn analyze(take evidence: Frozen<Evidence>) -> Analysis {
+  proved require evidence.has_one_verdict_each()
   claim identical(result.evidence, old evidence)
 
   var sample = Sample {}

@@ -1,7 +1,7 @@
 // Tells the categories that confuse the whole team from one person's mistakes. README.md gives
 // these rules in a team lead's words.
 import ./dawid_skene { Counts }
-import ./evidence { Evidence }
+import ./evidence { Evidence, Item, Opinion }
 import ./names { Name }
 
 // Fewer items than this can't show a pattern.
@@ -22,6 +22,8 @@ pub data Tally { made: Size, seen: Size }
 pub fn Tally.rate(self) -> F64 { F64(@made) / F64(@seen) }
 
 fn Tally.is_telling(self) -> Bool { @seen >= min_items }
+
+spec fn Tally.shows_a_mixup(self) -> Bool { @seen >= 5 and @made > 0 }
 
 // How the reviewers fare on one pair of categories: how many have a telling tally in either
 // direction, and how many of those are prone to mix the two up.
@@ -47,6 +49,11 @@ pub data Findings { confusions: List<Confusion>, ratings: Map<Name, Rating> }
 
 // `reviewers` has the names of those in `counts`, in order.
 pub fn study(evidence: Evidence, counts: Counts, reviewers: [Name]) -> Findings {
+  proved require evidence.has_one_verdict_each()
+  claim every pair in result.confusions {
+    pair.team.is_a_majority() and outlasts_any_one(evidence, pair.a, pair.b)
+  }
+
   category_count = evidence.policy.categories.size
   var ratings = List.filled_by(reviewers.size, reviewer => rate(counts, reviewer, category_count))
   seen = List.filled_by(category_count, truth => {
@@ -163,6 +170,9 @@ fn typical_rate(tallies: [Tally]) -> F64 {
 fn team_record(tallies: [(Tally, Tally)]) -> TeamRecord {
   claim result.compared == tallies.count(both => both.0.seen >= 5 or both.1.seen >= 5)
 
+  // Each reviewer counts once at most, and only if they've seen enough and mixed the two up.
+  claim result.prone <= tallies.count(both => both.0.shows_a_mixup() or both.1.shows_a_mixup())
+
   TeamRecord {
     compared: tallies.count(both => both.0.is_telling() or both.1.is_telling()),
     prone: tallies.count(both => is_prone(both.0, both.1)),
@@ -172,6 +182,8 @@ fn team_record(tallies: [(Tally, Tally)]) -> TeamRecord {
 // Whether the telling rates add up to a tenth. They're added because two verdicts on each item
 // can't show which way a confusion runs, and the model may then put half of it in each direction.
 fn is_prone(one_way: Tally, other_way: Tally) -> Bool {
+  claim if result { one_way.shows_a_mixup() or other_way.shows_a_mixup() }
+
   never_made = Tally { made: 0, seen: 1 }
   x = if one_way.is_telling() { one_way } else { never_made }
   y = if other_way.is_telling() { other_way } else { never_made }
@@ -179,12 +191,32 @@ fn is_prone(one_way: Tally, other_way: Tally) -> Bool {
 }
 
 fn confuses_team(evidence: Evidence, mixup: Mixup, team: TeamRecord) -> Bool {
+  proved require evidence.has_one_verdict_each()
+
   // It never takes just one person, or a minority, however many items they judge.
-  claim if result { team.prone >= 2 and team.prone > team.compared - team.prone }
+  claim if result { team.is_a_majority() }
+  claim if result { outlasts_any_one(evidence, mixup.truth, mixup.chosen) }
 
   team.prone >= 2
     and 2 * team.prone > team.compared
     and splits_without_any_one(evidence, mixup) >= min_items
+}
+
+pub spec fn TeamRecord.is_a_majority(self) -> Bool { @prone >= 2 and @prone > @compared - @prone }
+
+// Whoever's verdicts are left out, five shared items are still split between the two categories.
+pub spec fn outlasts_any_one(evidence: Evidence, a: Size, b: Size) -> Bool {
+  every absent: Name { splits_without(evidence, absent, a, b) >= 5 }
+}
+
+spec fn splits_without(evidence: Evidence, absent: Name, a: Size, b: Size) -> Int {
+  evidence.items.entry_list().count(entry => is_split_without(entry.value, absent, a, b))
+}
+
+spec fn is_split_without(item: Item, absent: Name, a: Size, b: Size) -> Bool {
+  item.has_two_judges_without(absent)
+    and item.is_backed_without(absent, a)
+    and item.is_backed_without(absent, b)
 }
 
 // Counts the shared items on which the mixup's two categories were both chosen, without the
@@ -193,21 +225,80 @@ fn confuses_team(evidence: Evidence, mixup: Mixup, team: TeamRecord) -> Bool {
 // This check doesn't rely on the estimates. If one erratic reviewer gives all the second opinions,
 // the model can't tell who is wrong, and spreads the blame over everyone.
 fn splits_without_any_one(evidence: Evidence, mixup: Mixup) -> Int {
-  var splits = 0, made_by = Map<Name, Int>()
-  for _, item in evidence.items {
-    for_truth = item.backing(mixup.truth)
-    for_chosen = item.backing(mixup.chosen)
-    if for_truth == 0 or for_chosen == 0 or not item.is_shared() { continue }
+  proved require evidence.has_one_verdict_each()
+  claim every absent: Name {
+    result <= splits_without(evidence, absent, mixup.truth, mixup.chosen)
+  }
 
-    splits += 1
-    for verdict in item.verdicts {
-      stands_alone = (verdict.category == mixup.truth and for_truth == 1)
-        or (verdict.category == mixup.chosen and for_chosen == 1)
-      if stands_alone or not item.is_shared_without(verdict.judge) {
-        made_by.increment(verdict.judge)
-      }
+  var splits = 0, made_by = Map<Name, Size>()
+  spec var done = 0
+  spec entries = evidence.items.entry_list()
+  for _, item in evidence.items {
+    invariant 0 <= done <= entries.size
+    invariant every absent: Name {
+      splits - (made_by.get(absent) else 0) <= entries[..done].count(
+        entry => is_split_without(entry.value, absent, mixup.truth, mixup.chosen)
+      )
+    }
+
+    spec done += 1
+    if count_split(item, mixup, edit made_by) { splits += 1 }
+  }
+
+  most = made_by.values().max() else 0
+  prove done == entries.size
+  prove every absent: Name { (made_by.get(absent) else 0) <= most }
+  splits - most
+}
+
+// Returns whether the item is shared and split. If so, it adds one to the count of each reviewer
+// without whose verdict it wouldn't be.
+fn count_split(item: Item, mixup: Mixup, edit made_by: Map<Name, Size>) -> Bool {
+  proved require item.has_one_verdict_each()
+  claim every absent: Name {
+    Int(result) - (made_by.get(absent) else 0)
+      <= Int(is_split_without(item, absent, mixup.truth, mixup.chosen))
+        - ((old made_by).get(absent) else 0)
+  }
+
+  for_truth = item.backing(mixup.truth)
+  for_chosen = item.backing(mixup.chosen)
+  if for_truth == 0 or for_chosen == 0 or not item.is_shared() { return false }
+
+  for at, verdict in item.verdicts {
+    invariant every absent: Name {
+      (made_by.get(absent) else 0) >= ((old made_by).get(absent) else 0)
+    }
+
+    invariant every earlier in item.verdicts[..at] {
+      is_split_without(item, earlier.judge, mixup.truth, mixup.chosen)
+        or (made_by.get(earlier.judge) else 0) > ((old made_by).get(earlier.judge) else 0)
+    }
+
+    stands_alone = (verdict.category == mixup.truth and for_truth == 1)
+      or (verdict.category == mixup.chosen and for_chosen == 1)
+    proof another_backer(item, at, mixup.truth)
+    proof another_backer(item, at, mixup.chosen)
+    if stands_alone or not item.is_shared_without(verdict.judge) {
+      made_by.get_or_insert(verdict.judge, 0) += 1
     }
   }
 
-  splits - (made_by.values().max() else 0)
+  true
+}
+
+// A category that has more backing than one verdict gives it is backed by someone else.
+proof fn another_backer(item: Item, at: Size, category: Size) {
+  require item.has_one_verdict_each(), at < item.verdicts.size
+  claim if item.backing(category) > Int(item.verdicts[at].category == category) {
+    item.is_backed_without(item.verdicts[at].judge, category)
+  }
+
+  absent = item.verdicts[at].judge
+  count_differs_at(
+    item.verdicts,
+    at,
+    it => it.category == category,
+    it => it.judge != absent and it.category == category,
+  )
 }

@@ -22,6 +22,8 @@ pub fn Item.is_shared(self) -> Bool {
 
 // Whether the item would still be shared if this reviewer had given no verdict on it.
 pub fn Item.is_shared_without(self, absent: Name) -> Bool {
+  claim result == @has_two_judges_without(absent)
+
   first = @verdicts.first_where(verdict => verdict.judge != absent) else return false
   @verdicts.any(verdict => verdict.judge != absent and verdict.judge != first.judge)
     or (@expert is some(expert) and expert.judge != first.judge)
@@ -30,6 +32,23 @@ pub fn Item.is_shared_without(self, absent: Name) -> Bool {
 pub spec fn Item.has_judge_besides(self, person: Name) -> Bool {
   (@expert is some(expert) and expert.judge != person)
     or any verdict in @verdicts { verdict.judge != person }
+}
+
+pub spec fn Item.has_two_judges_without(self, absent: Name) -> Bool {
+  any one in @verdicts {
+    one.judge != absent
+      and ((@expert is some(expert) and expert.judge != one.judge)
+        or any other in @verdicts { other.judge != absent and other.judge != one.judge })
+  }
+}
+
+pub spec fn Item.is_backed_without(self, absent: Name, category: Size) -> Bool {
+  (@expert is some(expert) and expert.category == category)
+    or any verdict in @verdicts { verdict.judge != absent and verdict.category == category }
+}
+
+pub spec fn Evidence.has_one_verdict_each(self) -> Bool {
+  every _, item in @items { item.has_one_verdict_each() }
 }
 
 pub spec fn Item.has_one_verdict_each(self) -> Bool {
