@@ -33,7 +33,10 @@ type Grid { by_truth: List<F64>, cells: List<F64> }
 
 // The expected numbers of items and of votes. An item that may be in either of two categories
 // counts partly for each.
-pub type Counts { grid: Grid }
+pub type Counts { grid: Grid, guesses: ProofOnly<List<Guess>> }
+
+// A case's votes, and the probability that it was given for each category.
+spec data Guess { votes: List<Vote>, chances: List<F64> }
 
 // The logarithms of each category's share of the items, and of each reviewer's rates. Multiplying
 // the rates themselves would underflow on an item that has many votes.
@@ -41,6 +44,12 @@ type Model { logs: Grid }
 
 pub fn fit(cases: [Case], reviewer_count: Size, category_count: Size) -> Fit {
   require category_count >= 2
+
+  // A category that was out of range would be counted for the next reviewer.
+  require cases.all(case => case.votes.all(vote => vote.category < category_count))
+
+  claim result.counts.are_of(cases, reviewer_count, category_count)
+  claim result.counts.go_by_known_answers(cases)
 
   var model = tally(cases, reviewer_count, category_count, (case, edit chances) => {
     share_votes(case, edit chances)
@@ -68,6 +77,8 @@ pub fn fit(cases: [Case], reviewer_count: Size, category_count: Size) -> Fit {
 
 // How many items of the category `truth` the reviewer is expected to have called `chosen`.
 pub fn Counts.votes(self, reviewer: Size, truth: Size, chosen: Size) -> F64 {
+  claim identical(result, @grid.cell(Vote { reviewer, category: chosen }, truth))
+
   @grid.cells[@grid.start_of(Vote { reviewer, category: chosen }) + truth]
 }
 
@@ -88,6 +99,8 @@ fn Grid.start_of(self, vote: Vote) -> Int {
 
 // The first guess, before anything is known about the reviewers.
 fn share_votes(case: Case, edit chances: [F64]) {
+  claim goes_by_known_answer(case, chances)
+
   chances.fill(0.0)
   if case.known is some(truth) {
     chances[truth] = 1.0
@@ -97,6 +110,8 @@ fn share_votes(case: Case, edit chances: [F64]) {
 }
 
 fn Model.weigh_votes(self, case: Case, edit chances: [F64]) {
+  claim goes_by_known_answer(case, chances)
+
   if case.known is not none { return share_votes(case, edit chances) }
 
   chances.copy_from(@logs.by_truth)
@@ -134,22 +149,87 @@ fn tally(
   category_count: Size,
   guess: fn(Case, edit [F64]),
 ) -> Counts {
+  proved require every case in cases {
+    every vote in case.votes { vote.category < category_count }
+  }
+
+  claim result.are_of(cases, reviewer_count, category_count)
+
   var chances = List.filled(category_count, 0.0)
   var grid = Grid {
     by_truth: List.filled(category_count, 0.0),
     cells: List.filled(reviewer_count * category_count * category_count, 0.0),
   }
 
-  for case in cases {
+  spec var guesses: List<Guess> = []
+  for done, case in cases {
+    invariant grid.by_truth.size == category_count and chances.size == category_count
+    invariant guesses.size == done and every i in 0..done { guesses[i].votes == cases[i].votes }
+    invariant grid.adds_up(guesses, reviewer_count)
+
     guess(case, edit chances)
     add_to(edit grid.by_truth, chances)
-    for vote in case.votes {
-      start = grid.start_of(vote)
-      add_to(edit grid.cells[start..start + category_count], chances)
+    grid.add_votes(case.votes, chances)
+    spec guesses = guesses + [Guess { votes: case.votes, chances }]
+  }
+
+  Counts { grid, guesses: proof_only(guesses) }
+}
+
+fn Grid.add_votes(edit self, votes: [Vote], chances: [F64]) {
+  proved require chances.size == @by_truth.size
+  proved require every vote in votes { vote.category < chances.size }
+  claim @by_truth.size == chances.size
+  claim every other: Vote {
+    every truth in 0..chances.size {
+      if other.category < chances.size {
+        identical(
+          @cell(other, truth),
+          plus_each((old self).cell(other, truth), votes, other, chances[truth]),
+        )
+      }
     }
   }
 
-  Counts { grid }
+  for done, vote in votes {
+    invariant @by_truth.size == chances.size
+    invariant every other: Vote {
+      every truth in 0..chances.size {
+        if other.category < chances.size {
+          identical(
+            @cell(other, truth),
+            plus_each((old self).cell(other, truth), votes[..done], other, chances[truth]),
+          )
+        }
+      }
+    }
+
+    @add_vote(vote, chances)
+  }
+}
+
+fn Grid.add_vote(edit self, vote: Vote, chances: [F64]) {
+  proved require chances.size == @by_truth.size and vote.category < chances.size
+  claim @by_truth.size == chances.size
+  claim every other: Vote {
+    every truth in 0..chances.size {
+      if other.category < chances.size {
+        identical(
+          @cell(other, truth),
+          if other == vote {
+            (old self).cell(other, truth) + chances[truth]
+          } else {
+            (old self).cell(other, truth)
+          },
+        )
+      }
+    }
+  } by {
+    cells_are_apart(vote, other, chances.size)
+  }
+
+  start = @start_of(vote)
+  add_to(edit @cells[start..start + chances.size], chances)
 }
 
 fn Counts.model(take self) -> Model {
@@ -199,6 +279,71 @@ fn largest_gap(these: [F64], those: [F64]) -> F64 {
 
 simd fn add_to(edit totals: [F64], amounts: [F64]) {
   require totals.size == amounts.size
+  claim every i in 0..totals.size { identical(totals[i], (old totals)[i] + amounts[i]) }
 
   for i in 0..totals.size { totals[i] += amounts[i] }
+}
+
+// ## What the counts add up
+
+// Whether each reviewer's counts add up their own votes in these cases, each once, and no others.
+pub spec fn Counts.are_of(self, cases: [Case], reviewer_count: Size, category_count: Size) -> Bool {
+  @guesses.size == cases.size
+    and every i, case in cases { @guesses[i].votes == case.votes }
+    and @grid.by_truth.size == category_count
+    and @grid.adds_up(@guesses, reviewer_count)
+}
+
+pub spec fn Counts.go_by_known_answers(self, cases: [Case]) -> Bool {
+  every i, case in cases {
+    @guesses.get(i) is some(guess) and goes_by_known_answer(case, guess.chances)
+  }
+}
+
+// A known answer is certain, whatever the votes are.
+spec fn goes_by_known_answer(case: Case, chances: [F64]) -> Bool {
+  if case.known is some(known) {
+    every truth, chance in chances {
+      identical(chance, if truth == known { 1.0 } else { 0.0 })
+    }
+  } else {
+    true
+  }
+}
+
+spec fn Grid.adds_up(self, guesses: [Guess], reviewer_count: Size) -> Bool {
+  every vote: Vote {
+    every truth in 0..@by_truth.size {
+      if vote.reviewer < reviewer_count and vote.category < @by_truth.size {
+        identical(@cell(vote, truth), weight(guesses, vote, truth))
+      }
+    }
+  }
+}
+
+// The probability of `truth`, added up over the cases that have this vote.
+spec fn weight(guesses: [Guess], vote: Vote, truth: Int) -> F64 {
+  last = guesses.last() else return 0.0
+  earlier = weight(guesses[..guesses.size - 1], vote, truth)
+  plus_each(earlier, last.votes, vote, last.chances.get(truth) else 0.0)
+}
+
+// Adds `chance` to `total` for each time that `votes` has this vote.
+spec fn plus_each(total: F64, votes: [Vote], vote: Vote, chance: F64) -> F64 {
+  last = votes.last() else return total
+  earlier = plus_each(total, votes[..votes.size - 1], vote, chance)
+  if last == vote { earlier + chance } else { earlier }
+}
+
+spec fn Grid.cell(self, vote: Vote, truth: Int) -> F64 {
+  @cells.get(first_cell(vote, @by_truth.size) + truth) else 0.0
+}
+
+spec fn first_cell(vote: Vote, size: Int) -> Int { (vote.reviewer * size + vote.category) * size }
+
+proof fn cells_are_apart(one: Vote, other: Vote, size: Int) {
+  claim if one != other and one.category < size and other.category < size {
+    first_cell(one, size) + size <= first_cell(other, size)
+      or first_cell(other, size) + size <= first_cell(one, size)
+  }
 }
