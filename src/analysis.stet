@@ -1,6 +1,6 @@
 // Weighs the evidence for one policy version, to find each item's answer and the doubtful ones.
 import ./confusions { Cause, Findings, Mixup }
-import ./dawid_skene { Case, Estimate, Vote }
+import ./dawid_skene { Case, Counts, Estimate, Vote }
 import ./decision { ItemNumber }
 import ./evidence { Evidence, Item, Opinion }
 import ./names { Name }
@@ -21,6 +21,8 @@ pub type Analysis {
   pub readonly findings: Findings,
   pub readonly rounds: Int,
   pub readonly has_settled: Bool,
+  sample: ProofOnly<Sample>,
+  counts: ProofOnly<Counts>,
 }
   // Nobody is asked to look again at what an expert has answered.
   claim every doubt in @doubts {
@@ -32,15 +34,32 @@ pub type Analysis {
     pair.team.is_a_majority() and confusions.outlasts_any_one(@evidence, pair.a, pair.b)
   }
 
+  // A person is rated just if they gave a verdict on an item that someone else judged too.
+  claim every name: Name {
+    @findings.ratings.has(name) == has_shared_verdict(@evidence, name)
+  }
+
+  // Their rating comes from those verdicts. The estimator is shown each under that person's number,
+  // it adds up the votes under each number, and the person's rating is made from those counts.
+  claim @sample.is_of(@evidence)
+  claim @counts.are_of(@sample.cases, @sample.reviewers.size, @evidence.policy.categories.size)
+  claim every name, rating in @findings.ratings {
+    @sample.reviewers.get(name) is some(reviewer)
+      and rating.is_from(@counts, reviewer, @evidence.policy.categories.size)
+  }
+
+  // Where an expert has answered, the verdicts are counted against that answer.
+  claim @counts.go_by_known_answers(@sample.cases)
+
+spec fn has_shared_verdict(evidence: Evidence, name: Name) -> Bool {
+  any _, item in evidence.items { item.has_verdict_by(name) and item.has_judge_besides(name) }
+}
+
 pub fn analyze(take evidence: Frozen<Evidence>) -> Analysis {
   proved require evidence.has_one_verdict_each()
   claim identical(result.evidence, old evidence)
 
-  var sample = Sample {}
-  for number, item in evidence.items {
-    if item.is_shared() { sample.add(number, item) }
-  }
-
+  sample = Sample.of(evidence)
   fit = dawid_skene.fit(sample.cases, sample.reviewers.size, evidence.policy.categories.size)
   var estimates = Map<ItemNumber, Estimate>()
   for i, number in sample.numbers { estimates[number] = fit.estimates[i] }
@@ -52,6 +71,8 @@ pub fn analyze(take evidence: Frozen<Evidence>) -> Analysis {
     estimates,
     rounds: fit.rounds,
     has_settled: fit.has_settled,
+    sample: proof_only(sample),
+    counts: proof_only(fit.counts),
   }
 }
 
@@ -88,12 +109,89 @@ type Sample {
   reviewers: Map<Name, Size> = Map(),
 }
 
+fn Sample.of(evidence: Evidence) -> Sample {
+  claim result.is_of(evidence)
+  claim every name: Name {
+    result.reviewers.has(name) == has_shared_verdict(evidence, name)
+  }
+
+  var sample = Sample {}
+  for number, item in evidence.items {
+    invariant is_numbered(sample.reviewers)
+    invariant sample.shows(evidence)
+    invariant every name, _ in sample.reviewers { has_shared_verdict(evidence, name) }
+    invariant every done, earlier in evidence.items {
+      if not _rest.has(done) and earlier.is_shared() {
+        every verdict in earlier.verdicts { sample.reviewers.has(verdict.judge) }
+      }
+    }
+
+    invariant every other: ItemNumber {
+      sample.numbers.count_of(other) == Int(
+        not _rest.has(other) and evidence.items.get(other) is some(earlier) and earlier.is_shared()
+      )
+    }
+
+    if item.is_shared() { sample.add(number, item) }
+  }
+
+  sample
+}
+
+// Whether it has each shared item once, and no other.
+spec fn Sample.is_of(self, evidence: Evidence) -> Bool {
+  is_numbered(@reviewers) and @shows(evidence) and every number: ItemNumber {
+    @numbers.count_of(number) == Int(evidence.items.get(number) is some(item) and item.is_shared())
+  }
+}
+
+spec fn Sample.shows(self, evidence: Evidence) -> Bool {
+  @cases.size == @numbers.size and every i, number in @numbers {
+    evidence.items.get(number) is some(item) and is_case_of(@cases[i], item, @reviewers)
+  }
+}
+
+// Each reviewer's number is their position, so no two have the same one.
+spec fn is_numbered(reviewers: Map<Name, Size>) -> Bool {
+  every i, entry in reviewers.entry_list() { entry.value == i }
+}
+
+spec fn is_case_of(case: Case, item: Item, reviewers: Map<Name, Size>) -> Bool {
+  case.known == item.expert?.category and are_votes_of(case.votes, item.verdicts, reviewers)
+}
+
+spec fn are_votes_of(votes: [Vote], verdicts: [Opinion], reviewers: Map<Name, Size>) -> Bool {
+  votes.size == verdicts.size and every i, verdict in verdicts {
+    reviewers.get(verdict.judge) == votes[i].reviewer and votes[i].category == verdict.category
+  }
+}
+
 fn Sample.add(edit self, number: ItemNumber, item: Item) {
   // Nobody is rated on an item that no one else judged.
   proved require every verdict in item.verdicts { item.has_judge_besides(verdict.judge) }
 
+  proved require is_numbered(@reviewers)
+  claim is_numbered(@reviewers)
+  claim every name, reviewer in old @reviewers { @reviewers.get(name) == reviewer }
+  claim every name: Name {
+    @reviewers.has(name) == ((old @reviewers).has(name) or item.has_verdict_by(name))
+  }
+
+  claim @numbers == old @numbers + [number]
+  claim @cases.last() is some(case)
+    and @cases == old @cases + [case]
+    and is_case_of(case, item, @reviewers)
+
   var votes = List<Vote>()
-  for verdict in item.verdicts {
+  for done, verdict in item.verdicts {
+    invariant is_numbered(@reviewers)
+    invariant every name, earlier in old @reviewers { @reviewers.get(name) == earlier }
+    invariant every name, _ in @reviewers {
+      (old @reviewers).has(name) or item.has_verdict_by(name)
+    }
+
+    invariant are_votes_of(votes, item.verdicts[..done], @reviewers)
+
     reviewer = @reviewers.get_or_insert(verdict.judge, @reviewers.size)
     votes.push(Vote { reviewer, category: verdict.category })
   }

@@ -54,6 +54,14 @@ pub fn study(evidence: Evidence, counts: Counts, reviewers: [Name]) -> Findings 
     pair.team.is_a_majority() and outlasts_any_one(evidence, pair.a, pair.b)
   }
 
+  // Those reviewers are rated and nobody else is, each from the counts under their own number.
+  claim every name: Name { result.ratings.has(name) == reviewers.has(name) }
+  claim every name, rating in result.ratings {
+    any reviewer, listed in reviewers {
+      listed == name and rating.is_from(counts, reviewer, evidence.policy.categories.size)
+    }
+  }
+
   category_count = evidence.policy.categories.size
   var ratings = List.filled_by(reviewers.size, reviewer => rate(counts, reviewer, category_count))
   seen = List.filled_by(category_count, truth => {
@@ -62,7 +70,11 @@ pub fn study(evidence: Evidence, counts: Counts, reviewers: [Name]) -> Findings 
 
   var confusions = List<Confusion>()
   for a in 0..category_count {
+    invariant are_from(ratings, counts, category_count)
+
     for b in a + 1..category_count {
+      invariant are_from(ratings, counts, category_count)
+
       mixup = Mixup { truth: a, chosen: b }
       one_way = tallies_of(counts, mixup, seen[a])
       other_way = tallies_of(counts, mixup.reversed(), seen[b])
@@ -78,14 +90,25 @@ pub fn study(evidence: Evidence, counts: Counts, reviewers: [Name]) -> Findings 
   }
 
   confusions.sort_by(confusion => -(confusion.a_as_b + confusion.b_as_a))
-  var by_name = Map<Name, Rating>()
-  for reviewer, name in reviewers {
-    var rating = copy ratings[reviewer]
+  for edit rating in ratings {
+    invariant are_from(ratings, counts, category_count)
+
     rating.tendencies.sort_by(tendency => -tendency.tally.made)
-    by_name[name] = rating
   }
 
-  Findings { confusions, ratings: by_name }
+  Findings { confusions, ratings: by_name(reviewers, ratings) }
+}
+
+fn by_name(reviewers: [Name], ratings: [Rating]) -> Map<Name, Rating> {
+  require reviewers.size == ratings.size
+  claim every name: Name { result.has(name) == reviewers.has(name) }
+  claim every name, rating in result {
+    any reviewer, listed in reviewers { listed == name and identical(rating, ratings[reviewer]) }
+  }
+
+  var named = Map<Name, Rating>()
+  for reviewer, name in reviewers { named[name] = ratings[reviewer] }
+  named
 }
 
 // Why the reviewer would make this mixup.
@@ -101,12 +124,21 @@ pub fn Findings.cause(self, reviewer: Name, mixup: Mixup) -> Cause {
 
 // Returns a tally for each reviewer, given how many items of the right category each has seen.
 fn tallies_of(counts: Counts, mixup: Mixup, seen: [Size]) -> List<Tally> {
+  proved require every reviewer, items in seen {
+    is_rounded(items, counts.row_total(reviewer, mixup.truth))
+  }
+
+  claim result.size == seen.size
+  claim every reviewer, tally in result { tally.is_from(counts, reviewer, mixup) }
+
   List.filled_by(seen.size, reviewer => {
     Tally { made: whole(counts.votes(reviewer, mixup.truth, mixup.chosen)), seen: seen[reviewer] }
   })
 }
 
 fn whole(count: F64) -> Size {
+  claim is_rounded(result, count)
+
   count.round().to_int(0, Size.largest()) else panic("a count is a sum of probabilities")
 }
 
@@ -124,6 +156,10 @@ fn add_tendencies(
   typical: F64,
   norm: Norm,
 ) {
+  claim every reviewer, rating in ratings {
+    rating.adds_only((old ratings)[reviewer], mixup, tallies.get(reviewer))
+  }
+
   for reviewer, tally in tallies {
     if tally.made == 0 { continue }
     cause = cause_of(tally, norm)
@@ -131,7 +167,18 @@ fn add_tendencies(
   }
 }
 
+spec fn Rating.adds_only(self, before: Rating, mixup: Mixup, tally: Tally?) -> Bool {
+  @rated == before.rated
+    and identical(@accuracy, before.accuracy)
+    and every tendency in @tendencies {
+      (tendency.mixup == mixup and tally == tendency.tally)
+        or any earlier in before.tendencies { identical(earlier, tendency) }
+    }
+}
+
 fn rate(counts: Counts, reviewer: Size, category_count: Size) -> Rating {
+  claim result.is_from(counts, reviewer, category_count)
+
   var seen = 0.0, right = 0.0
   for truth in 0..category_count {
     seen += counts.seen(reviewer, truth)
@@ -301,4 +348,39 @@ proof fn another_backer(item: Item, at: Size, category: Size) {
     it => it.category == category,
     it => it.judge != absent and it.category == category,
   )
+}
+
+// ## Whose counts a rating is made from
+
+spec fn are_from(ratings: [Rating], counts: Counts, category_count: Size) -> Bool {
+  every reviewer, rating in ratings { rating.is_from(counts, reviewer, category_count) }
+}
+
+// Whether the rating's number of items, its accuracy and its tallies are this reviewer's.
+pub spec fn Rating.is_from(self, counts: Counts, reviewer: Size, category_count: Size) -> Bool {
+  seen = seen_below(counts, reviewer, category_count)
+  is_rounded(@rated, seen)
+    and identical(@accuracy, right_below(counts, reviewer, category_count) / seen)
+    and every tendency in @tendencies { tendency.tally.is_from(counts, reviewer, tendency.mixup) }
+}
+
+spec fn Tally.is_from(self, counts: Counts, reviewer: Size, mixup: Mixup) -> Bool {
+  is_rounded(@made, counts.cell(reviewer, mixup.truth, mixup.chosen))
+    and is_rounded(@seen, counts.row_total(reviewer, mixup.truth))
+}
+
+spec fn is_rounded(items: Int, count: F64) -> Bool {
+  count.round().to_int(0, Size.largest()) == items
+}
+
+// How many items the reviewer has seen of the categories below `end`.
+spec fn seen_below(counts: Counts, reviewer: Size, end: Size) -> F64 {
+  if end == 0 { return 0.0 }
+  seen_below(counts, reviewer, end - 1) + counts.row_total(reviewer, end - 1)
+}
+
+// How many of those they got right.
+spec fn right_below(counts: Counts, reviewer: Size, end: Size) -> F64 {
+  if end == 0 { return 0.0 }
+  right_below(counts, reviewer, end - 1) + counts.cell(reviewer, end - 1, end - 1)
 }

@@ -77,13 +77,15 @@ pub fn fit(cases: [Case], reviewer_count: Size, category_count: Size) -> Fit {
 
 // How many items of the category `truth` the reviewer is expected to have called `chosen`.
 pub fn Counts.votes(self, reviewer: Size, truth: Size, chosen: Size) -> F64 {
-  claim identical(result, @grid.cell(Vote { reviewer, category: chosen }, truth))
+  claim identical(result, @cell(reviewer, truth, chosen))
 
   @grid.cells[@grid.start_of(Vote { reviewer, category: chosen }) + truth]
 }
 
 // How many items of the category `truth` the reviewer is expected to have judged.
 pub fn Counts.seen(self, reviewer: Size, truth: Size) -> F64 {
+  claim identical(result, @row_total(reviewer, truth))
+
   var total = 0.0
   for chosen in 0..@grid.by_truth.size { total += @votes(reviewer, truth, chosen) }
   total
@@ -333,6 +335,20 @@ spec fn plus_each(total: F64, votes: [Vote], vote: Vote, chance: F64) -> F64 {
   last = votes.last() else return total
   earlier = plus_each(total, votes[..votes.size - 1], vote, chance)
   if last == vote { earlier + chance } else { earlier }
+}
+
+pub spec fn Counts.cell(self, reviewer: Size, truth: Size, chosen: Size) -> F64 {
+  @grid.cell(Vote { reviewer, category: chosen }, truth)
+}
+
+// The reviewer's cells for one right answer, added up over all that they might have chosen.
+pub spec fn Counts.row_total(self, reviewer: Size, truth: Size) -> F64 {
+  @total_below(reviewer, truth, @grid.by_truth.size)
+}
+
+spec fn Counts.total_below(self, reviewer: Size, truth: Size, end: Size) -> F64 {
+  if end == 0 { return 0.0 }
+  @total_below(reviewer, truth, end - 1) + @cell(reviewer, truth, end - 1)
 }
 
 spec fn Grid.cell(self, vote: Vote, truth: Int) -> F64 {

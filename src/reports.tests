@@ -91,3 +91,48 @@ test "an item's answer is the expert's, and every verdict against it is marked" 
     })
   }
 }
+
+test "where experts answer everything, a reviewer's report counts just their own verdicts" (
+  choices: [[Few?; 2]; 3],
+  truths: [Few; 3],
+) {
+  var steps = List<Step>()
+  for item, truth in truths {
+    answer = Step {
+      kind: :expert_answer,
+      is_under_v1: true,
+      item,
+      judge: 2,
+      category: truth,
+      second: 0,
+    }
+
+    steps.push(answer)
+    for judge, choice in choices[item] {
+      if choice is some(category) {
+        steps.push(Step { ..answer, kind: :verdict, judge, category })
+      }
+    }
+  }
+
+  judge = each(0, 1)
+  own = steps.filter(step => step.judge == judge).map(step => (truths[step.item], step.category))
+  found = analysis_after(steps)
+  if own.is_empty() {
+    expect write(found, :reviewer("r{judge}")) fails :unrated
+    return
+  }
+
+  lines = write(found, :reviewer("r{judge}")).lines().map(line => "{line}")
+  wrong = own.filter(((truth, chosen)) => truth != chosen)
+  accuracy = (100.0 * F64(own.size - wrong.size) / F64(own.size)).to_fixed(1)
+  expect lines[1] == "reviewer=r{judge} rated={own.size} accuracy={accuracy}% habits=0"
+  expect lines.size == 2 + Set.of(wrong).size
+  for (truth, chosen) in wrong {
+    made = own.count(it => it == (truth, chosen))
+    seen = own.count(it => it.0 == truth)
+    expect lines.any(
+      line => line.starts_with("right=c{truth} chose=c{chosen} items={made}/{seen} ")
+    )
+  }
+}
