@@ -3,37 +3,52 @@
 
 import cores
 import lru { Lru }
+import server/saved_state
 import server/slots
 import ./analysis { Analysis }
-import ./evidence
+import ./evidence { Evidence }
 import ./names { Name }
 import ./refusal { Refusal }
-import ./state { database }
+import ./state { database, State }
 
 const max_wait = 5m
 const max_cached = 4
 
-pub shared port Analyses = Cache { find, keep }
+pub port Analyses {
+  // Returns an analysis of that version, at that revision or a later one.
+  find(version: Str, revision: Int) -> Frozen<Analysis>?
+    claim if result is some(found) {
+      found.evidence.version == version and found.evidence.revision >= revision
+    }
 
-pub data Cached { revision: Int, analysis: Frozen<Analysis> }
-pub type Cache { latest: Lru<Text, Cached> }
+  keep(made: Frozen<Analysis>)
+}
+
+pub shared type Cache { latest: Lru<Text, Frozen<Analysis>> }
+  claim lru.is_well_formed(@latest)
+  claim every version: Text {
+    if lru.value_of(@latest, version) is some(kept) { kept.evidence.version == version }
+  }
 
 pub fn Cache.new() -> Cache {
   Cache { latest: Lru.new(max_entries: max_cached, max_weight: max_cached) }
 }
 
-// Returns an analysis of that revision or a later one.
-pub fn Cache.find(edit self, version: Str, revision: Int) -> Frozen<Analysis>? {
-  cached = try @latest.get(version)
-  if cached.revision >= revision { cached.analysis } else { none }
-}
+pub Cache is Analyses {
+  fn find(edit self, version: Str, revision: Int) -> Frozen<Analysis>? {
+    kept = try @latest.get(version)
+    if kept.evidence.revision >= revision { kept } else { none }
+  }
 
-pub fn Cache.keep(edit self, version: Str, take cached: Cached) {
-  _ = @latest.put(version, cached, weight: 1)
+  fn keep(edit self, made: Frozen<Analysis>) {
+    _ = @latest.put(made.evidence.version, made, weight: 1)
+  }
 }
 
 // The result covers every decision that was confirmed before this call.
 pub fn current_analysis(version: Name) -> Frozen<Analysis> {
+  claim if succeeds { is_current(result.evidence, version) }
+
   needed = database.state().revision(version)
   if Analyses.find(version, needed) is some(found) { return found }
 
@@ -44,13 +59,23 @@ pub fn current_analysis(version: Name) -> Frozen<Analysis> {
   }) else fail Refusal.busy
 }
 
+// Whether it's of this version, and no older than a state that was read during this call.
+spec fn is_current(found: Evidence, version: Name) -> Bool {
+  found.version == version and any saved_state.Database<State>.state(_) returned saved {
+    found.revision >= saved.revision_of(version)
+  }
+}
+
 fn analyze(version: Name) -> Frozen<Analysis> {
+  claim if succeeds { is_current(result.evidence, version) }
+
   saved = database.state()
-  revision = saved.revision(version)
   found = cores.compute(() => Frozen.of(evidence.gather(saved, version))) else fail Refusal.busy
+  prove found.version == version
 
   // This is a separate call, because work that reads the store can't move to another thread.
   made = cores.compute(() => Frozen.of(analysis.analyze(found))) else fail Refusal.busy
-  Analyses.keep(version, Cached { revision, analysis: made })
+  prove made.evidence.version == version
+  Analyses.keep(made)
   made
 }

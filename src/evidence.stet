@@ -6,7 +6,9 @@ import ./state { ExpertAnswer, State }
 
 pub data Opinion { judge: Name, category: Category }
 pub data Item { verdicts: List<Opinion> = [], expert: Opinion? = none }
-pub data Evidence { policy: Policy, items: Map<ItemNumber, Item> }
+
+// `revision` is the version's revision when this was gathered.
+pub data Evidence { version: Name, revision: Int, policy: Policy, items: Map<ItemNumber, Item> }
 
 // Whether a reviewer's verdict on this item can be compared with another person's decision.
 pub fn Item.is_shared(self) -> Bool {
@@ -73,6 +75,9 @@ pub fn Item.backing(self, category: Size) -> Int {
 pub fn gather(state: State, version: Name) -> Evidence {
   claim fails == (state.policies.row(version) is none)
   claim if succeeds { state.policies.row(version) == result.policy }
+  claim if succeeds {
+    result.version == version and result.revision == state.revision_of(version)
+  }
 
   // It has just the verdicts and expert answers that are stored under this version, each once.
   claim if succeeds { has_stored_verdicts(result.items, state, version) }
@@ -84,7 +89,7 @@ pub fn gather(state: State, version: Name) -> Evidence {
   policy = state.policy(version)
   var items = gather_verdicts(state, version)
   add_answers(edit items, state, version)
-  Evidence { policy, items }
+  Evidence { version, revision: state.revision(version), policy, items }
 }
 
 // Each verdict in `items` is the one that's stored under the version, and none is left out.

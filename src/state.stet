@@ -56,7 +56,28 @@ pub State is saved_state.Stored {
 
     kept_answers = tx.keeps_rule("an expert answer only gives way to a later one", answers_advance)
     proved require kept_answers
+
+    // So an analysis of a version's current revision has missed nothing.
+    revisions_tell = after.revisions.all_changes(
+      before.revisions,
+      (_, was, now) => (was else 0) <= (now else 0),
+    )
+      and after.verdicts.all_changes(
+        before.verdicts,
+        (key, _, _) => after.has_revised(before, key.0),
+      )
+      and after.answers.all_changes(before.answers, (key, _, _) => after.has_revised(before, key.0))
+
+    kept_revisions =
+      tx.keeps_rule("a version's revision goes up whenever its decisions change", revisions_tell)
+    proved require kept_revisions
   }
+}
+
+fn State.has_revised(self, before: State, version: Name) -> Bool {
+  claim result == (@revision_of(version) > before.revision_of(version))
+
+  (@revisions.get(version) else 0) > (before.revisions.get(version) else 0)
 }
 
 // Declaring the same categories again does nothing, so that a client can safely retry.
@@ -76,13 +97,18 @@ pub fn State.policy(self, version: Name) -> Policy fails Refusal {
 
 // How many decisions have been recorded under a version, including those that were later replaced.
 pub fn State.revision(self, version: Name) -> Int fails Refusal {
+  claim if succeeds { result == @revision_of(version) }
+
   if not @policies.has(version) { fail Refusal.no_policy }
   @revisions.get(version) else 0
 }
 
+pub spec fn State.revision_of(self, version: Name) -> Int { @revisions.row(version) else 0 }
+
 // A decision that's refused changes nothing, so the rest of its batch still counts.
 pub fn State.record_all(edit self, batch: [Decision], now: Moment) -> List<Receipt> {
   claim @follows(old self)
+  claim @marks_changes(old self)
 
   var receipts = List<Receipt>()
   for decision in batch {
@@ -103,6 +129,19 @@ spec fn State.follows(self, before: State) -> Bool {
       if before.answers.row(key) is some(was) {
         @answers.row(key) is some(now) and was.at <= now.at
       }
+    }
+}
+
+// Whether no revision has gone down, and each version whose decisions changed has a higher one.
+spec fn State.marks_changes(self, before: State) -> Bool {
+  every version: Name { @revision_of(version) >= before.revision_of(version) }
+    and every key: (Name, ItemNumber, Name) {
+      @verdicts.row(key) == before.verdicts.row(key)
+        or @revision_of(key.0) > before.revision_of(key.0)
+    }
+    and every key: (Name, ItemNumber) {
+      @answers.row(key) == before.answers.row(key)
+        or @revision_of(key.0) > before.revision_of(key.0)
     }
 }
 

@@ -93,11 +93,35 @@ fn is_allowed(make_edit: fn(edit State)) -> Bool {
   tx.broken_rule is none
 }
 
+// The same, for an edit that also moves v1's revision on.
+fn is_allowed_as_revision(make_edit: fn(edit State)) -> Bool {
+  is_allowed(state => {
+    make_edit(edit state)
+    state.revisions.put("v1", 3)
+  })
+}
+
+const anns: (Name, ItemNumber, Name) = ("v1", 7, "ann")
+
 test "the stored rules refuse a change that would lose something" {
-  key: (Name, ItemNumber, Name) = ("v1", 7, "ann")
-  expect is_allowed(state => state.verdicts.put(key, Verdict { category: 1, at: now }))
-  expect not is_allowed(state => state.verdicts.put(key, Verdict { category: 1, at: now - 1h }))
-  expect not is_allowed(state => state.verdicts.remove(key))
-  expect not is_allowed(state => state.answers.remove(("v1", 7)))
-  expect not is_allowed(state => state.policies.put("v1", Policy { categories: ["a", "b"] }))
+  expect is_allowed_as_revision(state => state.verdicts.put(anns, Verdict { category: 1, at: now }))
+  expect not is_allowed_as_revision(state => state.verdicts.put(anns, Verdict {
+    category: 1,
+    at: now - 1h,
+  }))
+
+  expect not is_allowed_as_revision(state => state.verdicts.remove(anns))
+  expect not is_allowed_as_revision(state => state.answers.remove(("v1", 7)))
+  expect not is_allowed_as_revision(state => state.policies.put("v1", Policy {
+    categories: ["a", "b"],
+  }))
+}
+
+test "the stored rules refuse a change that a cached analysis would miss" {
+  later = ExpertAnswer { expert: "eve", category: 1, at: now }
+  expect is_allowed_as_revision(state => state.answers.put(("v1", 7), later))
+  expect not is_allowed(state => state.answers.put(("v1", 7), later))
+  expect not is_allowed_as_revision(state => state.answers.put(("v2", 7), later))
+  expect not is_allowed(state => state.verdicts.put(anns, Verdict { category: 1, at: now }))
+  expect not is_allowed(state => state.revisions.put("v1", 1))
 }

@@ -11,6 +11,8 @@ pub const spam: Category = 3
 
 pub fn evidence_of(items: [Item]) -> Frozen<Evidence> {
   Frozen.of(Evidence {
+    version: "v1",
+    revision: 0,
     policy: Policy { categories: ["fine", "hate", "insult", "spam"] },
     items: Map.of_pairs(List.filled_by(items.size, i => (ItemNumber(i), items[i]))),
   })
