@@ -12,6 +12,7 @@ import server/listener
 import server/saved_state
 import ./access { Tokens }
 import ./analyst { Analyses }
+import ./privacy
 import ./state { database }
 import ./talk
 

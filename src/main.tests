@@ -314,6 +314,54 @@ test "a tool can't do what only leads may" {
   })
 }
 
+// Returns all that a tool and some strangers are sent, after Ann has given five items one category
+// and Eve has answered them with another.
+fn told_to_outsiders(verdict: Str, answer: Str) -> List<List<u8>> {
+  var told = List<List<u8>>()
+  with_server(() => {
+    var stream = "POLICY v1 fine hate spam"
+    for item in 0..5 {
+      stream.add("\nVERDICT v1 {item} ann {verdict} 2020-01-01T09:00:00Z")
+      stream.add("\nEXPERT v1 {item} eve {answer} 2020-01-01T09:00:00Z")
+    }
+
+    expect send("lead", stream) == "OK" + "\nOK".repeat(10)
+    accuracy = if verdict == answer { "100.0%" } else { "0.0%" }
+    expect send("lead", "REVIEWERS v1").contains("reviewer=ann rated=5 accuracy={accuracy}")
+
+    probes = probing_requests()
+    told.push(write_bytes("tool", probes.join(""), 10s).bytes())
+    expect told[0].count(byte => byte == '\n') == probes.size + 1  // POLICIES gets two lines.
+    for probe in probes + ["AUTH lead {tool_token}\n", "AUTH tool guess-0123456789abcdef\n"] {
+      told.push(write_bytes("stranger", "{probe}REVIEWERS v1\n", 10s).bytes())
+      close("stranger")
+    }
+  })
+
+  told
+}
+
+// Every kind of request, with decisions from before, at and after the time of the stored ones.
+fn probing_requests() -> List<Text> {
+  var lines: List<Text> = [
+    "POLICIES", "POLICY v1 a b", "ITEM v1 0", "ITEM v1 9", "SUMMARY v1", "DOUBTS v1", "PAIRS v1",
+    "REVIEWERS v1", "REVIEWER v1 ann", "REVIEWER v1 bob",
+  ]
+
+  for item, hour in ["08", "09", "10"] {
+    for (command, judge) in [("VERDICT", "bob"), ("VERDICT", "ann"), ("EXPERT", "eve")] {
+      lines.push("{command} v1 {item} {judge} fine 2020-01-01T{hour}:00:00Z")
+    }
+  }
+
+  lines.map(line => "{line}\n")
+}
+
+test "neither a tool nor a stranger can tell what others chose, or how they're rated" {
+  (verdict, answer) = each(("fine", "hate"), ("hate", "fine"), ("spam", "spam"))
+  expect told_to_outsiders(verdict, answer) == told_to_outsiders("fine", "fine")
+}
+
 test "a line that isn't a command closes the connection, and the lines after it aren't run" {
   with_server(() => {
     reply = write_bytes("lead", "HELLO\nPOLICY v1 a b\n", 1s)

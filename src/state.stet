@@ -109,13 +109,37 @@ pub spec fn State.revision_of(self, version: Name) -> Int { @revisions.row(versi
 pub fn State.record_all(edit self, batch: [Decision], now: Moment) -> List<Receipt> {
   claim @follows(old self)
   claim @marks_changes(old self)
+  claim (old self).one_by_one(batch, now) is some(run)
+    and identical(run.state, self)
+    and run.receipts == result
 
   var receipts = List<Receipt>()
-  for decision in batch {
+  for done, decision in batch {
+    invariant (old self).one_by_one(batch[..done], now) is some(run)
+      and identical(run.state, self)
+      and run.receipts == receipts
+
     receipts.push(@record(decision, now) catch reason { Receipt.refused(reason) })
   }
 
   receipts
+}
+
+pub spec data Run { state: State, receipts: List<Receipt> }
+
+// What comes of recording each decision in turn. It's none only if `record` would panic.
+pub spec fn State.one_by_one(self, batch: [Decision], now: Moment) -> Run? {
+  last = batch.last() else return Run { state: self, receipts: [] }
+  earlier = try @one_by_one(batch[..batch.size - 1], now)
+  (state, receipt) = try earlier.state.after_recording(last, now)
+  Run { state, receipts: earlier.receipts + [receipt] }
+}
+
+// `record` in a form that claims can call.
+pub fn State.after_recording(self, decision: Decision, now: Moment) -> (State, Receipt)? {
+  var state = copy self
+  receipt = state.record(decision, now) catch reason { Receipt.refused(reason) }
+  (state, receipt)
 }
 
 // Whether each decision in `before` is still here, or has given way to one that's no earlier.
