@@ -20,6 +20,15 @@ pub fn Tokens.from_env() -> Tokens {
 }
 
 pub fn Tokens.sign_in(self, socket: net.Conn, role: Role, token: Str) -> Role fails Refusal {
+  // A client gets a role only if their token is found among that role's.
+  claim if succeeds {
+    any auth_throttle.verify_token_text(_, given, among) returned outcome {
+      outcome is :valid(_)
+        and given == token
+        and identical(among, if result is :lead { @leads } else { @tools })
+    }
+  }
+
   known = match role {
     :tool => @tools
     :lead => @leads

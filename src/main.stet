@@ -11,10 +11,19 @@ import tasks
 import server/listener
 import server/saved_state
 import ./access { Tokens }
+import ./analysis
 import ./analyst { Analyses }
 import ./privacy
 import ./state { database }
 import ./talk
+
+// A connection neither reads nor changes the data until it has signed in.
+claim before saved_state.Database.state inside talk.handle_connection { Tokens.sign_in returned _ }
+claim before saved_state.Database.change inside talk.handle_connection { Tokens.sign_in returned _ }
+
+// Only a lead's connection can get hold of an analysis, which is where the ratings are.
+claim before analysis.analyze inside talk.handle_connection { Tokens.sign_in returned :lead }
+claim before Analyses.find inside talk.handle_connection { Tokens.sign_in returned :lead }
 
 data Options is cli.Cli {
   listen: net.Address,  // where clients connect

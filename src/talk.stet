@@ -4,13 +4,14 @@ import error
 import net
 import server/listener
 import server/rules
+import server/saved_state
 import ./access { Role, Tokens }
 import ./analyst
 import ./decision { Decision, Receipt }
 import ./protocol { Request }
 import ./refusal { Refusal }
 import ./reports
-import ./state { database }
+import ./state { database, State }
 
 const max_batch_size = 1_000  // Other writers wait for a batch.
 
@@ -22,6 +23,12 @@ pub const options: listener.Options = listener.Options {
 }
 
 pub fn handle_connection(edit connection: listener.Connection, tokens: Tokens) {
+  // These are the two ways to the data that the claims in main.stet cover.
+  claim never uses saved_state.Store except [
+    saved_state.Database.state,
+    saved_state.Database.change,
+  ]
+
   role = sign_in(connection.socket, next_line(edit connection), tokens) catch Refusal(reason) {
     return connection.send("{refused(reason)}\n")
   }
@@ -58,6 +65,19 @@ fn sign_in(socket: net.Conn, line: [u8], tokens: Tokens) -> Role {
 fn refused(reason: Refusal) -> Text { "ERR {reason.name} {reason.explanation}" }
 
 fn respond(edit connection: listener.Connection, role: Role, request: Request) -> Text {
+  // A tool gets only receipts and the list of policy versions, which privacy.stet is about.
+  claim if succeeds and role is :tool {
+    (last record_all returned receipts and result == receipts)
+      or (last reports.policies returned listing and result == listing)
+  }
+
+  // Any other request of a tool's is refused in the same way, whatever is stored.
+  claim if role is :tool and request is not :decide(_) | :list_policies {
+    fails Refusal(:forbidden)
+  }
+
+  claim listener.Connection.send never called
+
   if not access.is_allowed(role, request) { fail Refusal.forbidden }
   match request {
     :declare(version, policy) => {
@@ -93,7 +113,18 @@ fn read_batch(edit connection: listener.Connection, first: Decision) -> List<Dec
 
 // Returns a line for each decision.
 fn record_all(batch: [Decision]) -> Text {
+  // The reply is made of receipts that the store has synced to disk, and nothing else.
+  claim if succeeds {
+    any saved_state.Database<State>.change<List<Receipt>>(_, _) returned saved {
+      result == receipt_lines(saved)
+    }
+  }
+
   receipts = database.change(rules.no_caller(), (state, tx) => state.record_all(batch, tx.now))
+  receipt_lines(receipts)
+}
+
+fn receipt_lines(receipts: [Receipt]) -> Text {
   receipts.map(receipt => receipt_line(receipt)).join("\n")
 }
 
