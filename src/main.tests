@@ -286,6 +286,21 @@ test "whatever fails, a confirmed decision is kept, and sending it again counts 
   })
 }
 
+test "whatever fails, a confirmed expert answer and correction replace what a lead read before" {
+  with_server(() => {
+    expect send("lead", "POLICY v1 fine spam") == "OK"
+    send_verdicts(["7 ann fine"])
+    expect verdicts_on(7) == ["ann fine"]  // This leaves an analysis in the cache.
+    stream = "EXPERT v1 7 eve spam 2020-01-01T10:00:00Z\nVERDICT v1 7 ann spam 2020-01-01T10:00:00Z"
+    replies = simulate(() => send("tool", stream))
+
+    sign_in_lead("again")
+    if not replies.starts_with("OK") { expect send("again", stream) == "OK\nOK" }
+    expect send("again", "ITEM v1 7")
+      == "OK 2\nanswer=spam basis=expert expert=eve\nreviewer=ann chose=spam"
+  })
+}
+
 test "a stranger is turned away before any command is run" {
   with_server(() => {
     for (first_line, refusal) in [

@@ -107,6 +107,10 @@ pub spec fn State.revision_of(self, version: Name) -> Int { @revisions.row(versi
 
 // A decision that's refused changes nothing, so the rest of its batch still counts.
 pub fn State.record_all(edit self, batch: [Decision], now: Moment) -> List<Receipt> {
+  // Each decision that's confirmed is stored, unless it has given way to one that's no earlier.
+  claim result.size == batch.size
+  claim every i, decision in batch { result[i] is :refused(_) or @has_caught_up_with(decision) }
+
   claim @follows(old self)
   claim @marks_changes(old self)
   claim (old self).one_by_one(batch, now) is some(run)
@@ -123,6 +127,14 @@ pub fn State.record_all(edit self, batch: [Decision], now: Moment) -> List<Recei
   }
 
   receipts
+}
+
+spec fn State.has_caught_up_with(self, decision: Decision) -> Bool {
+  Decision { version, item, judge, at, .. } = decision
+  match decision.kind {
+    :verdict => @verdicts.row((version, item, judge)) is some(kept) and kept.at >= at
+    :expert_answer => @answers.row((version, item)) is some(kept) and kept.at >= at
+  }
 }
 
 pub spec data Run { state: State, receipts: List<Receipt> }
@@ -178,7 +190,8 @@ pub fn State.record(edit self, decision: Decision, now: Moment) -> Receipt fails
     if old @verdicts.row(verdict_key) is some(earlier) and earlier.at > decision.at {
       result is :outdated
     } else {
-      @verdicts.row(verdict_key) is some(kept)
+      result is :recorded
+        and @verdicts.row(verdict_key) is some(kept)
         and kept.at == decision.at
         and @names(decision, kept.category)
     }
@@ -190,7 +203,8 @@ pub fn State.record(edit self, decision: Decision, now: Moment) -> Receipt fails
     if old @answers.row(answer_key) is some(earlier) and earlier.at > decision.at {
       result is :outdated
     } else {
-      @answers.row(answer_key) is some(kept)
+      result is :recorded
+        and @answers.row(answer_key) is some(kept)
         and kept.at == decision.at
         and kept.expert == decision.judge
         and @names(decision, kept.category)
@@ -212,6 +226,10 @@ pub fn State.record(edit self, decision: Decision, now: Moment) -> Receipt fails
   // No decision is dated so far ahead that it can't be corrected.
   claim if succeeds { decision.at <= now + 1m }
 
+  // A sound decision is never refused while there's room, and a correction needs no room.
+  claim succeeds == (@is_sound(decision, now) and (old self).has_room_for(decision))
+  claim if succeeds { result is :recorded | :outdated }
+
   policy = @policy(decision.version)
   category = policy.category_named(decision.category) else fail Refusal.no_category
   if decision.at > now + max_clock_skew { fail Refusal.future_time }
@@ -223,6 +241,24 @@ pub fn State.record(edit self, decision: Decision, now: Moment) -> Receipt fails
 
   if receipt is :recorded { @revisions.put(decision.version, revision + 1) }
   receipt
+}
+
+spec fn State.is_sound(self, decision: Decision, now: Moment) -> Bool {
+  @policies.row(decision.version) is some(policy)
+    and policy.categories.has(decision.category)
+    and decision.at <= now + 1m
+}
+
+spec fn State.has_room_for(self, decision: Decision) -> Bool {
+  Decision { version, item, judge, .. } = decision
+  if decision.kind is :expert_answer {
+    return @answers.row((version, item)) is not none or @answers.count_in(:under(version)) < 100_000
+  }
+
+  has_place =
+    @reviewers.row((version, judge)) is not none or @reviewers.count_in(:under(version)) < 2_000
+  @verdicts.row((version, item, judge)) is not none
+    or (has_place and @verdicts.count_in(:under(version)) < 1_000_000)
 }
 
 // Whether `category` is the one that the decision names.

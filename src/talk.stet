@@ -113,10 +113,13 @@ fn read_batch(edit connection: listener.Connection, first: Decision) -> List<Dec
 
 // Returns a line for each decision.
 fn record_all(batch: [Decision]) -> Text {
-  // The reply is made of receipts that the store has synced to disk, and nothing else.
+  // The reply is just this batch's receipts, from a change that the store has synced to disk.
   claim if succeeds {
     any saved_state.Database<State>.change<List<Receipt>>(_, _) returned saved {
       result == receipt_lines(saved)
+        and any State.record_all(_, given, _) returned receipts {
+          given == batch and receipts == saved
+        }
     }
   }
 
