@@ -80,7 +80,8 @@ pub fn study(evidence: Evidence, counts: Counts, reviewers: [Name]) -> Findings 
       other_way = tallies_of(counts, mixup.reversed(), seen[b])
       team = team_record(List.filled_by(reviewers.size, i => (one_way[i], other_way[i])))
       (a_as_b, b_as_a) = (typical_rate(one_way), typical_rate(other_way))
-      is_team_wide = confuses_team(evidence, mixup, team)
+      prone = prone_reviewers(reviewers, one_way, other_way)
+      is_team_wide = confuses_team(evidence, mixup, team, prone)
       if is_team_wide { confusions.push(Confusion { a, b, team, a_as_b, b_as_a }) }
 
       norm = Norm { pair_rate: a_as_b + b_as_a, is_team_wide }
@@ -237,7 +238,16 @@ fn is_prone(one_way: Tally, other_way: Tally) -> Bool {
   10 * (x.made * y.seen + y.made * x.seen) >= x.seen * y.seen
 }
 
-fn confuses_team(evidence: Evidence, mixup: Mixup, team: TeamRecord) -> Bool {
+fn prone_reviewers(reviewers: [Name], one_way: [Tally], other_way: [Tally]) -> Set<Name> {
+  var prone = Set<Name>()
+  for i, name in reviewers {
+    if is_prone(one_way[i], other_way[i]) { prone.add(name) }
+  }
+
+  prone
+}
+
+fn confuses_team(evidence: Evidence, mixup: Mixup, team: TeamRecord, prone: Set<Name>) -> Bool {
   proved require evidence.has_one_verdict_each()
 
   // It never takes just one person, or a minority, however many items they judge.
@@ -246,7 +256,7 @@ fn confuses_team(evidence: Evidence, mixup: Mixup, team: TeamRecord) -> Bool {
 
   team.prone >= 2
     and 2 * team.prone > team.compared
-    and splits_without_any_one(evidence, mixup) >= min_items
+    and splits_without_any_one(evidence, mixup, prone) >= min_items
 }
 
 pub spec fn TeamRecord.is_a_majority(self) -> Bool { @prone >= 2 and @prone > @compared - @prone }
@@ -266,12 +276,13 @@ spec fn is_split_without(item: Item, absent: Name, a: Size, b: Size) -> Bool {
     and item.is_backed_without(absent, b)
 }
 
-// Counts the shared items on which the mixup's two categories were both chosen, without the
-// verdicts of whichever reviewer matters most to that count.
+// Counts the shared items on which the mixup's two categories were both chosen, one of them by a
+// prone reviewer, without the verdicts of whichever reviewer matters most to that count.
 //
-// This check doesn't rely on the estimates. If one erratic reviewer gives all the second opinions,
-// the model can't tell who is wrong, and spreads the blame over everyone.
-fn splits_without_any_one(evidence: Evidence, mixup: Mixup) -> Int {
+// If one erratic reviewer gives all the second opinions, the model can't tell who is wrong, and
+// spreads the blame over everyone. So those it blames have to disagree with someone else too, and
+// the slips of people it doesn't blame are no evidence.
+fn splits_without_any_one(evidence: Evidence, mixup: Mixup, prone: Set<Name>) -> Int {
   proved require evidence.has_one_verdict_each()
   claim every absent: Name {
     result <= splits_without(evidence, absent, mixup.truth, mixup.chosen)
@@ -289,7 +300,7 @@ fn splits_without_any_one(evidence: Evidence, mixup: Mixup) -> Int {
     }
 
     spec done += 1
-    if count_split(item, mixup, edit made_by) { splits += 1 }
+    if count_split(item, mixup, prone, edit made_by) { splits += 1 }
   }
 
   most = made_by.values().max() else 0
@@ -298,9 +309,9 @@ fn splits_without_any_one(evidence: Evidence, mixup: Mixup) -> Int {
   splits - most
 }
 
-// Returns whether the item is shared and split. If so, it adds one to the count of each reviewer
+// Returns whether the item is such a split. If so, it adds one to the count of each reviewer
 // without whose verdict it wouldn't be.
-fn count_split(item: Item, mixup: Mixup, edit made_by: Map<Name, Size>) -> Bool {
+fn count_split(item: Item, mixup: Mixup, prone: Set<Name>, edit made_by: Map<Name, Size>) -> Bool {
   proved require item.has_one_verdict_each()
   claim every absent: Name {
     Int(result) - (made_by.get(absent) else 0)
@@ -311,6 +322,8 @@ fn count_split(item: Item, mixup: Mixup, edit made_by: Map<Name, Size>) -> Bool 
   for_truth = item.backing(mixup.truth)
   for_chosen = item.backing(mixup.chosen)
   if for_truth == 0 or for_chosen == 0 or not item.is_shared() { return false }
+  prone_count = item.verdicts.count(verdict => is_prone_choice(verdict, mixup, prone))
+  if prone_count == 0 { return false }
 
   for at, verdict in item.verdicts {
     invariant every absent: Name {
@@ -324,6 +337,7 @@ fn count_split(item: Item, mixup: Mixup, edit made_by: Map<Name, Size>) -> Bool 
 
     stands_alone = (verdict.category == mixup.truth and for_truth == 1)
       or (verdict.category == mixup.chosen and for_chosen == 1)
+      or (prone_count == 1 and is_prone_choice(verdict, mixup, prone))
     proof another_backer(item, at, mixup.truth)
     proof another_backer(item, at, mixup.chosen)
     if stands_alone or not item.is_shared_without(verdict.judge) {
@@ -332,6 +346,10 @@ fn count_split(item: Item, mixup: Mixup, edit made_by: Map<Name, Size>) -> Bool 
   }
 
   true
+}
+
+fn is_prone_choice(verdict: Opinion, mixup: Mixup, prone: Set<Name>) -> Bool {
+  (verdict.category == mixup.truth or verdict.category == mixup.chosen) and prone.has(verdict.judge)
 }
 
 // A category that has more backing than one verdict gives it is backed by someone else.

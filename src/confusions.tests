@@ -125,6 +125,17 @@ test "one erratic reviewer who gives every second opinion doesn't make a pair lo
   expect habits(items).all(((name, _, _)) => name == "hub")
 }
 
+test "another team's ordinary slips don't help one erratic reviewer to get a pair listed" {
+  checked_by_hub = List.filled_by(8_000, i => {
+    (truth, other) = if i % 2 == 0 { (hate, insult) } else { (insult, hate) }
+    second = Opinion { judge: "hub", category: if i % 3 == 0 { other } else { truth } }
+    Item { verdicts: [Opinion { judge: "first{i % 5}", category: truth }, second] }
+  })
+
+  other_team = simulated(1, 3, each(300, 1_000), (_, truth, _) => truth)
+  expect confused(other_team) == [] and confused(checked_by_hub + other_team) == []
+}
+
 test "experts can show a mixup that the reviewers all agree on" {
   overruled = Item { ..judged([fine, fine]), expert: Opinion { judge: "eve", category: hate } }
   expect confused(List.filled(4, overruled)) == []
@@ -173,6 +184,7 @@ type Person = r0 | r1 | r2 | eve  // Anyone may answer as an expert, and eve doe
 
 test "the splits are those left when any one reviewer's verdicts are taken out" (
   drawn: [([Choice?; 3], (Person, Choice)?)],
+  is_prone_reviewer: [Bool; 3],
 ) {
   items = drawn.map(((choices, answer)) => {
     var item = Item {
@@ -186,12 +198,15 @@ test "the splits are those left when any one reviewer's verdicts are taken out" 
     item
   })
 
+  prone: Set<Name> = Set.of([0, 1, 2].filter(i => is_prone_reviewer[i]).map(i => Name("r{i}")))
   left = ["r0", "r1", "r2"].map(absent => items.count(item => {
     var opinions = item.verdicts.filter(it => it.judge != absent)
+    if not opinions.any(it => prone.has(it.judge) and it.category < 2) { return false }
     if item.expert is some(expert) { opinions.push(expert) }
     chosen = opinions.map(it => it.category)
     chosen.has(0) and chosen.has(1) and Set.of(opinions.map(it => it.judge)).size >= 2
   }))
 
-  expect splits_without_any_one(evidence_of(items), Mixup { truth: 0, chosen: 1 }) == left.min()
+  expect splits_without_any_one(evidence_of(items), Mixup { truth: 0, chosen: 1 }, prone)
+    == left.min()
 }

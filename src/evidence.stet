@@ -24,7 +24,13 @@ pub fn Item.is_shared(self) -> Bool {
 
 // Whether the item would still be shared if this reviewer had given no verdict on it.
 pub fn Item.is_shared_without(self, absent: Name) -> Bool {
+  proved require @has_one_verdict_each()
   claim result == @has_two_judges_without(absent)
+
+  if @verdicts.size > 2 {
+    prove @verdicts[0].judge != @verdicts[1].judge and @verdicts[1].judge != @verdicts[2].judge
+    return true
+  }
 
   first = @verdicts.first_where(verdict => verdict.judge != absent) else return false
   @verdicts.any(verdict => verdict.judge != absent and verdict.judge != first.judge)
