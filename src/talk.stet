@@ -71,6 +71,8 @@ fn respond(edit connection: listener.Connection, role: Role, request: Request) -
       or (last reports.policies returned listing and result == listing)
   }
 
+  claim if request is :decide(_) | :list_policies { never fails Refusal }
+
   // Any other request of a tool's is refused in the same way, whatever is stored.
   claim if role is :tool and request is not :decide(_) | :list_policies {
     fails Refusal(:forbidden)
