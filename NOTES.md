@@ -6,6 +6,7 @@
 - **Is an expert "someone else"?** We say yes, so one verdict and an expert answer are enough to rate a reviewer, unless the expert is that same person.
 - **What if two experts disagree?** The latest answer counts, whoever gave it.
 - **How much confusion calls for clearer guidance, and how much doubt for another look?** The thresholds in README.md are our choices.
+- **When does a pair rest on "one reviewer's verdicts" (rule 5)?** We say when the five split items in README.md don't survive leaving those verdicts out. That person's expert answers stay in, since they outrank verdicts. One reviewer may still be the one who tips a majority.
 - **How long should decisions be kept?** The spec doesn't say, so nothing is ever removed. A version that's full takes only corrections.
 
 ## Rules that must always hold
@@ -21,6 +22,7 @@
 - A decision dated over a minute ahead of the server's clock is refused, since it would block its own correction.
 - Declaring a policy version again with the same categories, in any order, succeeds and changes nothing.
 - A tool may report for any reviewer or expert. An expert answer can be replaced, but not withdrawn.
+- A tool can learn from `OK outdated` that a later decision exists, and so when it was made, but never its category.
 - An expert answer isn't a verdict, so it doesn't rate the expert.
 - A reviewer with no shared item isn't in `REVIEWERS`, and `REVIEWER` gives `ERR unrated`.
 - If two categories are equally likely, either may be named as the answer. The item is then always a doubt.
