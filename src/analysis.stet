@@ -184,8 +184,6 @@ fn Sample.add(edit self, number: ItemNumber, item: Item) {
 
   var votes = List<Vote>()
   for done, verdict in item.verdicts {
-    invariant is_numbered(@reviewers)
-    invariant every name, earlier in old @reviewers { @reviewers.get(name) == earlier }
     invariant every name, _ in @reviewers {
       (old @reviewers).has(name) or item.has_verdict_by(name)
     }

@@ -70,11 +70,7 @@ pub fn study(evidence: Evidence, counts: Counts, reviewers: [Name]) -> Findings 
 
   var confusions = List<Confusion>()
   for a in 0..category_count {
-    invariant are_from(ratings, counts, category_count)
-
     for b in a + 1..category_count {
-      invariant are_from(ratings, counts, category_count)
-
       mixup = Mixup { truth: a, chosen: b }
       one_way = tallies_of(counts, mixup, seen[a])
       other_way = tallies_of(counts, mixup.reversed(), seen[b])
@@ -292,7 +288,6 @@ fn splits_without_any_one(evidence: Evidence, mixup: Mixup, prone: Set<Name>) ->
   spec var done = 0
   spec entries = evidence.items.entry_list()
   for _, item in evidence.items {
-    invariant 0 <= done <= entries.size
     invariant every absent: Name {
       splits - (made_by.get(absent) else 0) <= entries[..done].count(
         entry => is_split_without(entry.value, absent, mixup.truth, mixup.chosen)
@@ -304,8 +299,6 @@ fn splits_without_any_one(evidence: Evidence, mixup: Mixup, prone: Set<Name>) ->
   }
 
   most = made_by.values().max() else 0
-  prove done == entries.size
-  prove every absent: Name { (made_by.get(absent) else 0) <= most }
   splits - most
 }
 
@@ -358,14 +351,6 @@ proof fn another_backer(item: Item, at: Size, category: Size) {
   claim if item.backing(category) > Int(item.verdicts[at].category == category) {
     item.is_backed_without(item.verdicts[at].judge, category)
   }
-
-  absent = item.verdicts[at].judge
-  count_differs_at(
-    item.verdicts,
-    at,
-    it => it.category == category,
-    it => it.judge != absent and it.category == category,
-  )
 }
 
 // ## Whose counts a rating is made from

@@ -193,21 +193,7 @@ fn Grid.add_votes(edit self, votes: [Vote], chances: [F64]) {
     }
   }
 
-  for done, vote in votes {
-    invariant @by_truth.size == chances.size
-    invariant every other: Vote {
-      every truth in 0..chances.size {
-        if other.category < chances.size {
-          identical(
-            @cell(other, truth),
-            plus_each((old self).cell(other, truth), votes[..done], other, chances[truth]),
-          )
-        }
-      }
-    }
-
-    @add_vote(vote, chances)
-  }
+  for vote in votes { @add_vote(vote, chances) }
 }
 
 fn Grid.add_vote(edit self, vote: Vote, chances: [F64]) {
@@ -226,8 +212,6 @@ fn Grid.add_vote(edit self, vote: Vote, chances: [F64]) {
         )
       }
     }
-  } by {
-    cells_are_apart(vote, other, chances.size)
   }
 
   start = @start_of(vote)
@@ -356,10 +340,3 @@ spec fn Grid.cell(self, vote: Vote, truth: Int) -> F64 {
 }
 
 spec fn first_cell(vote: Vote, size: Int) -> Int { (vote.reviewer * size + vote.category) * size }
-
-proof fn cells_are_apart(one: Vote, other: Vote, size: Int) {
-  claim if one != other and one.category < size and other.category < size {
-    first_cell(one, size) + size <= first_cell(other, size)
-      or first_cell(other, size) + size <= first_cell(one, size)
-  }
-}

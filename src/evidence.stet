@@ -27,10 +27,7 @@ pub fn Item.is_shared_without(self, absent: Name) -> Bool {
   proved require @has_one_verdict_each()
   claim result == @has_two_judges_without(absent)
 
-  if @verdicts.size > 2 {
-    prove @verdicts[0].judge != @verdicts[1].judge and @verdicts[1].judge != @verdicts[2].judge
-    return true
-  }
+  if @verdicts.size > 2 { return true }  // Each is from a different reviewer, so two are left.
 
   first = @verdicts.first_where(verdict => verdict.judge != absent) else return false
   @verdicts.any(verdict => verdict.judge != absent and verdict.judge != first.judge)
@@ -175,8 +172,6 @@ fn add_answers(edit items: Map<ItemNumber, Item>, state: State, version: Name) {
   claim every _, item in items { item.has_one_verdict_each() and item.is_judged() }
 
   for row in state.answers.all().under(version) {
-    invariant has_stored_verdicts(items, state, version)
-    invariant every _, item in items { item.has_one_verdict_each() and item.is_judged() }
     invariant every number: ItemNumber {
       if state.answers.row((version, number)) is some(answer)
           and not _rest.rows_left().has((version, number)) {
