@@ -69,6 +69,16 @@ spec fn is_current(found: Evidence, version: Name) -> Bool {
 fn analyze(version: Name) -> Frozen<Analysis> {
   claim if succeeds { is_current(result.evidence, version) }
 
+  // What's analyzed is just what was gathered from the store.
+  claim before analysis.analyze(given) {
+    any evidence.gather(source, _) returned gathered {
+      identical(gathered, given.value)
+        and any saved_state.Database<State>.state(_) returned stored {
+          identical(stored.value, source)
+        }
+    }
+  }
+
   saved = database.state()
   found = cores.compute(() => Frozen.of(evidence.gather(saved, version))) else fail Refusal.busy
   prove found.version == version
