@@ -1,7 +1,7 @@
 import ./analysis
 import ./evidence { Item, Opinion }
 import ./policy { Category }
-import ./teams { evidence_of, fine, hate, insult, judged, simulated }
+import ./teams { audited, evidence_of, fine, hate, insult, judged, simulated, spam }
 
 fn confused(items: [Item]) -> List<(Size, Size)> {
   found = analysis.analyze(evidence_of(items)).findings.confusions
@@ -209,4 +209,18 @@ test "the splits are those left when any one reviewer's verdicts are taken out" 
 
   expect splits_without_any_one(evidence_of(items), Mixup { truth: 0, chosen: 1 }, prone)
     == left.min()
+}
+
+test "if half the team is too harsh and half too lenient, it's the worst pair and nobody's habit" {
+  var items = List<Item>()
+  for i in 0..8 {
+    (hard, easy) = if i % 2 == 0 { (hate, insult) } else { (insult, hate) }
+    items += audited("r{i}", hard, easy, right: 12, wrong: 8)
+    items += audited("r{i}", easy, hard, right: 20, wrong: 0)
+    items += audited("r{i}", spam, fine, right: 17, wrong: 3)
+  }
+
+  expect habits(items) == []
+  found = analysis.analyze(evidence_of(items)).findings.confusions
+  expect found.map(confusion => (confusion.a, confusion.b)) == [(1, 2), (0, 3)]
 }

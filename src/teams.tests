@@ -2,6 +2,7 @@
 import random
 import ./decision { ItemNumber }
 import ./evidence { Evidence, Item, Opinion }
+import ./names { Name }
 import ./policy { Category, Policy }
 
 pub const fine: Category = 0
@@ -44,5 +45,20 @@ pub fn simulated(
     })
 
     Item { verdicts }
+  })
+}
+
+// Returns items of the category `truth`, which an expert answered and one reviewer judged. The
+// reviewer got `right` of them right, and gave the other `wrong` the category `chosen`.
+pub fn audited(
+  judge: Name,
+  truth: Category,
+  chosen: Category,
+  right: Size,
+  wrong: Size,
+) -> List<Item> {
+  List.filled_by(right + wrong, i => Item {
+    verdicts: [Opinion { judge, category: if i < right { truth } else { chosen } }],
+    expert: Opinion { judge: "eve", category: truth },
   })
 }
