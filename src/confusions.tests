@@ -224,3 +224,23 @@ test "if half the team is too harsh and half too lenient, it's the worst pair an
   found = analysis.analyze(evidence_of(items)).findings.confusions
   expect found.map(confusion => (confusion.a, confusion.b)) == [(1, 2), (0, 3)]
 }
+
+// How many items of one category a reviewer got right, and how many wrong.
+type ItemCount = Int where 0 <= it <= 12
+data Audit { right: ItemCount, wrong: ItemCount }
+
+// Takes each reviewer's record on hate and on insults, which they only mistake for each other.
+fn audited_team(team: [(Audit, Audit)]) -> List<Item> {
+  var items = List<Item>()
+  for i, (on_hate, on_insults) in team {
+    items += audited("r{i}", hate, insult, on_hate.right, on_hate.wrong)
+    items += audited("r{i}", insult, hate, on_insults.right, on_insults.wrong)
+  }
+
+  items
+}
+
+test "a pair is never the personal habit of most of the team" (team: [(Audit, Audit)]) {
+  blamed = Set.of(habits(audited_team(team)).map(habit => habit.0))
+  expect 2 * blamed.size <= team.size
+}
