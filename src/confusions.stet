@@ -23,14 +23,19 @@ pub fn Tally.rate(self) -> F64 { F64(@made) / F64(@seen) }
 
 fn Tally.is_telling(self) -> Bool { @seen >= min_items }
 
+fn Tally.telling_rate(self) -> F64? {
+  if @is_telling() { @rate() } else { none }
+}
+
 spec fn Tally.shows_a_mixup(self) -> Bool { @seen >= 5 and @made > 0 }
 
 // How the reviewers fare on one pair of categories: how many have a telling tally in either
 // direction, and how many of those are prone to mix the two up.
 pub data TeamRecord { compared: Size, prone: Size }
 
-// A pair of categories that needs clearer guidance, with the typical rate in each direction.
-pub data Confusion { a: Size, b: Size, team: TeamRecord, a_as_b: F64, b_as_a: F64 }
+// A pair of categories that needs clearer guidance, with the typical rate in each direction and in
+// both together.
+pub data Confusion { a: Size, b: Size, team: TeamRecord, a_as_b: F64, b_as_a: F64, pair_rate: F64 }
 
 // Why a reviewer makes a mixup.
 pub type Cause =
@@ -74,19 +79,23 @@ pub fn study(evidence: Evidence, counts: Counts, reviewers: [Name]) -> Findings 
       mixup = Mixup { truth: a, chosen: b }
       one_way = tallies_of(counts, mixup, seen[a])
       other_way = tallies_of(counts, mixup.reversed(), seen[b])
-      team = team_record(List.filled_by(reviewers.size, i => (one_way[i], other_way[i])))
+      both_ways = List.filled_by(reviewers.size, i => (one_way[i], other_way[i]))
+      team = team_record(both_ways)
       (a_as_b, b_as_a) = (typical_rate(one_way), typical_rate(other_way))
+      pair_rate = max(a_as_b + b_as_a, typical_total(both_ways))
       prone = prone_reviewers(reviewers, one_way, other_way)
       is_team_wide = confuses_team(evidence, mixup, team, prone)
-      if is_team_wide { confusions.push(Confusion { a, b, team, a_as_b, b_as_a }) }
+      if is_team_wide {
+        confusions.push(Confusion { a, b, team, a_as_b, b_as_a, pair_rate })
+      }
 
-      norm = Norm { pair_rate: a_as_b + b_as_a, is_team_wide }
+      norm = Norm { pair_rate, is_team_wide }
       add_tendencies(edit ratings, mixup, one_way, a_as_b, norm)
       add_tendencies(edit ratings, mixup.reversed(), other_way, b_as_a, norm)
     }
   }
 
-  confusions.sort_by(confusion => -(confusion.a_as_b + confusion.b_as_a))
+  confusions.sort_by(confusion => -confusion.pair_rate)
   for edit rating in ratings {
     invariant are_from(ratings, counts, category_count)
 
@@ -141,7 +150,7 @@ fn whole(count: F64) -> Size {
 
 // ## One reviewer
 
-// What a reviewer is measured against. `pair_rate` adds up the typical rates in both directions.
+// What a reviewer is measured against. `pair_rate` is the typical rate in both directions together.
 // Where everyone guesses, the model's errors fall unevenly by chance, and a comparison in just one
 // direction would blame the unlucky.
 data Norm { pair_rate: F64, is_team_wide: Bool }
@@ -205,10 +214,21 @@ fn cause_of(tally: Tally, norm: Norm) -> Cause {
 // This is the median, so that neither a busy reviewer nor a wild one counts for more than the rest.
 // One reviewer alone says nothing about what's typical.
 fn typical_rate(tallies: [Tally]) -> F64 {
-  var rates = tallies.filter(tally => tally.is_telling()).map(tally => tally.rate())
-  rates.sort_by(rate => rate)
-  if rates.size >= 2 { rates[(rates.size - 1) / 2] } else { 0.0 }
+  rates = tallies.filter_map(tally => tally.telling_rate())
+  if rates.size >= 2 { median(rates) } else { 0.0 }
 }
+
+// The median of each reviewer's rates in the two directions added up. If half the team leans each
+// way, this is high, though the typical rate in each direction is low.
+fn typical_total(tallies: [(Tally, Tally)]) -> F64 {
+  totals = tallies
+    .filter(both => both.0.is_telling() or both.1.is_telling())
+    .map(both => (both.0.telling_rate() else 0.0) + (both.1.telling_rate() else 0.0))
+  if totals.is_empty() { 0.0 } else { median(totals) }
+}
+
+// Of two middle rates, this is the lower.
+fn median(rates: [F64]) -> F64 { rates.sorted_by(rate => rate)[(rates.size - 1) / 2] }
 
 // Takes each reviewer's tallies for the two directions of a pair.
 fn team_record(tallies: [(Tally, Tally)]) -> TeamRecord {
