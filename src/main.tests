@@ -195,6 +195,34 @@ test "leads read each reviewer's mistakes, and what's behind them" {
   })
 }
 
+// Hate is rare, so only Ann has seen much of it. She passes half of it as fine, and her colleagues
+// pass three quarters.
+test "the only reviewer who has seen much of a category isn't blamed for finding it hard" {
+  with_server(() => {
+    expect send("lead", "POLICY v1 fine hate") == "OK"
+    var item = 0
+    for (name, caught, missed) in [("ann", 6, 6), ("bob", 1, 3), ("cy", 1, 3)] {
+      for (truth, choice, count) in [
+        ("fine", "fine", 5),
+        ("hate", "hate", caught),
+        ("hate", "fine", missed),
+      ] {
+        for _ in 0..count {
+          item += 1
+          send_verdicts(["{item} {name} {choice}"])
+          expect send("tool", "EXPERT v1 {item} eve {truth} 2020-01-01T09:00:00Z") == "OK"
+        }
+      }
+    }
+
+    expect send("lead", "REVIEWER v1 ann") == """
+      OK 2
+      reviewer=ann rated=17 accuracy=64.7% habits=0
+      right=hate chose=fine items=6/12 rate=50.0% typical=unknown cause=open
+      """
+  })
+}
+
 test "each lead sees their own expert answer at once, while others write and read too" {
   with_server(() => {
     expect send("lead", "POLICY v1 fine spam") == "OK"
