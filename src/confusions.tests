@@ -229,6 +229,8 @@ test "if half the team is too harsh and half too lenient, it's the worst pair an
 type ItemCount = Int where 0 <= it <= 12
 data Audit { right: ItemCount, wrong: ItemCount }
 
+fn Audit.seen(self) -> Int { @right + @wrong }
+
 // Takes each reviewer's record on hate and on insults, which they only mistake for each other.
 fn audited_team(team: [(Audit, Audit)]) -> List<Item> {
   var items = List<Item>()
@@ -243,4 +245,16 @@ fn audited_team(team: [(Audit, Audit)]) -> List<Item> {
 test "a pair is never the personal habit of most of the team" (team: [(Audit, Audit)]) {
   blamed = Set.of(habits(audited_team(team)).map(habit => habit.0))
   expect 2 * blamed.size <= team.size
+}
+
+test "whoever has a habit has a colleague who saw five such items and made it half as often" (
+  team: [(Audit, Audit)],
+) {
+  for (name, truth, _) in habits(audited_team(team)) {
+    audits = team.map(both => if truth == hate { both.0 } else { both.1 })
+    own = audits[name[1..].to_int() else panic("reviewer i is called ri")]
+    expect audits.any(other => {
+      other.seen() >= 5 and 2 * other.wrong * own.seen() <= own.wrong * other.seen()
+    })
+  }
 }
