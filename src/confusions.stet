@@ -35,7 +35,14 @@ pub data TeamRecord { compared: Size, prone: Size }
 
 // A pair of categories that needs clearer guidance, with the typical rate in each direction and in
 // both together.
-pub data Confusion { a: Size, b: Size, team: TeamRecord, a_as_b: F64, b_as_a: F64, pair_rate: F64 }
+pub data Confusion {
+  a: Size,
+  b: Size,
+  team: TeamRecord,
+  a_as_b: F64?,
+  b_as_a: F64?,
+  pair_rate: F64,
+}
 
 // Why a reviewer makes a mixup.
 pub type Cause =
@@ -44,7 +51,7 @@ pub type Cause =
   | open      // It happens often, but the evidence can't say whose fault that is.
   | slip      // It's occasional.
 
-pub data Tendency { mixup: Mixup, tally: Tally, typical: F64, cause: Cause }
+pub data Tendency { mixup: Mixup, tally: Tally, typical: F64?, cause: Cause }
 
 // The tendencies are the mixups that the reviewer has made at least once.
 pub data Rating { rated: Size, accuracy: F64, tendencies: List<Tendency> = [] }
@@ -82,16 +89,16 @@ pub fn study(evidence: Evidence, counts: Counts, reviewers: [Name]) -> Findings 
       both_ways = List.filled_by(reviewers.size, i => (one_way[i], other_way[i]))
       team = team_record(both_ways)
       (a_as_b, b_as_a) = (typical_rate(one_way), typical_rate(other_way))
-      pair_rate = max(a_as_b + b_as_a, typical_total(both_ways))
+      pair_rate = max((a_as_b else 0.0) + (b_as_a else 0.0), typical_total(both_ways))
       prone = prone_reviewers(reviewers, one_way, other_way)
       is_team_wide = confuses_team(evidence, mixup, team, prone)
       if is_team_wide {
         confusions.push(Confusion { a, b, team, a_as_b, b_as_a, pair_rate })
       }
 
-      norm = Norm { pair_rate, is_team_wide }
-      add_tendencies(edit ratings, mixup, one_way, a_as_b, norm)
-      add_tendencies(edit ratings, mixup.reversed(), other_way, b_as_a, norm)
+      norm = Norm { typical: a_as_b, pair_rate, is_team_wide }
+      add_tendencies(edit ratings, mixup, one_way, norm)
+      add_tendencies(edit ratings, mixup.reversed(), other_way, Norm { ..norm, typical: b_as_a })
     }
   }
 
@@ -153,15 +160,9 @@ fn whole(count: F64) -> Size {
 // What a reviewer is measured against. `pair_rate` is the typical rate in both directions together.
 // Where everyone guesses, the model's errors fall unevenly by chance, and a comparison in just one
 // direction would blame the unlucky.
-data Norm { pair_rate: F64, is_team_wide: Bool }
+data Norm { typical: F64?, pair_rate: F64, is_team_wide: Bool }
 
-fn add_tendencies(
-  edit ratings: [Rating],
-  mixup: Mixup,
-  tallies: [Tally],
-  typical: F64,
-  norm: Norm,
-) {
+fn add_tendencies(edit ratings: [Rating], mixup: Mixup, tallies: [Tally], norm: Norm) {
   claim every reviewer, rating in ratings {
     rating.adds_only((old ratings)[reviewer], mixup, tallies.get(reviewer))
   }
@@ -169,7 +170,7 @@ fn add_tendencies(
   for reviewer, tally in tallies {
     if tally.made == 0 { continue }
     cause = cause_of(tally, norm)
-    ratings[reviewer].tendencies.push(Tendency { mixup, tally, typical, cause })
+    ratings[reviewer].tendencies.push(Tendency { mixup, tally, typical: norm.typical, cause })
   }
 }
 
@@ -198,13 +199,16 @@ fn cause_of(tally: Tally, norm: Norm) -> Cause {
   // Nobody is said to have a habit for a few mistakes, or for a rare one.
   claim if result is :habit { tally.made >= 5 and 10 * tally.made >= tally.seen }
 
+  // Nor is anyone who has no colleague to be compared with.
+  claim if result is :habit { norm.typical is not none }
+
   // What confuses the whole team is never put down to a slip, and nothing else to the guidance.
   claim if norm.is_team_wide { result is :habit | :guidance } else { result is not :guidance }
 
   is_frequent = tally.made >= min_items and 10 * tally.made >= tally.seen
   expected = max(norm.pair_rate, min_norm) * F64(tally.seen)
   stands_out = F64(tally.made) >= max(2.0 * expected, expected + F64(min_items))
-  if is_frequent and stands_out { return :habit }
+  if is_frequent and stands_out and norm.typical is not none { return :habit }
   if norm.is_team_wide { return :guidance }
   if is_frequent { :open } else { :slip }
 }
@@ -213,9 +217,9 @@ fn cause_of(tally: Tally, norm: Norm) -> Cause {
 
 // This is the median, so that neither a busy reviewer nor a wild one counts for more than the rest.
 // One reviewer alone says nothing about what's typical.
-fn typical_rate(tallies: [Tally]) -> F64 {
+fn typical_rate(tallies: [Tally]) -> F64? {
   rates = tallies.filter_map(tally => tally.telling_rate())
-  if rates.size >= 2 { median(rates) } else { 0.0 }
+  if rates.size >= 2 { median(rates) } else { none }
 }
 
 // The median of each reviewer's rates in the two directions added up. If half the team leans each

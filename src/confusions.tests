@@ -21,7 +21,8 @@ test "a pair that everyone mixes up is found, in the direction that they do" {
   items = simulated(each(0..5), each(3, 8, 40), 2_000, (_, truth, roll) => harsh(truth, roll, 0.3))
   found = analysis.analyze(evidence_of(items)).findings.confusions
   expect found.map(confusion => (confusion.a, confusion.b)) == [(1, 2)]
-  expect found[0].a_as_b < 0.1 and 0.2 < found[0].b_as_a < 0.4
+  expect found[0].a_as_b is some(rare) and rare < 0.1
+  expect found[0].b_as_a is some(common) and 0.2 < common < 0.4
 }
 
 test "a pair that's mixed up both ways is found both ways" {
@@ -30,7 +31,8 @@ test "a pair that's mixed up both ways is found both ways" {
   })
 
   [found] = analysis.analyze(evidence_of(items)).findings.confusions else panic("not one pair")
-  expect (found.a, found.b) == (1, 2) and found.a_as_b > 0.15 and found.b_as_a > 0.15
+  expect (found.a, found.b) == (1, 2)
+  expect [found.a_as_b, found.b_as_a].all(typical => typical is some(known) and known > 0.15)
 }
 
 test "a pair that everyone guesses between is found, and nobody is blamed" {
@@ -89,9 +91,9 @@ test "on a pair that confuses everyone, only someone who's far worse has a habit
 }
 
 test "a habit takes twice the typical rate, and five more items than that rate would give" {
-  unclear = Norm { pair_rate: 0.25, is_team_wide: true }
-  unexplained = Norm { pair_rate: 0.25, is_team_wide: false }
-  clear = Norm { pair_rate: 0.0, is_team_wide: false }
+  unclear = Norm { typical: 0.25, pair_rate: 0.25, is_team_wide: true }
+  unexplained = Norm { typical: 0.25, pair_rate: 0.25, is_team_wide: false }
+  clear = Norm { typical: 0.0, pair_rate: 0.0, is_team_wide: false }
   expect cause_of(Tally { made: 50, seen: 100 }, unclear) == :habit
   expect cause_of(Tally { made: 49, seen: 100 }, unclear) == :guidance
   expect cause_of(Tally { made: 49, seen: 100 }, unexplained) == :open
@@ -150,7 +152,7 @@ test "the typical rate is the median of the reviewers who have seen enough" {
     Tally { made: 1, seen: 11 },
   ]
 
-  expect typical_rate(tallies) == 0.1 and typical_rate(tallies[..2]) == 0.0
+  expect typical_rate(tallies) == 0.1 and typical_rate(tallies[..2]) is none
   expect team_record(tallies.map(tally => (tally, Tally { made: 0, seen: 0 })))
     == TeamRecord { compared: 3, prone: 2 }
 }

@@ -163,7 +163,7 @@ test "leads read the pair that confuses everyone, and not one reviewer's habit" 
   with_server(() => {
     send_audit()
     expect send("lead", "PAIRS v1")
-      == "OK 1\na=hate b=insult reviewers=3/3 a_as_b=0.0% b_as_a=25.0%"
+      == "OK 1\na=hate b=insult reviewers=3/3 a_as_b=unknown b_as_a=25.0%"
   })
 }
 

@@ -75,7 +75,7 @@ fn confusion_line(analysis: Analysis, confusion: Confusion) -> Text {
   categories = analysis.evidence.policy.categories
   "a={categories[confusion.a]} b={categories[confusion.b]}"
     + " reviewers={confusion.team.prone}/{confusion.team.compared}"
-    + " a_as_b={percent(confusion.a_as_b)} b_as_a={percent(confusion.b_as_a)}"
+    + " a_as_b={percent_if_known(confusion.a_as_b)} b_as_a={percent_if_known(confusion.b_as_a)}"
 }
 
 fn rating_lines(analysis: Analysis) -> List<Text> {
@@ -98,7 +98,7 @@ fn reviewer_lines(analysis: Analysis, name: Name) -> List<Text> {
     lines.push(
       "right={categories[tendency.mixup.truth]} chose={categories[tendency.mixup.chosen]}"
         + " items={tally.made}/{tally.seen}"
-        + " rate={percent(tally.rate())} typical={percent(tendency.typical)}"
+        + " rate={percent(tally.rate())} typical={percent_if_known(tendency.typical)}"
         + " cause={tendency.cause.name}"
     )
   }
@@ -110,5 +110,7 @@ fn odds(analysis: Analysis, estimate: Estimate) -> Text {
   runner_up = analysis.evidence.policy.categories[estimate.runner_up]
   "confidence={percent(estimate.confidence)} runner_up={runner_up}"
 }
+
+fn percent_if_known(fraction: F64?) -> Text { fraction.map(known => percent(known)) else "unknown" }
 
 fn percent(fraction: F64) -> Text { "{(100.0 * fraction).to_fixed(1)}%" }
