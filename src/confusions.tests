@@ -260,3 +260,15 @@ test "whoever has a habit has a colleague who saw five such items and made it ha
     })
   }
 }
+
+test "someone else's habit doesn't help one erratic reviewer to get a pair listed" {
+  team =
+    simulated(1, 3, 1_000, (i, truth, roll) => harsh(truth, roll, if i == 0 { 0.4 } else { 0.0 }))
+  checked_by_hub = List.filled_by(1_000, i => {
+    (truth, other) = if i % 2 == 0 { (hate, insult) } else { (insult, hate) }
+    second = Opinion { judge: "hub", category: if i % 3 == 0 { other } else { truth } }
+    Item { verdicts: [Opinion { judge: "first{i % 5}", category: truth }, second] }
+  })
+
+  expect confused(team) == [] and confused(team + checked_by_hub) == []
+}
