@@ -264,11 +264,22 @@ test "whoever has a habit has a colleague who saw five such items and made it ha
 test "someone else's habit doesn't help one erratic reviewer to get a pair listed" {
   team =
     simulated(1, 3, 1_000, (i, truth, roll) => harsh(truth, roll, if i == 0 { 0.4 } else { 0.0 }))
-  checked_by_hub = List.filled_by(1_000, i => {
-    (truth, other) = if i % 2 == 0 { (hate, insult) } else { (insult, hate) }
-    second = Opinion { judge: "hub", category: if i % 3 == 0 { other } else { truth } }
-    Item { verdicts: [Opinion { judge: "first{i % 5}", category: truth }, second] }
+  expect confused(team) == [] and confused(team + teams.checked_by_hub(1, 5, 1_000, 0.33)) == []
+}
+
+type TeamSize = Int where 3 <= it <= 9
+type Percent = Int where 0 <= it <= 100
+
+test "whatever second opinions one reviewer gives, a pair that most get right isn't listed" (
+  seed: u8,
+  team_size: TeamSize,
+  habit: Percent,
+  checked_count: TeamSize,
+  erratic: Percent,
+) {
+  team = simulated(seed, team_size, 1_000, (i, truth, roll) => {
+    if i == 0 { harsh(truth, roll, F64(habit) / 100.0) } else { truth }
   })
 
-  expect confused(team) == [] and confused(team + checked_by_hub) == []
+  expect confused(team + teams.checked_by_hub(seed, checked_count, 400, F64(erratic) / 100.0)) == []
 }

@@ -62,3 +62,15 @@ pub fn audited(
     expert: Opinion { judge: "eve", category: truth },
   })
 }
+
+// Returns items that one of some faultless reviewers judged, and then "hub" did. On this share of
+// them, hub takes hate and insults for each other.
+pub fn checked_by_hub(seed: Int, reviewer_count: Size, item_count: Size, share: F64) -> List<Item> {
+  var rng = random.new(seed)
+  List.filled_by(item_count, _ => {
+    (truth, other) = if rng.below(2) == 0 { (hate, insult) } else { (insult, hate) }
+    first = Opinion { judge: "first{rng.below(reviewer_count)}", category: truth }
+    second = Opinion { judge: "hub", category: if rng.float() < share { other } else { truth } }
+    Item { verdicts: [first, second] }
+  })
+}
