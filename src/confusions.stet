@@ -1,6 +1,7 @@
 // Tells the categories that confuse the whole team from one person's mistakes. README.md gives
 // these rules in a team lead's words.
-import ./dawid_skene { Counts }
+import ./dawid_skene { Case, Counts, Vote }
+import ./duels { Duels }
 import ./evidence { Evidence, Item, Opinion }
 import ./names { Name }
 
@@ -59,8 +60,8 @@ pub data Rating { rated: Size, accuracy: F64, tendencies: List<Tendency> = [] }
 // The confusions, and each rating's tendencies, have the most frequent first.
 pub data Findings { confusions: List<Confusion>, ratings: Map<Name, Rating> }
 
-// `reviewers` has the names of those in `counts`, in order.
-pub fn study(evidence: Evidence, counts: Counts, reviewers: [Name]) -> Findings {
+// `counts` was fitted to `cases`, and `reviewers` has the names of those in them, in order.
+pub fn study(evidence: Evidence, cases: [Case], counts: Counts, reviewers: [Name]) -> Findings {
   proved require evidence.has_one_verdict_each()
   claim every pair in result.confusions {
     pair.team.is_a_majority() and outlasts_any_one(evidence, pair.a, pair.b)
@@ -80,6 +81,7 @@ pub fn study(evidence: Evidence, counts: Counts, reviewers: [Name]) -> Findings 
     List.filled_by(reviewers.size, reviewer => whole(counts.seen(reviewer, truth)))
   })
 
+  duels = Duels.of(cases, reviewers.size, category_count)
   var confusions = List<Confusion>()
   for a in 0..category_count {
     for b in a + 1..category_count {
@@ -91,7 +93,8 @@ pub fn study(evidence: Evidence, counts: Counts, reviewers: [Name]) -> Findings 
       (a_as_b, b_as_a) = (typical_rate(one_way), typical_rate(other_way))
       pair_rate = max((a_as_b else 0.0) + (b_as_a else 0.0), typical_total(both_ways))
       prone = prone_reviewers(reviewers, one_way, other_way)
-      is_team_wide = confuses_team(evidence, mixup, team, prone)
+      is_team_wide =
+        confuses_team(evidence, mixup, team, prone) and outlasts_hub(cases, duels, mixup, both_ways)
       if is_team_wide {
         confusions.push(Confusion { a, b, team, a_as_b, b_as_a, pair_rate })
       }
@@ -274,10 +277,48 @@ fn confuses_team(evidence: Evidence, mixup: Mixup, team: TeamRecord, prone: Set<
   claim if result { team.is_a_majority() }
   claim if result { outlasts_any_one(evidence, mixup.truth, mixup.chosen) }
 
-  team.prone >= 2
-    and 2 * team.prone > team.compared
-    and splits_without_any_one(evidence, mixup, prone) >= min_items
+  team.is_mostly_prone() and splits_without_any_one(evidence, mixup, prone) >= min_items
 }
+
+// If one erratic reviewer, a hub, gives all the second opinions, the model can't tell who is wrong,
+// and spreads the blame over everyone. So it's fitted again without them, and has to find that most
+// of those who are left still mix the pair up. `tallies` are from the first fit.
+fn outlasts_hub(cases: [Case], duels: Duels, mixup: Mixup, tallies: [(Tally, Tally)]) -> Bool {
+  everyone = List.filled_by(tallies.size, reviewer => Size(reviewer))
+  prone = everyone.filter(reviewer => is_prone(tallies[reviewer].0, tallies[reviewer].1))
+  hub = duels.hub(prone, mixup.truth, mixup.chosen) else return true
+  left = cases.filter_map(case => on_pair_without(case, mixup, hub))
+  counts = dawid_skene.fit(left, tallies.size, 2).counts
+  team = team_record(
+    everyone.map(reviewer => (errors_on(counts, reviewer, 0), errors_on(counts, reviewer, 1)))
+  )
+  team.is_mostly_prone()
+}
+
+// Returns the case as if the mixup's categories were the only ones, numbered 0 and 1, which makes a
+// fit cheap. Returns none if that leaves nothing to compare.
+fn on_pair_without(case: Case, mixup: Mixup, absent: Size) -> Case? {
+  pair = [mixup.truth, mixup.chosen]
+  known: Size? = if case.known is some(truth) { try pair.find(truth) } else { none }
+  var votes = List<Vote>()
+  for vote in case.votes {
+    if vote.reviewer != absent and pair.find(vote.category) is some(category) {
+      votes.push(Vote { ..vote, category })
+    }
+  }
+
+  if votes.size + Int(known is not none) >= 2 { Case { votes, known } } else { none }
+}
+
+// The counts are of just two categories.
+fn errors_on(counts: Counts, reviewer: Size, truth: Size) -> Tally {
+  Tally {
+    made: whole(counts.votes(reviewer, truth, 1 - truth)),
+    seen: whole(counts.seen(reviewer, truth)),
+  }
+}
+
+fn TeamRecord.is_mostly_prone(self) -> Bool { @prone >= 2 and 2 * @prone > @compared }
 
 pub spec fn TeamRecord.is_a_majority(self) -> Bool { @prone >= 2 and @prone > @compared - @prone }
 
@@ -299,9 +340,7 @@ spec fn is_split_without(item: Item, absent: Name, a: Size, b: Size) -> Bool {
 // Counts the shared items on which the mixup's two categories were both chosen, one of them by a
 // prone reviewer, without the verdicts of whichever reviewer matters most to that count.
 //
-// If one erratic reviewer gives all the second opinions, the model can't tell who is wrong, and
-// spreads the blame over everyone. So those it blames have to disagree with someone else too, and
-// the slips of people it doesn't blame are no evidence.
+// The slips of people whom the model doesn't blame are no evidence.
 fn splits_without_any_one(evidence: Evidence, mixup: Mixup, prone: Set<Name>) -> Int {
   proved require evidence.has_one_verdict_each()
   claim every absent: Name {

@@ -283,3 +283,14 @@ test "whatever second opinions one reviewer gives, a pair that most get right is
 
   expect confused(team + teams.checked_by_hub(seed, checked_count, 400, F64(erratic) / 100.0)) == []
 }
+
+test "a pair is still listed if the team mixes it up without the erratic reviewer too" {
+  three_each = simulated(each(0..3), 5, 600, (_, truth, roll) => harsh(truth, roll, 0.3))
+  team = each(
+    three_each,
+    two_verdicts_each(three_each),
+    audited_team(List.filled(2, (Audit { right: 8, wrong: 0 }, Audit { right: 8, wrong: 5 }))),
+  )
+
+  expect confused(team + teams.checked_by_hub(1, 5, 1_000, 0.33)) == [(1, 2)]
+}
