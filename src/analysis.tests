@@ -1,4 +1,5 @@
-import ./teams { evidence_of, fine, hate, judged, spam }
+import ./policy { Category }
+import ./teams { evidence_of, fine, hate, insult, judged, spam }
 
 test "an expert outranks any number of reviewers" {
   expert = Opinion { judge: "eve", category: hate }
@@ -54,4 +55,34 @@ test "a sure estimate is doubted if it goes against the majority" {
   doubts = analyze(evidence_of(items)).doubts
   expect doubts.map(doubt => (doubt.item, doubt.estimate.best, doubt.reason))
     == [(0, 1, :contested)]
+}
+
+// Returns the items of one queue, whose six reviewers only make slips. The first `floaters` of them
+// work in every queue.
+fn queue(number: Int, mix: List<Category>, item_count: Size, floaters: Size = 0) -> List<Item> {
+  var items = teams.simulated(number, 6, item_count, (_, truth, _) => truth, mix)
+  for edit item in items {
+    for edit verdict in item.verdicts {
+      if verdict.judge >= "r{floaters}" { verdict.judge = "{verdict.judge}@queue{number}" }
+    }
+  }
+
+  items
+}
+
+// Counts the items whose answer isn't the category that all of their reviewers chose.
+fn overruled_count(items: [Item], found: Analysis) -> Size {
+  found.estimates.count((number, estimate) => {
+    item = items[Int(number)]
+    first = item.verdicts[0].category
+    item.votes_for(first) == item.verdicts.size and estimate.best != first
+  })
+}
+
+test "a team that only gets abusive posts isn't overruled because another's are mostly fine" {
+  items = queue(0, [hate, insult], 1_000) + queue(1, [fine, fine, fine, fine, spam], 4_000)
+  found = analyze(evidence_of(items))
+  expect overruled_count(items, found) == 0
+  expect found.findings.ratings.all((_, rating) => rating.accuracy > 0.95)
+  expect found.findings.confusions.is_empty() and found.doubts.size < 50
 }

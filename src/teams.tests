@@ -28,15 +28,17 @@ pub fn judged(choices: [Category]) -> Item {
 
 // Returns items that three of the reviewers each judged. Everyone makes a random slip on 3% of
 // them. Apart from that, reviewer ri chooses `choose(i, truth, roll)`, where roll is from 0 to 1.
+// Each item's right answer is drawn from `mix`.
 pub fn simulated(
   seed: Int,
   reviewer_count: Size,
   item_count: Size,
   choose: fn(Int, Category, F64) -> Category,
+  mix: List<Category> = [fine, hate, insult, spam],
 ) -> List<Item> {
   var rng = random.new(seed), reviewers = List.filled_by(reviewer_count, i => i)
   List.filled_by(item_count, _ => {
-    truth: Category = rng.below(4)
+    truth = mix[rng.below(mix.size)]
     rng.shuffle(edit reviewers)
     verdicts = reviewers[..3].map(i => {
       slip: Category = (truth + 1 + rng.below(3)) % 4
