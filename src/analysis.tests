@@ -86,3 +86,28 @@ test "a team that only gets abusive posts isn't overruled because another's are 
   expect found.findings.ratings.all((_, rating) => rating.accuracy > 0.95)
   expect found.findings.confusions.is_empty() and found.doubts.size < 50
 }
+
+type AnyCategory = Int where 0 <= it < 4
+type QueueSize = Int where 300 <= it <= 1_500
+type FloaterCount = Int where 0 <= it <= 6
+
+test "careful reviewers are rated as such, and their agreement stands, whichever posts they get" (
+  queues: [([AnyCategory; 3], QueueSize); 2],
+  floaters: FloaterCount,
+  has_third_verdicts: Bool,
+) {
+  var items = List<Item>()
+  for number, (mix, size) in queues {
+    items += queue(number, mix.map(category => Category(category)), size, floaters)
+  }
+
+  if not has_third_verdicts {
+    for edit item in items { item.verdicts.truncate(2) }
+  }
+
+  found = analyze(evidence_of(items))
+  expect found.findings.ratings.all((_, rating) => rating.accuracy > 0.85)
+
+  // Now and then, all of an item's reviewers do make the same slip.
+  expect overruled_count(items, found) < 5
+}
