@@ -1,6 +1,9 @@
 // The Dawid-Skene method. It alternates between two estimates, each made from the other: how likely
 // each category is to be an item's right answer, and how often each reviewer chooses each category
 // when a given one is right. Reviewers and categories are numbered from 0 here.
+//
+// The usual form assumes that all reviewers get the same mix of categories. Where they don't, it
+// relabels one team's items until they do. So here each reviewer has a mix of their own.
 
 pub const max_rounds = 200
 
@@ -12,6 +15,10 @@ const tolerance = 0.001
 // of verdicts can't make anyone look perfect or hopeless.
 const imaginary_errors = 0.5
 const imaginary_odds = 4.0
+
+// Each reviewer's mix starts with this many imaginary items for each category that there is. They
+// have the mix of all the items.
+const imaginary_items = 2.5
 
 pub data Vote { reviewer: Size, category: Size }
 
@@ -38,9 +45,10 @@ pub type Counts { grid: Grid, guesses: ProofOnly<List<Guess>> }
 // A case's votes, and the probability that it was given for each category.
 spec data Guess { votes: List<Vote>, chances: List<F64> }
 
-// The logarithms of each category's share of the items, and of each reviewer's rates. Multiplying
-// the rates themselves would underflow on an item that has many votes.
-type Model { logs: Grid }
+// The cells of `logs` are the logarithms of each reviewer's rates. Multiplying the rates themselves
+// would underflow on an item that has many votes. A reviewer's rarity for a category is n if one in
+// n of their items belongs to it.
+type Model { logs: Grid, rarities: List<List<F64>> }
 
 pub fn fit(cases: [Case], reviewer_count: Size, category_count: Size) -> Fit {
   require category_count >= 2
@@ -116,7 +124,7 @@ fn Model.weigh_votes(self, case: Case, edit chances: [F64]) {
 
   if case.known is not none { return share_votes(case, edit chances) }
 
-  chances.copy_from(@logs.by_truth)
+  chances.fill(0.0)
   for vote in case.votes {
     start = @logs.start_of(vote)
     add_to(edit chances, @logs.cells[start..start + chances.size])
@@ -124,8 +132,17 @@ fn Model.weigh_votes(self, case: Case, edit chances: [F64]) {
 
   highest = chances.max() else panic("there are at least two categories")
   for edit chance in chances { chance = (chance - highest).exp() }
+  @weigh_mixes(case.votes, edit chances)
   total = chances.sum()
   for edit chance in chances { chance /= total }
+}
+
+// Scales each category by the harmonic mean of its shares in the voters' mixes. The item went to
+// all of them, so it's unlikely to be in a category that even one of them hardly ever gets.
+fn Model.weigh_mixes(self, votes: [Vote], edit chances: [F64]) {
+  var rarities = List.filled(chances.size, 0.0)
+  for vote in votes { add_to(edit rarities, @rarities[vote.reviewer]) }
+  for category, rarity in rarities { chances[category] /= rarity }
 }
 
 // A tie goes to the category with the lower number.
@@ -224,13 +241,23 @@ fn Counts.model(take self) -> Model {
 
   // Each category starts with one imaginary item, so none is ever ruled out.
   item_count = grid.by_truth.sum() + F64(size)
-  for edit count in grid.by_truth { count = ((count + 1.0) / item_count).ln() }
+  shares = grid.by_truth.map(count => (count + 1.0) / item_count)
 
+  var rarities = List<List<F64>>()
   for start in 0..grid.cells.size by size * size {
+    rarities.push(rarities_in(grid.cells[start..start + size * size], shares))
     to_log_rates(edit grid.cells[start..start + size * size], size)
   }
 
-  Model { logs: grid }
+  Model { logs: grid, rarities }
+}
+
+// Takes one reviewer's counts, and each category's share of all the items.
+fn rarities_in(cells: [F64], shares: [F64]) -> List<F64> {
+  var seen = shares.map(share => imaginary_items * F64(shares.size) * share)
+  for by_truth in cells.chunks(shares.size) { add_to(edit seen, by_truth) }
+  total = seen.sum()
+  seen.map(count => total / count)
 }
 
 // Turns one reviewer's counts into the logarithms of their rates.
@@ -252,7 +279,14 @@ fn to_log_rates(edit cells: [F64], size: Size) {
 }
 
 fn Model.distance_from(self, other: Model) -> F64 {
-  max(largest_gap(@logs.by_truth, other.logs.by_truth), largest_gap(@logs.cells, other.logs.cells))
+  max(
+    largest_gap(@log_rarities(), other.log_rarities()),
+    largest_gap(@logs.cells, other.logs.cells),
+  )
+}
+
+fn Model.log_rarities(self) -> List<F64> {
+  @rarities.flat_map(own => own.map(rarity => rarity.ln()))
 }
 
 fn largest_gap(these: [F64], those: [F64]) -> F64 {

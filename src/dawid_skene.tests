@@ -5,8 +5,8 @@ fn case_of(choices: [Int]) -> Case {
   Case { votes: List.filled_by(choices.size, i => Vote { reviewer: i, category: choices[i] }) }
 }
 
-// The method as a textbook has it, with products of rates and nothing shared with the code. Returns
-// the probability of each category for each case.
+// The method as a textbook has it, apart from each reviewer's own mix, with products of rates and
+// nothing shared with the code. Returns the probability of each category for each case.
 fn textbook(cases: [Case], reviewers: Size, categories: Size, rounds: Int) -> List<List<F64>> {
   var chances = cases.map(case => List.filled_by(categories, truth => {
     if case.known is some(known) { return F64(Int(truth == known)) }
@@ -31,9 +31,20 @@ fn textbook(cases: [Case], reviewers: Size, categories: Size, rounds: Int) -> Li
     }
 
     shares = List.filled_by(categories, truth => 1.0 + chances.map(row => row[truth]).sum())
+    var mixes =
+      List.filled(reviewers, shares.map(share => 2.5 * F64(categories) * share / shares.sum()))
+    for i, case in cases {
+      for vote in case.votes {
+        for truth in 0..categories { mixes[vote.reviewer][truth] += chances[i][truth] }
+      }
+    }
+
     for i, case in cases {
       if case.known is not none { continue }
-      var weights = copy shares
+      var weights = List.filled_by(categories, truth => {
+        1.0 / case.votes.map(vote => mixes[vote.reviewer].sum() / mixes[vote.reviewer][truth]).sum()
+      })
+
       for vote in case.votes {
         for truth, row in counts[vote.reviewer] { weights[truth] *= row[vote.category] / row.sum() }
       }
