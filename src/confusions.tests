@@ -294,3 +294,16 @@ test "a pair is still listed if the team mixes it up without the erratic reviewe
 
   expect confused(team + teams.checked_by_hub(1, 5, 1_000, 0.33)) == [(1, 2)]
 }
+
+test "faultless reviewers get no habit from an erratic second opinion" {
+  other_team = simulated(1, 8, 2_000, (_, truth, _) => truth)
+  blamed = habits(other_team + teams.checked_by_hub(1, 5, 4_000, 0.33))
+  expect blamed.filter(((name, _, _)) => name != "hub") == []
+}
+
+const mostly_fine: List<Category> = List.filled(30, fine) + [hate, insult, spam]
+
+test "equally good reviewers get no habit when most items are fine, and have two verdicts" {
+  expect habits(two_verdicts_each(simulated(1, 8, 5_000, (_, truth, _) => truth, mostly_fine)))
+    == []
+}
