@@ -307,3 +307,16 @@ test "equally good reviewers get no habit when most items are fine, and have two
   expect habits(two_verdicts_each(simulated(1, 8, 5_000, (_, truth, _) => truth, mostly_fine)))
     == []
 }
+
+test "hardly any team of careful reviewers has one blamed, however their items are shared out" {
+  mix: List<Category> = each([fine, hate, insult, spam], [hate, insult], mostly_fine)
+  (verdicts_each, checked_count) = (each(2, 3), each(0, 1_000))
+  blaming = List.filled_by(20, seed => seed).count(seed => {
+    team = simulated(seed, 8, 4_000, (_, truth, _) => truth, mix)
+    items = team.map(item => Item { verdicts: item.verdicts[..verdicts_each] })
+      + teams.checked_by_hub(seed, 5, checked_count, 0.33)
+    habits(items).any(((name, _, _)) => name != "hub")
+  })
+
+  expect blaming <= 1
+}
