@@ -66,7 +66,7 @@ pub fn analyze(take evidence: Frozen<Evidence>) -> Analysis {
 
   Analysis {
     doubts: find_doubts(evidence, estimates),
-    findings: confusions.study(evidence, sample.cases, fit.counts, sample.reviewers.keys()),
+    findings: confusions.study(evidence, sample.cases, fit, sample.reviewers.keys()),
     evidence,
     estimates,
     rounds: fit.rounds,

@@ -1,6 +1,6 @@
 // Tells the categories that confuse the whole team from one person's mistakes. README.md gives
 // these rules in a team lead's words.
-import ./dawid_skene { Case, Counts, Vote }
+import ./dawid_skene { Case, Counts, Fit, Vote }
 import ./duels { Duels }
 import ./evidence { Evidence, Item, Opinion }
 import ./names { Name }
@@ -23,6 +23,8 @@ pub data Tally { made: Size, seen: Size }
 pub fn Tally.rate(self) -> F64 { F64(@made) / F64(@seen) }
 
 fn Tally.is_telling(self) -> Bool { @seen >= min_items }
+
+fn Tally.is_frequent(self) -> Bool { @made >= min_items and 10 * @made >= @seen }
 
 fn Tally.telling_rate(self) -> F64? {
   if @is_telling() { @rate() } else { none }
@@ -60,8 +62,8 @@ pub data Rating { rated: Size, accuracy: F64, tendencies: List<Tendency> = [] }
 // The confusions, and each rating's tendencies, have the most frequent first.
 pub data Findings { confusions: List<Confusion>, ratings: Map<Name, Rating> }
 
-// `counts` was fitted to `cases`, and `reviewers` has the names of those in them, in order.
-pub fn study(evidence: Evidence, cases: [Case], counts: Counts, reviewers: [Name]) -> Findings {
+// `fit` is the fit of `cases`, and `reviewers` has the names of those in them, in order.
+pub fn study(evidence: Evidence, cases: [Case], fit: Fit, reviewers: [Name]) -> Findings {
   proved require evidence.has_one_verdict_each()
   claim every pair in result.confusions {
     pair.team.is_a_majority() and outlasts_any_one(evidence, pair.a, pair.b)
@@ -71,17 +73,18 @@ pub fn study(evidence: Evidence, cases: [Case], counts: Counts, reviewers: [Name
   claim every name: Name { result.ratings.has(name) == reviewers.has(name) }
   claim every name, rating in result.ratings {
     any reviewer, listed in reviewers {
-      listed == name and rating.is_from(counts, reviewer, evidence.policy.categories.size)
+      listed == name and rating.is_from(fit.counts, reviewer, evidence.policy.categories.size)
     }
   }
 
+  counts = fit.counts
   category_count = evidence.policy.categories.size
   var ratings = List.filled_by(reviewers.size, reviewer => rate(counts, reviewer, category_count))
   seen = List.filled_by(category_count, truth => {
     List.filled_by(reviewers.size, reviewer => whole(counts.seen(reviewer, truth)))
   })
 
-  duels = Duels.of(cases, reviewers.size, category_count)
+  duels = Duels.of(cases, fit.estimates, reviewers.size, category_count)
   var confusions = List<Confusion>()
   for a in 0..category_count {
     for b in a + 1..category_count {
@@ -100,8 +103,14 @@ pub fn study(evidence: Evidence, cases: [Case], counts: Counts, reviewers: [Name
       }
 
       norm = Norm { typical: a_as_b, pair_rate, is_team_wide }
-      add_tendencies(edit ratings, mixup, one_way, norm)
-      add_tendencies(edit ratings, mixup.reversed(), other_way, Norm { ..norm, typical: b_as_a })
+      add_tendencies(edit ratings, mixup, one_way, norm, duels)
+      add_tendencies(
+        edit ratings,
+        mixup.reversed(),
+        other_way,
+        Norm { ..norm, typical: b_as_a },
+        duels,
+      )
     }
   }
 
@@ -165,14 +174,20 @@ fn whole(count: F64) -> Size {
 // direction would blame the unlucky.
 data Norm { typical: F64?, pair_rate: F64, is_team_wide: Bool }
 
-fn add_tendencies(edit ratings: [Rating], mixup: Mixup, tallies: [Tally], norm: Norm) {
+fn add_tendencies(
+  edit ratings: [Rating],
+  mixup: Mixup,
+  tallies: [Tally],
+  norm: Norm,
+  duels: Duels,
+) {
   claim every reviewer, rating in ratings {
     rating.adds_only((old ratings)[reviewer], mixup, tallies.get(reviewer))
   }
 
   for reviewer, tally in tallies {
     if tally.made == 0 { continue }
-    cause = cause_of(tally, norm)
+    cause = cause_of(tally, norm, () => is_borne_out(duels, reviewer, mixup))
     ratings[reviewer].tendencies.push(Tendency { mixup, tally, typical: norm.typical, cause })
   }
 }
@@ -198,7 +213,16 @@ fn rate(counts: Counts, reviewer: Size, category_count: Size) -> Rating {
   Rating { rated: whole(seen), accuracy: right / seen }
 }
 
-fn cause_of(tally: Tally, norm: Norm) -> Cause {
+// The model shares out the blame for a duel by guesswork. So a habit also has to show in the plain
+// counts, either of the reviewer's other items or of their duels.
+fn is_borne_out(duels: Duels, reviewer: Size, mixup: Mixup) -> Bool {
+  choices = duels.choices_elsewhere(reviewer, mixup.truth)
+  Tally { made: choices.count(choice => choice == mixup.chosen), seen: choices.size }.is_frequent()
+    or duels.single_out(reviewer, mixup.truth, mixup.chosen)
+}
+
+// `is_confirmed` may be slow, so it's only asked about what looks like a habit.
+fn cause_of(tally: Tally, norm: Norm, is_confirmed: fn() -> Bool) -> Cause {
   // Nobody is said to have a habit for a few mistakes, or for a rare one.
   claim if result is :habit { tally.made >= 5 and 10 * tally.made >= tally.seen }
 
@@ -208,12 +232,14 @@ fn cause_of(tally: Tally, norm: Norm) -> Cause {
   // What confuses the whole team is never put down to a slip, and nothing else to the guidance.
   claim if norm.is_team_wide { result is :habit | :guidance } else { result is not :guidance }
 
-  is_frequent = tally.made >= min_items and 10 * tally.made >= tally.seen
   expected = max(norm.pair_rate, min_norm) * F64(tally.seen)
   stands_out = F64(tally.made) >= max(2.0 * expected, expected + F64(min_items))
-  if is_frequent and stands_out and norm.typical is not none { return :habit }
+  if tally.is_frequent() and stands_out and norm.typical is not none and is_confirmed() {
+    return :habit
+  }
+
   if norm.is_team_wide { return :guidance }
-  if is_frequent { :open } else { :slip }
+  if tally.is_frequent() { :open } else { :slip }
 }
 
 // ## The team

@@ -94,15 +94,15 @@ test "a habit takes twice the typical rate, and five more items than that rate w
   unclear = Norm { typical: 0.25, pair_rate: 0.25, is_team_wide: true }
   unexplained = Norm { typical: 0.25, pair_rate: 0.25, is_team_wide: false }
   clear = Norm { typical: 0.0, pair_rate: 0.0, is_team_wide: false }
-  expect cause_of(Tally { made: 50, seen: 100 }, unclear) == :habit
-  expect cause_of(Tally { made: 49, seen: 100 }, unclear) == :guidance
-  expect cause_of(Tally { made: 49, seen: 100 }, unexplained) == :open
-  expect cause_of(Tally { made: 7, seen: 8 }, unexplained) == :habit
-  expect cause_of(Tally { made: 6, seen: 8 }, unexplained) == :open
-  expect cause_of(Tally { made: 4, seen: 5 }, clear) == :slip
-  expect cause_of(Tally { made: 9, seen: 100 }, clear) == :slip
-  expect cause_of(Tally { made: 10, seen: 100 }, clear) == :habit
-  expect cause_of(Tally { made: 8, seen: 73 }, clear) == :open
+  expect cause_of(Tally { made: 50, seen: 100 }, unclear, () => true) == :habit
+  expect cause_of(Tally { made: 49, seen: 100 }, unclear, () => true) == :guidance
+  expect cause_of(Tally { made: 49, seen: 100 }, unexplained, () => true) == :open
+  expect cause_of(Tally { made: 7, seen: 8 }, unexplained, () => true) == :habit
+  expect cause_of(Tally { made: 6, seen: 8 }, unexplained, () => true) == :open
+  expect cause_of(Tally { made: 4, seen: 5 }, clear, () => true) == :slip
+  expect cause_of(Tally { made: 9, seen: 100 }, clear, () => true) == :slip
+  expect cause_of(Tally { made: 10, seen: 100 }, clear, () => true) == :habit
+  expect cause_of(Tally { made: 8, seen: 73 }, clear, () => true) == :open
 }
 
 test "a minority's habit isn't the team's, however strong it is" {
@@ -319,4 +319,23 @@ test "hardly any team of careful reviewers has one blamed, however their items a
   })
 
   expect blaming <= 1
+}
+
+test "two verdicts on each item still show a real habit of missing a rare category" {
+  items = simulated(each(0..5), 8, 10_000, (i, truth, roll) => {
+    if i == 0 and truth == hate and roll < 0.6 { fine } else { truth }
+  }, mostly_fine)
+
+  expect habits(two_verdicts_each(items)) == [("r0", 1, 0)]
+}
+
+test "between two reviewers who only check each other, it takes an expert to say who errs" {
+  items = teams.checked_by_hub(1, 1, 1_000, 0.5)
+  var audit = List<Item>()
+  for (truth, other) in [(hate, insult), (insult, hate)] {
+    audit += audited("hub", truth, other, right: 10, wrong: 10)
+    audit += audited("first0", truth, other, right: 20, wrong: 0)
+  }
+
+  expect habits(items) == [] and habits(items + audit) == [("hub", 1, 2), ("hub", 2, 1)]
 }
