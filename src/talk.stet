@@ -78,6 +78,16 @@ fn respond(edit connection: listener.Connection, role: Role, request: Request) -
     fails Refusal(:forbidden)
   }
 
+  // Whoever sends a decision, its reply comes from recording it.
+  claim if succeeds and request is :decide(decision) {
+    any record_all(batch) returned receipts { batch.first() == decision and result == receipts }
+  }
+
+  // A report is the one that was asked for, and is written from the named version's analysis.
+  claim before reports.write(found, written) {
+    request is :report(version, asked) and found.evidence.version == version and written == asked
+  }
+
   claim listener.Connection.send never called
 
   if not access.is_allowed(role, request) { fail Refusal.forbidden }
@@ -134,6 +144,9 @@ fn receipt_lines(receipts: [Receipt]) -> Text {
 }
 
 fn receipt_line(receipt: Receipt) -> Text {
+  // A client never takes a refusal for a confirmation.
+  claim result.starts_with("OK") == (receipt is not :refused(_))
+
   match receipt {
     :recorded => "OK"
     :outdated => "OK outdated"
