@@ -299,6 +299,9 @@ test "a decision that can't be saved isn't confirmed or shown" {
   })
 }
 
+// A stream's lines may arrive apart, so a failure can leave just the first of them confirmed.
+fn confirmed_count(replies: Str) -> Size { replies.lines().count(line => line == "OK") }
+
 // This runs many times, with a crash, a power loss, a full disk or a failed sync at each step.
 test "whatever fails, a confirmed decision is kept, and sending it again counts it once" {
   with_server(() => {
@@ -306,11 +309,13 @@ test "whatever fails, a confirmed decision is kept, and sending it again counts 
     stream =
       "VERDICT v1 7 ann spam 2020-01-01T09:00:00Z\nVERDICT v1 7 bob fine 2020-01-01T09:00:00Z"
     replies = simulate(() => send("tool", stream))
-    if replies.starts_with("OK") { expect verdicts_on(7) == ["ann spam", "bob fine"] }
+    sent: List<Text> = ["ann spam", "bob fine"]
+    confirmed = confirmed_count(replies)
+    expect verdicts_on(7).first_items(confirmed) == sent[..confirmed]
 
     sign_in_tool("again")
     expect send("again", stream) == "OK\nOK"
-    expect verdicts_on(7) == ["ann spam", "bob fine"]
+    expect verdicts_on(7) == sent
   })
 }
 
@@ -323,7 +328,7 @@ test "whatever fails, a confirmed expert answer and correction replace what a le
     replies = simulate(() => send("tool", stream))
 
     sign_in_lead("again")
-    if not replies.starts_with("OK") { expect send("again", stream) == "OK\nOK" }
+    for line in stream.lines()[confirmed_count(replies)..] { expect send("again", line) == "OK" }
     expect send("again", "ITEM v1 7")
       == "OK 2\nanswer=spam basis=expert expert=eve\nreviewer=ann chose=spam"
   })
