@@ -306,44 +306,6 @@ fn confuses_team(evidence: Evidence, mixup: Mixup, team: TeamRecord, prone: Set<
   team.is_mostly_prone() and splits_without_any_one(evidence, mixup, prone) >= min_items
 }
 
-// If one erratic reviewer, a hub, gives all the second opinions, the model can't tell who is wrong,
-// and spreads the blame over everyone. So it's fitted again without them, and has to find that most
-// of those who are left still mix the pair up. `tallies` are from the first fit.
-fn outlasts_hub(cases: [Case], duels: Duels, mixup: Mixup, tallies: [(Tally, Tally)]) -> Bool {
-  everyone = List.filled_by(tallies.size, reviewer => Size(reviewer))
-  prone = everyone.filter(reviewer => is_prone(tallies[reviewer].0, tallies[reviewer].1))
-  hub = duels.hub(prone, mixup.truth, mixup.chosen) else return true
-  left = cases.filter_map(case => on_pair_without(case, mixup, hub))
-  counts = dawid_skene.fit(left, tallies.size, 2).counts
-  team = team_record(
-    everyone.map(reviewer => (errors_on(counts, reviewer, 0), errors_on(counts, reviewer, 1)))
-  )
-  team.is_mostly_prone()
-}
-
-// Returns the case as if the mixup's categories were the only ones, numbered 0 and 1, which makes a
-// fit cheap. Returns none if that leaves nothing to compare.
-fn on_pair_without(case: Case, mixup: Mixup, absent: Size) -> Case? {
-  pair = [mixup.truth, mixup.chosen]
-  known: Size? = if case.known is some(truth) { try pair.find(truth) } else { none }
-  var votes = List<Vote>()
-  for vote in case.votes {
-    if vote.reviewer != absent and pair.find(vote.category) is some(category) {
-      votes.push(Vote { ..vote, category })
-    }
-  }
-
-  if votes.size + Int(known is not none) >= 2 { Case { votes, known } } else { none }
-}
-
-// The counts are of just two categories.
-fn errors_on(counts: Counts, reviewer: Size, truth: Size) -> Tally {
-  Tally {
-    made: whole(counts.votes(reviewer, truth, 1 - truth)),
-    seen: whole(counts.seen(reviewer, truth)),
-  }
-}
-
 fn TeamRecord.is_mostly_prone(self) -> Bool { @prone >= 2 and 2 * @prone > @compared }
 
 pub spec fn TeamRecord.is_a_majority(self) -> Bool { @prone >= 2 and @prone > @compared - @prone }
@@ -439,6 +401,46 @@ proof fn another_backer(item: Item, at: Size, category: Size) {
   require item.has_one_verdict_each(), at < item.verdicts.size
   claim if item.backing(category) > Int(item.verdicts[at].category == category) {
     item.is_backed_without(item.verdicts[at].judge, category)
+  }
+}
+
+// ## A second fit
+
+// If one erratic reviewer, a hub, gives all the second opinions, the model can't tell who is wrong,
+// and spreads the blame over everyone. So it's fitted again without them, and has to find that most
+// of those who are left still mix the pair up. `tallies` are from the first fit.
+fn outlasts_hub(cases: [Case], duels: Duels, mixup: Mixup, tallies: [(Tally, Tally)]) -> Bool {
+  everyone = List.filled_by(tallies.size, reviewer => Size(reviewer))
+  prone = everyone.filter(reviewer => is_prone(tallies[reviewer].0, tallies[reviewer].1))
+  hub = duels.hub(prone, mixup.truth, mixup.chosen) else return true
+  left = cases.filter_map(case => on_pair_without(case, mixup, hub))
+  counts = dawid_skene.fit(left, tallies.size, 2).counts
+  team = team_record(
+    everyone.map(reviewer => (errors_on(counts, reviewer, 0), errors_on(counts, reviewer, 1)))
+  )
+  team.is_mostly_prone()
+}
+
+// Returns the case as if the mixup's categories were the only ones, numbered 0 and 1, which makes a
+// fit cheap. Returns none if that leaves nothing to compare.
+fn on_pair_without(case: Case, mixup: Mixup, absent: Size) -> Case? {
+  pair = [mixup.truth, mixup.chosen]
+  known: Size? = if case.known is some(truth) { try pair.find(truth) } else { none }
+  var votes = List<Vote>()
+  for vote in case.votes {
+    if vote.reviewer != absent and pair.find(vote.category) is some(category) {
+      votes.push(Vote { ..vote, category })
+    }
+  }
+
+  if votes.size + Int(known is not none) >= 2 { Case { votes, known } } else { none }
+}
+
+// The counts are of just two categories.
+fn errors_on(counts: Counts, reviewer: Size, truth: Size) -> Tally {
+  Tally {
+    made: whole(counts.votes(reviewer, truth, 1 - truth)),
+    seen: whole(counts.seen(reviewer, truth)),
   }
 }
 

@@ -65,8 +65,7 @@ pub fn Duels.hub(self, reviewers: [Size], a: Size, b: Size) -> Size? {
   (try commonest(partners)).0
 }
 
-// Returns the partner in over three quarters of the reviewer's duels that are split between a and
-// b.
+// Returns the partner in over three quarters of the reviewer's duels between a and b.
 fn Duels.main_partner(self, reviewer: Size, a: Size, b: Size) -> Size? {
   splits = @replies[reviewer][a].filter(reply => reply.category == b)
     + @replies[reviewer][b].filter(reply => reply.category == a)
