@@ -1,12 +1,17 @@
 # Notes
 
 ## Open questions about the spec
-- **Is the "latest" verdict the last one made, or the last one to arrive?** We take the last one made, so each decision carries its time, and a tool that replays its stream can't undo a correction. Of two with the same time, the later arrival counts.
+- **Is the "latest" verdict the last one made, or the last one to arrive?** We take the last one made, so each decision carries its time, and a tool that replays its stream can't undo a correction that has a later time. Of two with the same time, the later arrival counts.
 - **Does a verdict under a new policy version replace the same reviewer's verdict under an old one?** We say no. Each version keeps its own.
 - **Is an expert "someone else"?** We say yes, so one verdict and an expert answer are enough to rate a reviewer, unless the expert is that same person.
 - **What if two experts disagree?** The latest answer counts, whoever gave it.
 - **How much confusion calls for clearer guidance, and how much doubt for another look?** The thresholds in README.md are our choices.
-- **When does a pair rest on "one reviewer's verdicts" (rule 5)?** We say when the five split items in README.md don't survive leaving those verdicts out. That person's expert answers stay in, since they outrank verdicts. One reviewer may still be the one who tips a majority.
+- **When does a pair rest on "one reviewer's verdicts" (rule 5)?** We say when the five split items in README.md don't survive leaving those verdicts out, or the majority doesn't survive leaving out the reviewer who gives the others their second opinions. That person's expert answers stay in, since they outrank verdicts. One reviewer may still be the one who tips a majority.
+- **May the model depart from the textbook's Dawid-Skene?** It does in one way: each reviewer has their own mix of categories. With one mix for all, teams that get different kinds of post are given wrong answers and ratings.
+- **Who is "everyone", for a rare category?** We count whoever has seen five items of either category in the pair. So if only three of eight see much hate, and all three pass half of it as fine, their mixups are `open` and the pair isn't listed. Nor is it if each reviewer has seen under five items. Counting only those who've seen the rare category, or pooling small samples, would list more pairs.
+- **Should a pair be listed on duels alone?** We say yes. But if a category is about as rare as slips into it are, the pair can be listed for a careful team. Requiring a third verdict or expert answers would stop that, and leave a team that has neither with no pairs.
+- **Should I be rated against my own expert answer?** We say yes, if someone else judged the item too. So a reviewer who also answers as an expert can raise their own accuracy. The alternative is to leave that verdict out of their rating.
+- **Should every tool be trusted alike?** We say yes. So any tool can send expert answers, or use up a version's 2,000 reviewers for good.
 - **How long should decisions be kept?** The spec doesn't say, so nothing is ever removed. A version that's full takes only corrections.
 
 ## Rules that must always hold
