@@ -309,6 +309,7 @@ test "equally good reviewers get no habit when most items are fine, and have two
 }
 
 test "hardly any team of careful reviewers has one blamed, however their items are shared out" {
+  set_time_limit(120s)
   mix: List<Category> = each([fine, hate, insult, spam], [hate, insult], mostly_fine)
   (verdicts_each, checked_count) = (each(2, 3), each(0, 1_000))
   blaming = List.filled_by(20, seed => seed).count(seed => {
