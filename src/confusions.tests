@@ -340,3 +340,10 @@ test "between two reviewers who only check each other, it takes an expert to say
 
   expect habits(items) == [] and habits(items + audit) == [("hub", 1, 2), ("hub", 2, 1)]
 }
+
+test "a category that's 1% of the posts is listed if forty reviewers all pass half of it as fine" {
+  seed = each(0..3)
+  hateful = simulated(seed, 40, 50, (_, _, roll) => if roll < 0.5 { fine } else { hate }, [hate])
+  answered = hateful.map(item => Item { ..item, expert: Opinion { judge: "eve", category: hate } })
+  expect confused(simulated(seed, 40, 4_950, (_, truth, _) => truth, [fine]) + answered) == [(0, 1)]
+}
