@@ -3,6 +3,7 @@ import ./confusions { Cause, Findings, Mixup }
 import ./dawid_skene { Case, Counts, Estimate, Vote }
 import ./decision { ItemNumber }
 import ./evidence { Evidence, Item, Opinion }
+import ./misses { Misses }
 import ./names { Name }
 
 const sure_enough = 0.9
@@ -64,9 +65,11 @@ pub fn analyze(take evidence: Frozen<Evidence>) -> Analysis {
   var estimates = Map<ItemNumber, Estimate>()
   for i, number in sample.numbers { estimates[number] = fit.estimates[i] }
 
+  doubts = find_doubts(evidence, estimates)
+  misses = Misses.of(evidence, estimates, Set.of(doubts.map(doubt => doubt.item)))
   Analysis {
-    doubts: find_doubts(evidence, estimates),
-    findings: confusions.study(evidence, sample.cases, fit, sample.reviewers.keys()),
+    doubts,
+    findings: confusions.study(evidence, sample.cases, fit, sample.reviewers.keys(), misses),
     evidence,
     estimates,
     rounds: fit.rounds,

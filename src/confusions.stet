@@ -3,6 +3,7 @@
 import ./dawid_skene { Case, Counts, Fit, Vote }
 import ./duels { Duels }
 import ./evidence { Evidence, Item, Opinion }
+import ./misses { is_rising, Misses }
 import ./names { Name }
 
 // Fewer items than this can't show a pattern.
@@ -32,12 +33,12 @@ fn Tally.telling_rate(self) -> F64? {
 
 spec fn Tally.shows_a_mixup(self) -> Bool { @seen >= 5 and @made > 0 }
 
-// How the reviewers fare on one pair of categories: how many have a telling tally in either
-// direction, and how many of those are prone to mix the two up.
+// How the reviewers fare on one pair of categories: how many have seen enough to be compared, and
+// how many of those are prone to mix the two up.
 pub data TeamRecord { compared: Size, prone: Size }
 
 // A pair of categories that needs clearer guidance, with the typical rate in each direction and in
-// both together.
+// both together. If only its misses list it, `team` and one direction's rate come from those.
 pub data Confusion {
   a: Size,
   b: Size,
@@ -63,11 +64,15 @@ pub data Rating { rated: Size, accuracy: F64, tendencies: List<Tendency> = [] }
 pub data Findings { confusions: List<Confusion>, ratings: Map<Name, Rating> }
 
 // `fit` is the fit of `cases`, and `reviewers` has the names of those in them, in order.
-pub fn study(evidence: Evidence, cases: [Case], fit: Fit, reviewers: [Name]) -> Findings {
+pub fn study(
+  evidence: Evidence,
+  cases: [Case],
+  fit: Fit,
+  reviewers: [Name],
+  misses: Misses,
+) -> Findings {
   proved require evidence.has_one_verdict_each()
-  claim every pair in result.confusions {
-    pair.team.is_a_majority() and outlasts_any_one(evidence, pair.a, pair.b)
-  }
+  claim every pair in result.confusions { pair.is_widespread(evidence) }
 
   // Those reviewers are rated and nobody else is, each from the counts under their own number.
   claim every name: Name { result.ratings.has(name) == reviewers.has(name) }
@@ -87,7 +92,11 @@ pub fn study(evidence: Evidence, cases: [Case], fit: Fit, reviewers: [Name]) -> 
   duels = Duels.of(cases, fit.estimates, reviewers.size, category_count)
   var confusions = List<Confusion>()
   for a in 0..category_count {
+    invariant every pair in confusions { pair.is_widespread(evidence) }
+
     for b in a + 1..category_count {
+      invariant every pair in confusions { pair.is_widespread(evidence) }
+
       mixup = Mixup { truth: a, chosen: b }
       one_way = tallies_of(counts, mixup, seen[a])
       other_way = tallies_of(counts, mixup.reversed(), seen[b])
@@ -96,13 +105,19 @@ pub fn study(evidence: Evidence, cases: [Case], fit: Fit, reviewers: [Name]) -> 
       (a_as_b, b_as_a) = (typical_rate(one_way), typical_rate(other_way))
       pair_rate = max((a_as_b else 0.0) + (b_as_a else 0.0), typical_total(both_ways))
       prone = prone_reviewers(reviewers, one_way, other_way)
-      is_team_wide =
+      estimated = Confusion { a, b, team, a_as_b, b_as_a, pair_rate }
+      shows_in_estimates =
         confuses_team(evidence, mixup, team, prone) and outlasts_hub(cases, duels, mixup, both_ways)
-      if is_team_wide {
-        confusions.push(Confusion { a, b, team, a_as_b, b_as_a, pair_rate })
+      listed: Confusion? = if shows_in_estimates {
+        estimated
+      } else {
+        listed_by_misses(evidence, misses, estimated)
       }
 
-      norm = Norm { typical: a_as_b, pair_rate, is_team_wide }
+      if listed is some(confusion) { confusions.push(confusion) }
+
+      // However the pair is listed, a habit is measured against its estimated rate.
+      norm = Norm { typical: a_as_b, pair_rate, is_team_wide: listed is not none }
       add_tendencies(edit ratings, mixup, one_way, norm, duels)
       add_tendencies(
         edit ratings,
@@ -308,6 +323,10 @@ fn confuses_team(evidence: Evidence, mixup: Mixup, team: TeamRecord, prone: Set<
 
 fn TeamRecord.is_mostly_prone(self) -> Bool { @prone >= 2 and 2 * @prone > @compared }
 
+spec fn Confusion.is_widespread(self, evidence: Evidence) -> Bool {
+  @team.is_a_majority() and outlasts_any_one(evidence, @a, @b)
+}
+
 pub spec fn TeamRecord.is_a_majority(self) -> Bool { @prone >= 2 and @prone > @compared - @prone }
 
 // Whoever's verdicts are left out, five shared items are still split between the two categories.
@@ -335,18 +354,37 @@ fn splits_without_any_one(evidence: Evidence, mixup: Mixup, prone: Set<Name>) ->
     result <= splits_without(evidence, absent, mixup.truth, mixup.chosen)
   }
 
+  everywhere = List.filled_by(evidence.items.size, position => Size(position))
+  splits_among(evidence, everywhere, mixup, verdict => is_prone_choice(verdict, mixup, prone))
+}
+
+// Counts in the same way among the items at these positions. A split needs a verdict that passes
+// `is_witness`.
+fn splits_among(
+  evidence: Evidence,
+  positions: [Size],
+  mixup: Mixup,
+  is_witness: fn(Opinion) -> Bool,
+) -> Int {
+  proved require evidence.has_one_verdict_each() and is_rising(positions)
+  claim every absent: Name {
+    result <= splits_without(evidence, absent, mixup.truth, mixup.chosen)
+  }
+
   var splits = 0, made_by = Map<Name, Size>()
   spec var done = 0
   spec entries = evidence.items.entry_list()
-  for _, item in evidence.items {
+  for i, position in positions {
+    invariant done == (if i == 0 { 0 } else { positions[i - 1] + 1 }) and done <= entries.size
     invariant every absent: Name {
       splits - (made_by.get(absent) else 0) <= entries[..done].count(
         entry => is_split_without(entry.value, absent, mixup.truth, mixup.chosen)
       )
     }
 
-    spec done += 1
-    if count_split(item, mixup, prone, edit made_by) { splits += 1 }
+    item = evidence.items.value_at(position)
+    spec done = position + 1
+    if count_split(item, mixup, is_witness, edit made_by) { splits += 1 }
   }
 
   most = made_by.values().max() else 0
@@ -355,7 +393,12 @@ fn splits_without_any_one(evidence: Evidence, mixup: Mixup, prone: Set<Name>) ->
 
 // Returns whether the item is such a split. If so, it adds one to the count of each reviewer
 // without whose verdict it wouldn't be.
-fn count_split(item: Item, mixup: Mixup, prone: Set<Name>, edit made_by: Map<Name, Size>) -> Bool {
+fn count_split(
+  item: Item,
+  mixup: Mixup,
+  is_witness: fn(Opinion) -> Bool,
+  edit made_by: Map<Name, Size>,
+) -> Bool {
   proved require item.has_one_verdict_each()
   claim every absent: Name {
     Int(result) - (made_by.get(absent) else 0)
@@ -366,8 +409,8 @@ fn count_split(item: Item, mixup: Mixup, prone: Set<Name>, edit made_by: Map<Nam
   for_truth = item.backing(mixup.truth)
   for_chosen = item.backing(mixup.chosen)
   if for_truth == 0 or for_chosen == 0 or not item.is_shared() { return false }
-  prone_count = item.verdicts.count(verdict => is_prone_choice(verdict, mixup, prone))
-  if prone_count == 0 { return false }
+  witness_count = item.verdicts.count(is_witness)
+  if witness_count == 0 { return false }
 
   for at, verdict in item.verdicts {
     invariant every absent: Name {
@@ -381,7 +424,7 @@ fn count_split(item: Item, mixup: Mixup, prone: Set<Name>, edit made_by: Map<Nam
 
     stands_alone = (verdict.category == mixup.truth and for_truth == 1)
       or (verdict.category == mixup.chosen and for_chosen == 1)
-      or (prone_count == 1 and is_prone_choice(verdict, mixup, prone))
+      or (witness_count == 1 and is_witness(verdict))
     proof another_backer(item, at, mixup.truth)
     proof another_backer(item, at, mixup.chosen)
     if stands_alone or not item.is_shared_without(verdict.judge) {
@@ -402,6 +445,47 @@ proof fn another_backer(item: Item, at: Size, category: Size) {
   claim if item.backing(category) > Int(item.verdicts[at].category == category) {
     item.is_backed_without(item.verdicts[at].judge, category)
   }
+}
+
+// ## A rare category
+
+// The estimates compare everyone who has seen five items of either category, so they can overlook a
+// rare one. This lists the pair by the misses in one direction, if either has enough.
+fn listed_by_misses(evidence: Evidence, misses: Misses, estimated: Confusion) -> Confusion? {
+  proved require evidence.has_one_verdict_each()
+  claim if result is some(pair) { pair.is_widespread(evidence) }
+
+  mixup = Mixup { truth: estimated.a, chosen: estimated.b }
+  one_way = common_miss(evidence, misses, mixup)
+  other_way = common_miss(evidence, misses, mixup.reversed())
+  pair = if other_way is some(miss) and miss.rate > (one_way?.rate else 0.0) {
+    Confusion { ..estimated, team: miss.team, b_as_a: miss.rate }
+  } else {
+    miss = try one_way
+    Confusion { ..estimated, team: miss.team, a_as_b: miss.rate }
+  }
+
+  Confusion { ..pair, pair_rate: (pair.a_as_b else 0.0) + (pair.b_as_a else 0.0) }
+}
+
+data CommonMiss { team: TeamRecord, rate: F64 }
+
+// Returns none unless the misses in this direction confuse the team.
+fn common_miss(evidence: Evidence, misses: Misses, mixup: Mixup) -> CommonMiss? {
+  proved require evidence.has_one_verdict_each()
+  claim if result is some(miss) {
+    miss.team.is_a_majority() and outlasts_any_one(evidence, mixup.truth, mixup.chosen)
+  }
+
+  record = try misses.record(evidence, mixup.truth, mixup.chosen)
+  team = TeamRecord { compared: record.compared, prone: record.prone.size }
+  if not team.is_mostly_prone() { return none }
+
+  splits = splits_among(evidence, misses.positions(mixup.truth, mixup.chosen), mixup, verdict => {
+    verdict.category == mixup.chosen and record.prone.has(verdict.judge)
+  })
+
+  if splits >= min_items { CommonMiss { team, rate: record.rate } } else { none }
 }
 
 // ## A second fit

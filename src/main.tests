@@ -218,7 +218,7 @@ test "the only reviewer who has seen much of a category isn't blamed for finding
     expect send("lead", "REVIEWER v1 ann") == """
       OK 2
       reviewer=ann rated=17 accuracy=64.7% habits=0
-      right=hate chose=fine items=6/12 rate=50.0% typical=unknown cause=open
+      right=hate chose=fine items=6/12 rate=50.0% typical=unknown cause=guidance
       """
   })
 }
