@@ -1,9 +1,11 @@
 // These tests check the second way of listing a pair against a slow model of README.md's words.
 import random
 import ./analysis { Analysis }
-import ./evidence { Item, Opinion }
-import ./names { Name }
+import ./confusions { Confusion, Findings }
+import ./dawid_skene { Case, Vote }
+import ./evidence { Opinion }
 import ./policy { Category }
+import ./reports
 import ./teams { audited, evidence_of, fine, hate, insult, spam }
 
 // A shared item, as a lead reads it in ITEM and DOUBTS.
@@ -91,15 +93,62 @@ fn drawn_team(seed: Int) -> List<Item> {
   items
 }
 
-test "each pair that the model lists is listed" (seed: u32) {
+// What the first way finds by itself, since it's shown no misses.
+fn without_misses(found: Analysis) -> Findings {
+  var reviewers = Map<Name, Size>()
+  cases = reported_items(found).map(it => {
+    votes = it.item.verdicts.map(verdict => Vote {
+      reviewer: reviewers.get_or_insert(verdict.judge, reviewers.size),
+      category: verdict.category,
+    })
+
+    Case { votes, known: it.item.expert?.category }
+  })
+
+  fit = dawid_skene.fit(cases, reviewers.size, 4)
+  no_misses = Misses.of(found.evidence, Map(), Set())
+  confusions.study(found.evidence, cases, fit, reviewers.keys(), no_misses)
+}
+
+fn line_for(findings: Findings, one: Size, other: Size) -> Confusion? {
+  findings.confusions.first_where(it => (it.a, it.b) == (min(one, other), max(one, other)))
+}
+
+test "the first way's pairs keep their lines, and just the model's are added" (seed: u32) {
   found = analysis.analyze(evidence_of(drawn_team(seed)))
-  for right in 0..4 {
-    for chosen in 0..4 {
-      if right == chosen or modeled(found, right, chosen) is none { continue }
-      pair = (min(right, chosen), max(right, chosen))
-      expect found.findings.confusions.any(it => (it.a, it.b) == pair)
+  first_way = without_misses(found)
+  for (a, b) in [(0, 1), (0, 2), (0, 3), (1, 2), (1, 3), (2, 3)] {
+    line = line_for(found.findings, a, b)
+    (a_as_b, b_as_a) = (modeled(found, a, b), modeled(found, b, a))
+    if line_for(first_way, a, b) is some(kept) {
+      expect line == kept
+    } else if line is some(added) {
+      is_a_as_b = a_as_b is some(one) and not (b_as_a is some(other) and other.rate > one.rate)
+      (wanted, shown) = if is_a_as_b { (a_as_b, added.a_as_b) } else { (b_as_a, added.b_as_a) }
+      expect shown is some(rate)
+        and wanted == Modeled { prone: added.team.prone, compared: added.team.compared, rate }
+      expect added.pair_rate == (added.a_as_b else 0.0) + (added.b_as_a else 0.0)
+    } else {
+      expect a_as_b is none and b_as_a is none
     }
   }
+
+  expect found.findings.confusions.map(it => -it.pair_rate).is_sorted()
+}
+
+test "misses change no rating, except that a listed pair's slips and open mixups become guidance" (
+  seed: u32,
+) {
+  found = analysis.analyze(evidence_of(drawn_team(seed)))
+  var ratings = without_misses(found).ratings
+  for name in ratings.keys() {
+    for edit tendency in ratings[name].tendencies {
+      is_listed = line_for(found.findings, tendency.mixup.truth, tendency.mixup.chosen) is not none
+      if is_listed and tendency.cause is not :habit { tendency.cause = :guidance }
+    }
+  }
+
+  expect found.findings.ratings == ratings
 }
 
 type AnyCategory = Int where 0 <= it < 4
@@ -124,4 +173,67 @@ test "a mistake that six reviewers often make is listed, however many never get 
   expect findings.ratings.all((_, rating) => {
     rating.tendencies.all(tendency => tendency.cause is :guidance | :habit)
   })
+}
+
+test "no pair is listed on one reviewer's errors, even if colleagues make four of them too" (
+  seed: u32,
+) {
+  var items = drawn_team(seed), errors_left = 4
+  for i, edit item in items {
+    expert = item.expert else Opinion { judge: "eve", category: i % 2 }
+    item.expert = expert
+    for edit verdict in item.verdicts {
+      if verdict.judge == "r1" or verdict.category == expert.category { continue }
+      if errors_left > 0 { errors_left -= 1 } else { verdict.category = expert.category }
+    }
+  }
+
+  expect analysis.analyze(evidence_of(items)).findings.confusions == []
+}
+
+// Two reviewers each make this mixup on `wrong` of 20 items.
+fn both_miss(truth: Category, chosen: Category, wrong: Size) -> List<Item> {
+  audited("ann{truth}", truth, chosen, 20 - wrong, wrong)
+    + audited("bob{truth}", truth, chosen, 20 - wrong, wrong)
+}
+
+// Adds eight reviewers who only get fine posts, and so outvote the others in the first way.
+fn among_bystanders(items: [Item]) -> Analysis {
+  bystanders = List.filled(5, teams.judged(List.filled(8, fine)))
+  analysis.analyze(evidence_of(items + bystanders))
+}
+
+test "a pair that misses list is ranked among the others by the rates that it shows" {
+  items = both_miss(hate, fine, 6)
+    + both_miss(insult, spam, 8)
+    + both_miss(spam, fine, 10)
+    + audited("cy", insult, spam, right: 0, wrong: 20)
+  expect reports.write(among_bystanders(items), :pairs) == """
+    OK 3
+    a=fine b=spam reviewers=2/2 a_as_b=0.0% b_as_a=50.0%
+    a=insult b=spam reviewers=3/5 a_as_b=40.0% b_as_a=0.0%
+    a=fine b=hate reviewers=2/2 a_as_b=0.0% b_as_a=30.0%
+    """
+}
+
+test "a habit is measured against the medians, however high a rate the misses show" {
+  found =
+    among_bystanders(both_miss(hate, fine, 5) + audited("cy", hate, fine, right: 20, wrong: 40))
+  expect reports.write(found, :pairs)
+    == "OK 1\na=fine b=hate reviewers=3/3 a_as_b=0.0% b_as_a=50.0%"
+  expect reports.write(found, :reviewer("cy")).ends_with("rate=66.7% typical=25.0% cause=habit")
+}
+
+test "of two directions that pass, just the one with the higher rate is used, or a_as_b on a tie" {
+  (wrong, shown) = each(
+    (1, "reviewers=7/7 a_as_b=unknown b_as_a=50.0%"),
+    (2, "reviewers=6/6 a_as_b=50.0% b_as_a=unknown"),
+    (3, "reviewers=6/6 a_as_b=75.0% b_as_a=unknown"),
+  )
+
+  var items = List<Item>()
+  for i in 0..6 { items += audited("r{i}", hate, insult, 4 - wrong, wrong) }
+  for i in 0..7 { items += audited("r{i}", insult, hate, right: 2, wrong: 2) }
+  expect reports.write(analysis.analyze(evidence_of(items)), :pairs)
+    == "OK 1\na=hate b=insult {shown}"
 }
