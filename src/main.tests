@@ -540,3 +540,17 @@ test "duels don't get a category listed that only three of eight get" {
     expect send("lead", "PAIRS v1") == "OK 0"
   })
 }
+
+// ## README.md
+
+const readme: [u8] = embed "../README.md"
+
+test "README.md shows the doubt that two opposed verdicts give" {
+  with_server(() => {
+    expect send("lead", "POLICY v1 fine hate spam") == "OK"
+    send_verdicts(["7 ann hate", "7 bob fine"])
+    doubt = "item=7 reason=uncertain answer=fine confidence=48.9% runner_up=hate"
+    expect send("lead", "DOUBTS v1") == "OK 1\n{doubt}"
+    expect readme.contains(doubt)
+  })
+}
