@@ -545,12 +545,22 @@ test "duels don't get a category listed that only three of eight get" {
 
 const readme: [u8] = embed "../README.md"
 
-test "README.md shows the doubt that two opposed verdicts give" {
+// A session is an indented block, whose requests are marked with ">".
+test "README.md's session gets just the replies that it shows" {
+  page = readme.utf8_lossy()
+  sessions = page.split_text("\n\n").filter(block => block.contains("    > "))
+  expect not sessions.is_empty()
+
   with_server(() => {
-    expect send("lead", "POLICY v1 fine hate spam") == "OK"
-    send_verdicts(["7 ann hate", "7 bob fine"])
-    doubt = "item=7 reason=uncertain answer=fine confidence=48.9% runner_up=hate"
-    expect send("lead", "DOUBTS v1") == "OK 1\n{doubt}"
-    expect readme.contains(doubt)
+    for session in sessions {
+      var transcript = List<Text>()
+      for request in session.lines().filter_map(line => line.strip_prefix("    > ")) {
+        transcript.push("    > {request}")
+        reply = write_bytes("reader", "{request}\n", 10s).bytes().utf8_lossy()
+        for line in reply.lines() { transcript.push("    {line}") }
+      }
+
+      expect transcript.join("\n") == session
+    }
   })
 }
