@@ -1,17 +1,7 @@
 # Notes
 
 ## Open questions about the spec
-- **Is the "latest" verdict the last one made, or the last one to arrive?** We take the last one made, so each decision carries its time, and a tool that replays its stream can't undo a correction that has a later time. Of two with the same time, the later arrival counts.
-- **Does a verdict under a new policy version replace the same reviewer's verdict under an old one?** We say no. Each version keeps its own.
-- **Is an expert "someone else"?** We say yes, so one verdict and an expert answer are enough to rate a reviewer, unless the expert is that same person.
-- **What if two experts disagree?** The latest answer counts, whoever gave it.
-- **How much confusion calls for clearer guidance, and how much doubt for another look?** The thresholds in README.md are our choices.
-- **When does a pair rest on "one reviewer's verdicts" (rule 5)?** We say when the five split items in README.md don't survive leaving those verdicts out, or the majority doesn't survive leaving out the reviewer who gives the others their second opinions. That person's expert answers stay in, since they outrank verdicts. One reviewer may still be the one who tips a majority.
-- **May the model depart from the textbook's Dawid-Skene?** It does in one way: each reviewer has their own mix of categories. With one mix for all, teams that get different kinds of post are given wrong answers and ratings.
-- **Should a pair be listed on duels alone?** We say yes. But if a category is about as rare as slips into it are, the pair can be listed for a careful team. Requiring a third verdict or expert answers would stop that, and leave a team that has neither with no pairs.
-- **Should I be rated against my own expert answer?** We say yes, if someone else judged the item too. So a reviewer who also answers as an expert can raise their own accuracy. The alternative is to leave that verdict out of their rating.
-- **Should every tool be trusted alike?** We say yes. So any tool can send expert answers, or use up a version's 2,000 reviewers for good.
-- **How long should decisions be kept?** The spec doesn't say, so nothing is ever removed. A version that's full takes only corrections.
+None.
 
 ## Rules that must always hold
 1. An expert's answer is the item's answer, however many reviewers disagree.
@@ -24,10 +14,25 @@
 8. The second way of listing a pair only adds pairs. Each that the first way lists keeps its line.
 
 ## Other rules
+The owner has settled these:
+- The "latest" verdict is the last one made, so a tool that replays its stream can't undo a correction that has a later time. Of two with the same time, the later arrival counts.
+- Each policy version keeps its own verdicts. One under a new version doesn't replace one under an old version.
+- An expert is "someone else", so one verdict and an expert answer are enough to rate a reviewer, unless the expert is that same person.
+- A reviewer is rated against their own expert answer if someone else judged the item too.
+- If two experts disagree, the latest answer counts, whoever gave it.
+- The thresholds for clearer guidance and for another look are those in README.md.
+- For a rare category, "everyone" is whoever has judged a shared item of it.
+- A pair rests on one reviewer's verdicts (rule 5) if its five split items don't survive leaving those verdicts out. In the first way of listing it, it also does if its majority doesn't survive leaving out the reviewer who gives the others their second opinions. That person's expert answers stay in, and one reviewer may still be the one who tips a majority.
+- Each reviewer has their own mix of categories, though the textbook's Dawid-Skene has one mix for all.
+- The first way may list a pair on duels alone.
+- All tools are trusted alike. Any of them can send expert answers, or use up a version's 2,000 reviewers for good.
+- A tool can learn from `OK outdated` that a later decision exists, and so when it was made, but never its category.
+- Decisions are kept forever. A version that's full takes only corrections.
+
+These hold too:
 - A decision dated over a minute ahead of the server's clock is refused, since it would block its own correction.
 - Declaring a policy version again with the same categories, in any order, succeeds and changes nothing.
 - A tool may report for any reviewer or expert. An expert answer can be replaced, but not withdrawn.
-- A tool can learn from `OK outdated` that a later decision exists, and so when it was made, but never its category.
 - An expert answer isn't a verdict, so it doesn't rate the expert.
 - A reviewer with no shared item isn't in `REVIEWERS`, and `REVIEWER` gives `ERR unrated`.
 - If two categories are equally likely, either may be named as the answer. The item is then always a doubt.
