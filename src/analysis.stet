@@ -219,6 +219,11 @@ fn find_doubts(evidence: Evidence, estimates: Map<ItemNumber, Estimate>) -> List
 }
 
 fn reason_to_doubt(item: Item, estimate: Estimate) -> DoubtReason? {
+  // A duel is a doubt unless both of its verdicts are for the answer, so no miss is ever on one.
+  claim if item.expert is none and item.verdicts.size == 2 and result is none {
+    every verdict in item.verdicts { verdict.category == estimate.best }
+  }
+
   if item.expert is not none { return none }
   if estimate.confidence < sure_enough { return :uncertain }
 

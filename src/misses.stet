@@ -36,7 +36,9 @@ pub fn Misses.of(
     item = evidence.items.value_at(position)
     answer = estimates.get(number)?.best else continue
     for verdict in item.verdicts { seen[answer].increment(verdict.judge) }
-    if is_duel(item) or doubts.has(number) { continue }
+
+    // This leaves out the duels too, since one that has a verdict against its answer is a doubt.
+    if doubts.has(number) { continue }
 
     for verdict in item.verdicts {
       invariant rise_below(missed, position + 1)
@@ -56,8 +58,6 @@ spec fn rise_below(missed: [List<List<Size>>], end: Int) -> Bool {
     }
   }
 }
-
-fn is_duel(item: Item) -> Bool { item.verdicts.size == 2 and item.expert is none }
 
 // The items of the category `truth` that someone missed by calling them `chosen`.
 pub fn Misses.positions(self, truth: Size, chosen: Size) -> [Size] {
