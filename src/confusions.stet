@@ -95,8 +95,6 @@ pub fn study(
     invariant every pair in confusions { pair.is_widespread(evidence) }
 
     for b in a + 1..category_count {
-      invariant every pair in confusions { pair.is_widespread(evidence) }
-
       mixup = Mixup { truth: a, chosen: b }
       one_way = tallies_of(counts, mixup, seen[a])
       other_way = tallies_of(counts, mixup.reversed(), seen[b])

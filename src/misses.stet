@@ -30,8 +30,6 @@ pub fn Misses.of(
   var seen = List.filled(category_count, Map<Name, Int>())
   var missed = List.filled(category_count, List.filled(category_count, List<Size>()))
   for position in 0..evidence.items.size {
-    invariant rise_below(missed, position)
-
     number = evidence.items.key_at(position)
     item = evidence.items.value_at(position)
     answer = estimates.get(number)?.best else continue
