@@ -12,6 +12,9 @@ None.
 6. A decision that the server has confirmed is never lost.
 7. Only team leads can read ratings, and nobody without a token can read or send anything.
 8. The second way of listing a pair only adds pairs. Each that the first way lists keeps its line.
+9. The dissents that `TREND` counts in a period are exactly those that `EXAMPLES` lists from that period, each once.
+10. Neither `EXAMPLES` nor `TREND` shows or counts a replaced verdict, one under another version, or one on an item that nobody else judged.
+11. An example's `right` is always its item's answer in `ITEM`, and so the expert's where there is one.
 
 ## Other rules
 The owner has settled these:
@@ -40,3 +43,6 @@ These hold too:
 - Each reviewer starts with some imaginary verdicts, 80% of them right, and some imaginary items, which have the whole team's mix of categories. The more categories, the more of both. They steady the estimates, and aren't in any reported count.
 - The server closes the connection after a failed sign-in, an unknown command (a blank line is one), a line over 8,192 bytes, `ERR down`, or ten idle minutes. src/refusal.stet lists the reasons for refusing a request.
 - A report that waits five minutes for other analyses gets `ERR busy`.
+- Times are kept and compared to the microsecond. Any finer part is dropped, from a trend's `start` as from a decision's time.
+- If `EXAMPLES` or `TREND` has several malformed arguments, the refusal is for the first of them.
+- A `days` or `periods` that isn't a number gets `ERR bad_period`. So does a `start` that's written in the year 9999 but is after it in UTC.
