@@ -1,8 +1,8 @@
 import ./policy { Category }
-import ./teams { evidence_of, fine, hate, insult, judged, spam }
+import ./teams { evidence_of, fine, hate, insult, judged, opinion, spam }
 
 test "an expert outranks any number of reviewers" {
-  expert = Opinion { judge: "eve", category: hate }
+  expert = opinion("eve", hate)
   analysis = analyze(evidence_of([Item { ..judged(List.filled(50, fine)), expert }]))
   expect analysis.answer(0) == :expert(expert)
   expect analysis.estimates.get(0) is some(Estimate { best: 1, .. })
@@ -10,7 +10,7 @@ test "an expert outranks any number of reviewers" {
 }
 
 test "an item that one person judged isn't estimated, even if they answered as an expert too" {
-  own_answer = Opinion { judge: "r0", category: hate }
+  own_answer = opinion("r0", hate)
   analysis = analyze(evidence_of([
     judged([spam]),
     Item { ..judged([spam]), expert: own_answer },
@@ -18,13 +18,13 @@ test "an item that one person judged isn't estimated, even if they answered as a
   ]))
 
   expect analysis.shared_item_count() == 0
-  expect analysis.answer(0) == :unchecked(Opinion { judge: "r0", category: spam })
+  expect analysis.answer(0) == :unchecked(opinion("r0", spam))
   expect analysis.answer(each(1, 2)) == :expert(own_answer)
   expect analysis.answer(3) is none
 }
 
 test "one verdict and someone else's expert answer make an item shared" {
-  item = Item { ..judged([spam]), expert: Opinion { judge: "eve", category: hate } }
+  item = Item { ..judged([spam]), expert: opinion("eve", hate) }
   expect analyze(evidence_of([item])).shared_item_count() == 1
 }
 
@@ -44,10 +44,7 @@ test "an even split is doubted, and agreement or a lone slip isn't" {
 test "a sure estimate is doubted if it goes against the majority" {
   var items: List<Item> = [judged([fine, fine, hate])]
   for _ in 0..40 {
-    items.push(Item {
-      ..judged([fine, fine, hate]),
-      expert: Opinion { judge: "eve", category: hate },
-    })
+    items.push(Item { ..judged([fine, fine, hate]), expert: opinion("eve", hate) })
 
     items.push(judged([fine, fine, fine]))
   }

@@ -1,7 +1,7 @@
 import ./analysis
 import ./evidence { Item, Opinion }
 import ./policy { Category }
-import ./teams { audited, evidence_of, fine, hate, insult, judged, simulated, spam }
+import ./teams { audited, evidence_of, fine, hate, insult, judged, opinion, simulated, spam }
 
 fn confused(items: [Item]) -> List<(Size, Size)> {
   found = analysis.analyze(evidence_of(items)).findings.confusions
@@ -119,8 +119,8 @@ test "one erratic reviewer who gives every second opinion doesn't make a pair lo
   items = List.filled_by(8_000, i => {
     truth = if i % 2 == 0 { hate } else { insult }
     second = if i % 3 == 0 { hate } else { truth }
-    first = Opinion { judge: "r{i % 5}", category: truth }
-    Item { verdicts: [first, Opinion { judge: "hub", category: second }] }
+    first = opinion("r{i % 5}", truth)
+    Item { verdicts: [first, opinion("hub", second)] }
   })
 
   expect confused(items) == []
@@ -130,8 +130,8 @@ test "one erratic reviewer who gives every second opinion doesn't make a pair lo
 test "another team's ordinary slips don't help one erratic reviewer to get a pair listed" {
   checked_by_hub = List.filled_by(8_000, i => {
     (truth, other) = if i % 2 == 0 { (hate, insult) } else { (insult, hate) }
-    second = Opinion { judge: "hub", category: if i % 3 == 0 { other } else { truth } }
-    Item { verdicts: [Opinion { judge: "first{i % 5}", category: truth }, second] }
+    second = opinion("hub", if i % 3 == 0 { other } else { truth })
+    Item { verdicts: [opinion("first{i % 5}", truth), second] }
   })
 
   other_team = simulated(1, 3, each(300, 1_000), (_, truth, _) => truth)
@@ -139,7 +139,7 @@ test "another team's ordinary slips don't help one erratic reviewer to get a pai
 }
 
 test "experts can show a mixup that the reviewers all agree on" {
-  overruled = Item { ..judged([fine, fine]), expert: Opinion { judge: "eve", category: hate } }
+  overruled = Item { ..judged([fine, fine]), expert: opinion("eve", hate) }
   expect confused(List.filled(4, overruled)) == []
   expect confused(List.filled(5, overruled)) == [(0, 1)]
 }
@@ -166,15 +166,12 @@ test "a reviewer is prone to a pair if their rates in its two directions add up 
 test "one reviewer can't make a pair look unclear by joining items that nobody else shares" {
   alone = List.filled_by(10, i => {
     judge: Name = if i < 5 { "ann" } else { "bob" }
-    Item {
-      verdicts: [Opinion { judge, category: fine }],
-      expert: Opinion { judge, category: hate },
-    }
+    Item { verdicts: [opinion(judge, fine)], expert: opinion(judge, hate) }
   })
 
-  with_cy = joined_by(alone, Opinion { judge: "cy", category: each(fine, hate, insult) })
+  with_cy = joined_by(alone, opinion("cy", each(fine, hate, insult)))
   expect confused(alone) == [] and confused(with_cy) == []
-  expect confused(joined_by(with_cy, Opinion { judge: "di", category: fine })) == [(0, 1)]
+  expect confused(joined_by(with_cy, opinion("di", fine))) == [(0, 1)]
 }
 
 fn joined_by(items: [Item], verdict: Opinion) -> List<Item> {
@@ -189,12 +186,10 @@ test "the splits are those left when any one reviewer's verdicts are taken out" 
   is_prone_reviewer: [Bool; 3],
 ) {
   items = drawn.map(((choices, answer)) => {
-    var item = Item {
-      expert: answer.map(((who, category)) => Opinion { judge: who.name, category }),
-    }
+    var item = Item { expert: answer.map(((who, category)) => opinion(who.name, category)) }
 
     for i, choice in choices {
-      if choice is some(category) { item.verdicts.push(Opinion { judge: "r{i}", category }) }
+      if choice is some(category) { item.verdicts.push(opinion("r{i}", category)) }
     }
 
     item
@@ -344,6 +339,6 @@ test "between two reviewers who only check each other, it takes an expert to say
 test "a category that's 1% of the posts is listed if forty reviewers all pass half of it as fine" {
   seed = each(0..3)
   hateful = simulated(seed, 40, 50, (_, _, roll) => if roll < 0.5 { fine } else { hate }, [hate])
-  answered = hateful.map(item => Item { ..item, expert: Opinion { judge: "eve", category: hate } })
+  answered = hateful.map(item => Item { ..item, expert: opinion("eve", hate) })
   expect confused(simulated(seed, 40, 4_950, (_, truth, _) => truth, [fine]) + answered) == [(0, 1)]
 }

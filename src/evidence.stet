@@ -4,7 +4,7 @@ import ./names { Name }
 import ./policy { Category, Policy }
 import ./state { ExpertAnswer, State }
 
-pub data Opinion { judge: Name, category: Category }
+pub data Opinion { judge: Name, category: Category, at: Moment }
 pub data Item { verdicts: List<Opinion> = [], expert: Opinion? = none }
 
 // `revision` is the version's revision when this was gathered.
@@ -98,9 +98,7 @@ pub fn gather(state: State, version: Name) -> Evidence {
 // Each verdict in `items` is the one that's stored under the version, and none is left out.
 spec fn has_stored_verdicts(items: Map<ItemNumber, Item>, state: State, version: Name) -> Bool {
   every number, item in items {
-    every verdict in item.verdicts {
-      state.verdicts.row((version, number, verdict.judge))?.category == verdict.category
-    }
+    every verdict in item.verdicts { is_stored(verdict, state, version, number) }
   }
     and every key: (Name, ItemNumber, Name) {
       if key.0 == version and state.verdicts.row(key) is not none {
@@ -118,6 +116,12 @@ spec fn has_stored_answers(items: Map<ItemNumber, Item>, state: State, version: 
       items.get(number)?.expert is none
     }
   }
+}
+
+spec fn is_stored(verdict: Opinion, state: State, version: Name, number: ItemNumber) -> Bool {
+  state.verdicts.row((version, number, verdict.judge)) is some(stored)
+    and stored.category == verdict.category
+    and stored.at == verdict.at
 }
 
 spec fn Item.is_answered_by(self, answer: ExpertAnswer) -> Bool {
@@ -140,7 +144,7 @@ fn gather_verdicts(state: State, version: Name) -> Map<ItemNumber, Item> {
 
     invariant every number, item in items {
       every verdict in item.verdicts {
-        state.verdicts.row((version, number, verdict.judge))?.category == verdict.category
+        is_stored(verdict, state, version, number)
           and not _rest.rows_left().has((version, number, verdict.judge))
       }
     }
@@ -154,8 +158,9 @@ fn gather_verdicts(state: State, version: Name) -> Map<ItemNumber, Item> {
     }
 
     (_, number, judge) = row.key()
+    stored = row.value()
     edit item = items.get_or_insert(number, Item {})
-    item.verdicts.push(Opinion { judge, category: row.value().category })
+    item.verdicts.push(Opinion { judge, category: stored.category, at: stored.at })
   }
 
   items
@@ -183,6 +188,6 @@ fn add_answers(edit items: Map<ItemNumber, Item>, state: State, version: Name) {
 
     answer = row.value()
     edit item = items.get_or_insert(row.key().1, Item {})
-    item.expert = Opinion { judge: answer.expert, category: answer.category }
+    item.expert = Opinion { judge: answer.expert, category: answer.category, at: answer.at }
   }
 }

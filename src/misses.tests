@@ -6,7 +6,7 @@ import ./dawid_skene { Case, Vote }
 import ./evidence { Opinion }
 import ./policy { Category }
 import ./reports
-import ./teams { audited, evidence_of, fine, hate, insult, spam }
+import ./teams { audited, evidence_of, fine, hate, insult, opinion, spam }
 
 // A shared item, as a lead reads it in ITEM and DOUBTS.
 data Reported { item: Item, answer: Size, is_duel_or_doubt: Bool }
@@ -35,7 +35,7 @@ fn reported_items(found: Analysis) -> List<Reported> {
 }
 
 fn Reported.is_missed_by(self, name: Name, chosen: Category) -> Bool {
-  not @is_duel_or_doubt and @item.verdicts.has(Opinion { judge: name, category: chosen })
+  not @is_duel_or_doubt and @item.verdicts.has(opinion(name, chosen))
 }
 
 data Modeled { prone: Size, compared: Size, rate: F64 }
@@ -83,10 +83,10 @@ fn drawn_team(seed: Int) -> List<Item> {
     rng.shuffle(edit queue)
     verdicts = queue.first_items(1 + rng.below(4)).map(judge => {
       guess = [fine, fine, hate, spam][rng.below(4)]
-      Opinion { judge, category: if rng.float() < error_share { guess } else { truth } }
+      opinion(judge, if rng.float() < error_share { guess } else { truth })
     })
 
-    expert = Opinion { judge: if rng.below(4) == 0 { "r0" } else { "eve" }, category: truth }
+    expert = opinion(if rng.below(4) == 0 { "r0" } else { "eve" }, truth)
     items.push(Item { verdicts, expert: if rng.float() < expert_share { expert } else { none } })
   }
 
@@ -180,7 +180,7 @@ test "no pair is listed on one reviewer's errors, even if colleagues make four o
 ) {
   var items = drawn_team(seed), errors_left = 4
   for i, edit item in items {
-    expert = item.expert else Opinion { judge: "eve", category: i % 2 }
+    expert = item.expert else opinion("eve", i % 2)
     item.expert = expert
     for edit verdict in item.verdicts {
       if verdict.judge == "r1" or verdict.category == expert.category { continue }

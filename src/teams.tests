@@ -19,11 +19,14 @@ pub fn evidence_of(items: [Item]) -> Frozen<Evidence> {
   })
 }
 
+// No estimate depends on when a decision was made.
+pub fn opinion(judge: Name, category: Category) -> Opinion {
+  Opinion { judge, category, at: Moment.epoch() }
+}
+
 // Reviewer ri chose `choices[i]`.
 pub fn judged(choices: [Category]) -> Item {
-  Item {
-    verdicts: List.filled_by(choices.size, i => Opinion { judge: "r{i}", category: choices[i] }),
-  }
+  Item { verdicts: List.filled_by(choices.size, i => opinion("r{i}", choices[i])) }
 }
 
 // Returns items that three of the reviewers each judged. Everyone makes a random slip on 3% of
@@ -43,7 +46,7 @@ pub fn simulated(
     verdicts = reviewers[..3].map(i => {
       slip: Category = (truth + 1 + rng.below(3)) % 4
       category = if rng.float() < 0.03 { slip } else { choose(i, truth, rng.float()) }
-      Opinion { judge: "r{i}", category }
+      opinion("r{i}", category)
     })
 
     Item { verdicts }
@@ -60,8 +63,8 @@ pub fn audited(
   wrong: Size,
 ) -> List<Item> {
   List.filled_by(right + wrong, i => Item {
-    verdicts: [Opinion { judge, category: if i < right { truth } else { chosen } }],
-    expert: Opinion { judge: "eve", category: truth },
+    verdicts: [opinion(judge, if i < right { truth } else { chosen })],
+    expert: opinion("eve", truth),
   })
 }
 
@@ -71,8 +74,8 @@ pub fn checked_by_hub(seed: Int, reviewer_count: Size, item_count: Size, share: 
   var rng = random.new(seed)
   List.filled_by(item_count, _ => {
     (truth, other) = if rng.below(2) == 0 { (hate, insult) } else { (insult, hate) }
-    first = Opinion { judge: "first{rng.below(reviewer_count)}", category: truth }
-    second = Opinion { judge: "hub", category: if rng.float() < share { other } else { truth } }
+    first = opinion("first{rng.below(reviewer_count)}", truth)
+    second = opinion("hub", if rng.float() < share { other } else { truth })
     Item { verdicts: [first, second] }
   })
 }
