@@ -11,6 +11,13 @@ const sure_enough = 0.9
 // An item is unchecked if only one person has judged it.
 pub type Answer = expert(Opinion) | estimated(Estimate) | unchecked(Opinion)
 
+pub fn Answer.category(self) -> Size {
+  match self {
+    :expert(opinion) | :unchecked(opinion) => opinion.category
+    :estimated(estimate) => estimate.best
+  }
+}
+
 // An estimate is contested if it's sure enough, but another category got at least as many votes.
 pub type DoubtReason = uncertain | contested
 pub data Doubt { item: ItemNumber, estimate: Estimate, reason: DoubtReason }

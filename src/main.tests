@@ -354,6 +354,7 @@ test "a tool can't do what only leads may" {
     expect send("tool", "POLICY v1 a b") == "ERR forbidden"
     for line in [
       "ITEM v1 7", "SUMMARY v1", "DOUBTS v1", "PAIRS v1", "REVIEWERS v1", "REVIEWER v1 ann",
+      "EXAMPLES v1 * * *",
     ] {
       expect send("tool", line) == "ERR forbidden"
     }
@@ -392,8 +393,18 @@ fn told_to_outsiders(verdict: Str, answer: Str) -> List<List<u8>> {
 // Every kind of request, with decisions from before, at and after the time of the stored ones.
 fn probing_requests() -> List<Text> {
   var lines: List<Text> = [
-    "POLICIES", "POLICY v1 a b", "ITEM v1 0", "ITEM v1 9", "SUMMARY v1", "DOUBTS v1", "PAIRS v1",
-    "REVIEWERS v1", "REVIEWER v1 ann", "REVIEWER v1 bob",
+    "POLICIES",
+    "POLICY v1 a b",
+    "ITEM v1 0",
+    "ITEM v1 9",
+    "SUMMARY v1",
+    "DOUBTS v1",
+    "PAIRS v1",
+    "REVIEWERS v1",
+    "REVIEWER v1 ann",
+    "REVIEWER v1 bob",
+    "EXAMPLES v1 * * *",
+    "EXAMPLES v1 bob gore *",
   ]
 
   for item, hour in ["08", "09", "10"] {
@@ -538,6 +549,121 @@ test "duels don't get a category listed that only three of eight get" {
     send_items(56, 60, ["r2 fine", "r3 hate"])
     send_items(61, 65, ["r3 fine", "r1 hate"])
     expect send("lead", "PAIRS v1") == "OK 0"
+  })
+}
+
+// ## Following a mixup
+
+// Ann passes some spam as fine in each of two weeks. Item 41 is the only doubt.
+fn with_anns_mixup(scenario: fn()) {
+  var lines: List<Text> = ["POLICY v fine hate spam"]
+  for item in 1..=40 {
+    day = if item <= 30 { "05" } else { "12" }
+    for name in ["ann", "bob", "cy"] {
+      is_passed = item <= 20 or (name == "ann" and item is 21 | 22 | 23 | 31)
+      choice = if is_passed { "fine" } else { "spam" }
+      lines.push("VERDICT v {item} {name} {choice} 2026-01-{day}T09:00:00Z")
+    }
+  }
+
+  lines.push("VERDICT v 41 ann fine 2026-01-12T09:00:00Z")
+  lines.push("VERDICT v 41 bob spam 2026-01-12T09:00:00Z")
+  lines.push("EXPERT v 21 eve spam 2026-01-19T09:00:00Z")
+  with_server(() => {
+    expect send("lead", lines.join("\n")) == lines.map(_ => "OK").join("\n")
+    scenario()
+  })
+}
+
+const anns_examples = "EXAMPLES v ann spam fine"
+
+table anns_evidence_on(item: Int) -> Str {
+  21   => "votes=1/3 basis=expert time=2026-01-05T09:00:00Z"
+  31   => "votes=1/3 basis=estimate time=2026-01-12T09:00:00Z"
+  41   => "votes=1/2 basis=doubt time=2026-01-12T09:00:00Z"
+  50   => "votes=1/1 basis=expert time=2026-01-12T09:00:00Z"
+  else => "votes=1/3 basis=estimate time=2026-01-05T09:00:00Z"
+}
+
+fn anns_lines_for(items: [Int]) -> Text {
+  var reply = "OK {items.size}"
+  for item in items {
+    reply.add("\nitem={item} reviewer=ann right=spam chose=fine {anns_evidence_on(item)}")
+  }
+
+  reply
+}
+
+test "leads read a mixup's examples in pages, the firmest and newest first" {
+  with_anns_mixup(() => {
+    expect send("lead", anns_examples) == """
+      OK 5
+      item=21 reviewer=ann right=spam chose=fine votes=1/3 basis=expert time=2026-01-05T09:00:00Z
+      item=31 reviewer=ann right=spam chose=fine votes=1/3 basis=estimate time=2026-01-12T09:00:00Z
+      item=22 reviewer=ann right=spam chose=fine votes=1/3 basis=estimate time=2026-01-05T09:00:00Z
+      item=23 reviewer=ann right=spam chose=fine votes=1/3 basis=estimate time=2026-01-05T09:00:00Z
+      item=41 reviewer=ann right=spam chose=fine votes=1/2 basis=doubt time=2026-01-12T09:00:00Z
+      """
+    expect send("lead", "{anns_examples} 2 1") == anns_lines_for([31, 22])
+    expect send("lead", "{anns_examples} 2 5\nEXAMPLES v bob * *") == "OK 0\nOK 0"
+  })
+}
+
+test "a corrected verdict is no dissent, even after a replay and a restart" {
+  with_anns_mixup(() => {
+    expect send("lead", anns_examples) == anns_lines_for([21, 31, 22, 23, 41])
+    expect send("tool", "VERDICT v 22 ann spam 2026-01-19T09:00:00Z") == "OK"
+    expect send("tool", "VERDICT v 22 ann fine 2026-01-05T09:00:00Z") == "OK outdated"
+    for connection in ["before", "after"] {
+      sign_in_lead(connection)
+      expect send(connection, anns_examples) == anns_lines_for([21, 31, 23, 41])
+      power_loss()
+      start([])
+    }
+  })
+}
+
+test "an expert answer makes dissents of all the earlier verdicts against it" {
+  with_anns_mixup(() => {
+    expect send("tool", "EXPERT v 31 eve hate 2026-01-26T09:00:00Z") == "OK"
+    expect send("lead", "EXAMPLES v * hate *") == """
+      OK 3
+      item=31 reviewer=ann right=hate chose=fine votes=1/3 basis=expert time=2026-01-12T09:00:00Z
+      item=31 reviewer=bob right=hate chose=spam votes=2/3 basis=expert time=2026-01-12T09:00:00Z
+      item=31 reviewer=cy right=hate chose=spam votes=2/3 basis=expert time=2026-01-12T09:00:00Z
+      """
+  })
+}
+
+test "a verdict is no dissent until someone else has judged its item" {
+  with_anns_mixup(() => {
+    expect send("tool", "VERDICT v 50 ann fine 2026-01-12T09:00:00.9Z") == "OK"
+    expect send("tool", "EXPERT v 50 ann spam 2026-01-19T09:00:00Z") == "OK"
+    expect send("tool", "VERDICT v 51 dee spam 2026-01-12T09:00:00Z") == "OK"
+    expect send("lead", anns_examples) == anns_lines_for([21, 31, 22, 23, 41])
+    expect send("lead", "EXAMPLES v dee * *") == "ERR unrated"
+
+    expect send("tool", "EXPERT v 50 eve spam 2026-01-26T09:00:00Z") == "OK"
+    expect send("lead", anns_examples) == anns_lines_for([50, 21, 31, 22, 23, 41])
+  })
+}
+
+test "a request to follow a mixup is refused with its reason, and the connection stays open" {
+  with_anns_mixup(() => {
+    for (request, code) in [
+      ("EXAMPLES v ann spam SPAM", "same_category"),
+      ("EXAMPLES * ann spam fine", "bad_name"),
+      ("EXAMPLES v ann spam fine 0", "bad_page"),
+      ("EXAMPLES v9 zed gore fine", "no_policy"),
+      ("EXAMPLES v zed gore fine", "no_category"),
+      ("EXAMPLES v zed fine gore", "no_category"),
+      ("EXAMPLES v eve spam fine", "unrated"),
+    ] {
+      expect send("lead", request) == "ERR {code}"
+    }
+
+    expect send("tool", "EXAMPLES v ann spam SPAM") == "ERR same_category"
+    expect send("tool", "EXAMPLES v * * *") == "ERR forbidden"
   })
 }
 

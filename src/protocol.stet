@@ -2,6 +2,7 @@
 import time
 import ./access { Role }
 import ./decision { Decision, ItemNumber, Kind }
+import ./dissents { Subject }
 import ./names { Name }
 import ./policy { Policy }
 import ./refusal { Refusal }
@@ -15,7 +16,14 @@ pub type Request =
   | report(version: Name, report: Report)
 
 // What a team lead can ask about one policy version.
-pub type Report = summary | item(ItemNumber) | doubts(Page) | pairs | reviewers | reviewer(Name)
+pub type Report =
+  | summary
+  | item(ItemNumber)
+  | doubts(Page)
+  | pairs
+  | reviewers
+  | reviewer(Name)
+  | examples(subject: Subject, page: Page)
 
 pub type PageSize = Int where 1 <= it <= 10_000
 pub data Page { count: PageSize = 100, skip: Size = 0 }
@@ -58,6 +66,13 @@ pub fn parse(line: [u8]) -> Request fails Refusal {
       [version, item] = arguments else fail Refusal.bad_arguments
       :report(parse_name(version), :item(parse_item(item)))
     }
+    "EXAMPLES" => {
+      [version, reviewer, right, chose, ..] = arguments else fail Refusal.bad_arguments
+      :report(
+        parse_name(version),
+        :examples(parse_subject(reviewer, right, chose), parse_page(arguments[4..])),
+      )
+    }
     else => fail Refusal.unknown_command
   }
 }
@@ -72,6 +87,17 @@ fn parse_decision(kind: Kind, arguments: [Str]) -> Decision {
     category: parse_name(category),
     at: time.parse(at) else fail Refusal.bad_time,
   }
+}
+
+fn parse_subject(reviewer: Str, right: Str, chose: Str) -> Subject {
+  subject = Subject {
+    reviewer: parse_name_or_any(reviewer),
+    right: parse_name_or_any(right),
+    chose: parse_name_or_any(chose),
+  }
+
+  if subject.right is not none and subject.right == subject.chose { fail Refusal.same_category }
+  subject
 }
 
 fn parse_page(arguments: [Str]) -> Page {
@@ -98,3 +124,7 @@ fn parse_only_name(arguments: [Str]) -> Name {
 fn parse_item(word: Str) -> ItemNumber { word.to_u64() else fail Refusal.bad_item }
 
 fn parse_name(word: Str) -> Name { names.parse(word) else fail Refusal.bad_name }
+
+fn parse_name_or_any(word: Str) -> Name? {
+  if word == "*" { none } else { parse_name(word) }
+}

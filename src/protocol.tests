@@ -39,3 +39,14 @@ test "doubts come in pages" {
   ) fails :bad_page
   expect parse(each("DOUBTS", "DOUBTS v1 1 2 3", "SUMMARY", "SUMMARY v1 v2")) fails :bad_arguments
 }
+
+test "examples are of a reviewer, a right category and a chosen one, or of any" {
+  expect parse("EXAMPLES v1 Ann * FINE 5 2") == :report(
+    "v1",
+    :examples(Subject { reviewer: "ann", right: none, chose: "fine" }, Page { count: 5, skip: 2 }),
+  )
+  expect parse("EXAMPLES v1 * * *")
+    == :report("v1", :examples(Subject { reviewer: none, right: none, chose: none }, Page {}))
+  expect parse("EXAMPLES v1 {each("a* * *", "* ** *", "* * a/b 0")}") fails :bad_name
+  expect parse("EXAMPLES v1 {each("", "* *", "* * * 1 2 3")}") fails :bad_arguments
+}

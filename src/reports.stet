@@ -1,8 +1,10 @@
 // The text of the replies that team leads read.
+import time
 import ./analysis { Analysis }
 import ./confusions { Confusion, Rating }
 import ./dawid_skene { Estimate }
 import ./decision { ItemNumber }
+import ./dissents { Filter }
 import ./names { Name }
 import ./protocol { Page, Report }
 import ./refusal { Refusal }
@@ -27,6 +29,7 @@ pub fn write(analysis: Analysis, report: Report) -> Text {
     :pairs => analysis.findings.confusions.map(confusion => confusion_line(analysis, confusion))
     :reviewers => rating_lines(analysis)
     :reviewer(name) => reviewer_lines(analysis, name)
+    :examples(subject, page) => example_lines(analysis, Filter.of(subject, analysis), page)
   })
 }
 
@@ -63,9 +66,13 @@ fn item_lines(analysis: Analysis, number: ItemNumber) -> List<Text> {
   lines
 }
 
+fn on_page<T>(all: [T], page: Page) -> [T] {
+  if page.skip >= all.size { return [] }
+  all[page.skip..].first_items(page.count)
+}
+
 fn doubt_lines(analysis: Analysis, page: Page) -> List<Text> {
-  if page.skip >= analysis.doubts.size { return [] }
-  analysis.doubts[page.skip..].first_items(page.count).map(doubt => {
+  on_page(analysis.doubts, page).map(doubt => {
     answer = analysis.evidence.policy.categories[doubt.estimate.best]
     "item={doubt.item} reason={doubt.reason.name} answer={answer} {odds(analysis, doubt.estimate)}"
   })
@@ -105,6 +112,21 @@ fn reviewer_lines(analysis: Analysis, name: Name) -> List<Text> {
 
   lines
 }
+
+fn example_lines(analysis: Analysis, filter: Filter, page: Page) -> List<Text> {
+  categories = analysis.evidence.policy.categories
+  examples = dissents.examples(analysis, filter)
+  on_page(examples, page).map(example => {
+    item = analysis.evidence.items[example.item]
+    verdict = example.verdict
+    "item={example.item} reviewer={verdict.judge}"
+      + " right={categories[example.right]} chose={categories[verdict.category]}"
+      + " votes={item.votes_for(verdict.category)}/{item.verdicts.size}"
+      + " basis={example.basis.name} time={to_the_second(verdict.at)}"
+  })
+}
+
+fn to_the_second(moment: Moment) -> Text { time.Timestamp.of(moment).format_fixed(0) }
 
 fn odds(analysis: Analysis, estimate: Estimate) -> Text {
   runner_up = analysis.evidence.policy.categories[estimate.runner_up]

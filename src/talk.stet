@@ -1,5 +1,6 @@
 // Handles one connection. A write gets its reply only once it's on disk, and a read sees only
 // what's on disk.
+import cores
 import error
 import net
 import server/listener
@@ -100,7 +101,11 @@ fn respond(edit connection: listener.Connection, role: Role, request: Request) -
     :list_policies => reports.policies(database.state())
     :report(version, report) => {
       connection.flush()  // Earlier replies shouldn't wait for a long analysis.
-      reports.write(analyst.current_analysis(version), report)
+      current = analyst.current_analysis(version)
+      if report is not :examples(_, _) { return reports.write(current, report) }
+
+      // This goes through every verdict, which other connections shouldn't wait for.
+      cores.compute(() => reports.write(current, report)) else fail Refusal.busy
     }
   }
 }
