@@ -4,8 +4,11 @@ import ./analysis { Analysis }
 import ./decision { ItemNumber }
 import ./evidence { Opinion }
 import ./names { Name }
+import ./periods { Periods }
 import ./policy { Category, Policy }
 import ./refusal { Refusal }
+
+const min_counted = 5  // A rate is unknown with fewer verdicts than this.
 
 // What a lead asks about, by name. In each field, none stands for any.
 pub data Subject { reviewer: Name?, right: Name?, chose: Name? }
@@ -75,4 +78,36 @@ pub fn examples(analysis: Analysis, filter: Filter) -> List<Checked> {
   )
   found.sort_by(it => (Int(it.basis), -it.verdict.at.micros(), it.item, it.verdict.judge[..]))
   found
+}
+
+// How many verdicts were counted, how many of those are dissents, and how many of the dissents are
+// on doubts.
+pub data Totals { counted: Size = 0, dissents: Size = 0, doubted: Size = 0 }
+
+pub fn Totals.rate(self) -> F64? {
+  if @counted < min_counted { none } else { F64(@dissents) / F64(@counted) }
+}
+
+fn Totals.add(edit self, checked: Checked, filter: Filter) {
+  @counted += 1
+  if not filter.is_dissent(checked) { return }
+  @dissents += 1
+  if checked.basis is :doubt { @doubted += 1 }
+}
+
+// One period's totals, for the filter's reviewer and for everyone else.
+pub data PeriodTotals { own: Totals = Totals {}, others: Totals = Totals {} }
+
+pub fn trend(analysis: Analysis, filter: Filter, periods: Periods) -> List<PeriodTotals> {
+  var by_period = List.filled(periods.count, PeriodTotals {})
+  for checked in checked_verdicts(analysis) {
+    if not filter.has_answer_of(checked) { continue }
+
+    position = periods.position_of(checked.verdict.at) else continue
+    edit period = by_period[position]
+    edit totals = if filter.has_reviewer_of(checked) { period.own } else { period.others }
+    totals.add(checked, filter)
+  }
+
+  by_period
 }

@@ -353,8 +353,14 @@ test "a tool can't do what only leads may" {
   with_server(() => {
     expect send("tool", "POLICY v1 a b") == "ERR forbidden"
     for line in [
-      "ITEM v1 7", "SUMMARY v1", "DOUBTS v1", "PAIRS v1", "REVIEWERS v1", "REVIEWER v1 ann",
+      "ITEM v1 7",
+      "SUMMARY v1",
+      "DOUBTS v1",
+      "PAIRS v1",
+      "REVIEWERS v1",
+      "REVIEWER v1 ann",
       "EXAMPLES v1 * * *",
+      "TREND v1 * * * 2020-01-01T00:00:00Z 7 3",
     ] {
       expect send("tool", line) == "ERR forbidden"
     }
@@ -405,6 +411,7 @@ fn probing_requests() -> List<Text> {
     "REVIEWER v1 bob",
     "EXAMPLES v1 * * *",
     "EXAMPLES v1 bob gore *",
+    "TREND v1 ann * * 2020-01-01T00:00:00Z 7 3",
   ]
 
   for item, hour in ["08", "09", "10"] {
@@ -576,6 +583,13 @@ fn with_anns_mixup(scenario: fn()) {
 }
 
 const anns_examples = "EXAMPLES v ann spam fine"
+const anns_trend = "TREND v ann spam fine 2026-01-05T00:00:00Z 7 3"
+const anns_weeks = """
+  OK 3
+  from=2026-01-05T00:00:00Z dissents=3/10 doubted=0 rate=30.0% others=0.0%
+  from=2026-01-12T00:00:00Z dissents=2/11 doubted=1 rate=18.2% others=0.0%
+  from=2026-01-19T00:00:00Z dissents=0/0 doubted=0 rate=unknown others=unknown
+  """
 
 table anns_evidence_on(item: Int) -> Str {
   21   => "votes=1/3 basis=expert time=2026-01-05T09:00:00Z"
@@ -609,6 +623,33 @@ test "leads read a mixup's examples in pages, the firmest and newest first" {
   })
 }
 
+test "leads read a mixup's trend, whose rates are unknown under five verdicts" {
+  with_anns_mixup(() => {
+    expect send("lead", anns_trend) == anns_weeks
+    for count in 1..=5 {
+      for name in ["ann", "bob"] {
+        expect send("tool", "VERDICT v {100 + count} {name} spam 2026-01-19T09:00:00Z") == "OK"
+      }
+
+      rate = if count < 5 { "unknown" } else { "0.0%" }
+      expect send("lead", anns_trend).lines()[3]
+        == "from=2026-01-19T00:00:00Z dissents=0/{count} doubted=0 rate={rate} others={rate}"
+    }
+  })
+}
+
+test "a trend compares a reviewer with everyone else, and the whole team with nobody" {
+  with_anns_mixup(() => {
+    expect send("lead", "TREND v bob spam * 2026-01-05T00:00:00Z 14 1")
+      == "OK 1\nfrom=2026-01-05T00:00:00Z dissents=0/21 doubted=0 rate=0.0% others=12.2%"
+    expect send("lead", "TREND v * * * 2025-12-29T10:00:00+01:00 7 2") == """
+      OK 2
+      from=2025-12-29T09:00:00Z dissents=0/0 doubted=0 rate=unknown others=unknown
+      from=2026-01-05T09:00:00Z dissents=3/90 doubted=0 rate=3.3% others=unknown
+      """
+  })
+}
+
 test "a corrected verdict is no dissent, even after a replay and a restart" {
   with_anns_mixup(() => {
     expect send("lead", anns_examples) == anns_lines_for([21, 31, 22, 23, 41])
@@ -617,6 +658,12 @@ test "a corrected verdict is no dissent, even after a replay and a restart" {
     for connection in ["before", "after"] {
       sign_in_lead(connection)
       expect send(connection, anns_examples) == anns_lines_for([21, 31, 23, 41])
+      expect send(connection, anns_trend) == """
+        OK 3
+        from=2026-01-05T00:00:00Z dissents=2/9 doubted=0 rate=22.2% others=0.0%
+        from=2026-01-12T00:00:00Z dissents=2/11 doubted=1 rate=18.2% others=0.0%
+        from=2026-01-19T00:00:00Z dissents=0/1 doubted=0 rate=unknown others=unknown
+        """
       power_loss()
       start([])
     }
@@ -626,6 +673,8 @@ test "a corrected verdict is no dissent, even after a replay and a restart" {
 test "an expert answer makes dissents of all the earlier verdicts against it" {
   with_anns_mixup(() => {
     expect send("tool", "EXPERT v 31 eve hate 2026-01-26T09:00:00Z") == "OK"
+    expect send("lead", anns_trend).lines()[2]
+      == "from=2026-01-12T00:00:00Z dissents=1/10 doubted=1 rate=10.0% others=0.0%"
     expect send("lead", "EXAMPLES v * hate *") == """
       OK 3
       item=31 reviewer=ann right=hate chose=fine votes=1/3 basis=expert time=2026-01-12T09:00:00Z
@@ -641,6 +690,7 @@ test "a verdict is no dissent until someone else has judged its item" {
     expect send("tool", "EXPERT v 50 ann spam 2026-01-19T09:00:00Z") == "OK"
     expect send("tool", "VERDICT v 51 dee spam 2026-01-12T09:00:00Z") == "OK"
     expect send("lead", anns_examples) == anns_lines_for([21, 31, 22, 23, 41])
+    expect send("lead", anns_trend) == anns_weeks
     expect send("lead", "EXAMPLES v dee * *") == "ERR unrated"
 
     expect send("tool", "EXPERT v 50 eve spam 2026-01-26T09:00:00Z") == "OK"
@@ -658,12 +708,24 @@ test "a request to follow a mixup is refused with its reason, and the connection
       ("EXAMPLES v zed gore fine", "no_category"),
       ("EXAMPLES v zed fine gore", "no_category"),
       ("EXAMPLES v eve spam fine", "unrated"),
+      ("TREND v ann * * 2026-01-05 7 3", "bad_time"),
+      ("TREND v ann * * 2026-01-05T00:00:00Z 0 3", "bad_period"),
+      ("TREND v ann * * 2026-01-05T00:00:00Z 367 3", "bad_period"),
+      ("TREND v ann * * 2026-01-05T00:00:00Z 7 1001", "bad_period"),
+      ("TREND v ann * * 9999-12-31T00:00:00Z 1 2", "bad_period"),
+      ("TREND v9 zed gore gore 2026-01-05T00:00:00Z 7 3", "same_category"),
+      ("TREND v9 zed gore * 2026-01-05T00:00:00Z 7 3", "no_policy"),
+      ("TREND v zed gore * 2026-01-05T00:00:00Z 7 3", "no_category"),
+      ("TREND v zed * * 2026-01-05T00:00:00Z 7 3", "unrated"),
     ] {
       expect send("lead", request) == "ERR {code}"
     }
 
+    expect send("lead", "TREND v ann * * 9999-12-31T00:00:00Z 1 1")
+      == "OK 1\nfrom=9999-12-31T00:00:00Z dissents=0/0 doubted=0 rate=unknown others=unknown"
     expect send("tool", "EXAMPLES v ann spam SPAM") == "ERR same_category"
     expect send("tool", "EXAMPLES v * * *") == "ERR forbidden"
+    expect send("tool", "TREND v9 * * * 2026-01-05T00:00:00Z 7 3") == "ERR forbidden"
   })
 }
 

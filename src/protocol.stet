@@ -4,6 +4,7 @@ import ./access { Role }
 import ./decision { Decision, ItemNumber, Kind }
 import ./dissents { Subject }
 import ./names { Name }
+import ./periods { Periods }
 import ./policy { Policy }
 import ./refusal { Refusal }
 
@@ -24,6 +25,7 @@ pub type Report =
   | reviewers
   | reviewer(Name)
   | examples(subject: Subject, page: Page)
+  | trend(subject: Subject, periods: Periods)
 
 pub type PageSize = Int where 1 <= it <= 10_000
 pub data Page { count: PageSize = 100, skip: Size = 0 }
@@ -73,6 +75,14 @@ pub fn parse(line: [u8]) -> Request fails Refusal {
         :examples(parse_subject(reviewer, right, chose), parse_page(arguments[4..])),
       )
     }
+    "TREND" => {
+      [version, reviewer, right, chose, start, days, count] =
+        arguments else fail Refusal.bad_arguments
+      :report(
+        parse_name(version),
+        :trend(parse_subject(reviewer, right, chose), parse_periods(start, days, count)),
+      )
+    }
     else => fail Refusal.unknown_command
   }
 }
@@ -98,6 +108,20 @@ fn parse_subject(reviewer: Str, right: Str, chose: Str) -> Subject {
 
   if subject.right is not none and subject.right == subject.chose { fail Refusal.same_category }
   subject
+}
+
+fn parse_periods(start: Str, days: Str, count: Str) -> Periods {
+  first = time.Timestamp.parse(start) catch error {
+    // An offset can put a well-formed time after the year 9999.
+    if error is :too_large and start.starts_with("9999") { fail Refusal.bad_period }
+    fail Refusal.bad_time
+  }
+
+  Periods(
+    first.moment(),
+    parse_size(days) else fail Refusal.bad_period,
+    parse_size(count) else fail Refusal.bad_period,
+  )
 }
 
 fn parse_page(arguments: [Str]) -> Page {

@@ -50,3 +50,19 @@ test "examples are of a reviewer, a right category and a chosen one, or of any" 
   expect parse("EXAMPLES v1 {each("a* * *", "* ** *", "* * a/b 0")}") fails :bad_name
   expect parse("EXAMPLES v1 {each("", "* *", "* * * 1 2 3")}") fails :bad_arguments
 }
+
+test "a trend has a start, and 1 to 1,000 periods of 1 to 366 days" {
+  request = "TREND v1 * * * 1970-01-01T01:00:00.5+01:00"
+  expect parse("{request} 366 1000") is :report("v1", :trend(_, periods))
+    and periods == Periods { start: Moment.epoch() + 500ms, days: 366, count: 1_000 }
+  expect parse(
+    "{request} {each("1 0", "-1 1", "x 1", "1 1.5", "1 99999999999999999999")}"
+  ) fails :bad_period
+  expect parse("{request} {each("", "1", "1 1 1")}") fails :bad_arguments
+}
+
+test "a trend's start has to be within the years 0 to 9999 in UTC" {
+  expect parse("TREND v1 * * * 9999-12-31T23:00:00-01:00 1 1") fails :bad_period
+  expect parse("TREND v1 * * * 9999-12-32T00:00:00Z 1 1") fails :bad_time
+  expect parse("TREND v1 * * * 0000-01-01T00:00:00+01:00 1 1") fails :bad_time
+}

@@ -12,6 +12,7 @@ pub table Refusal | closes: Bool | explanation: Str {
   bad_item        | false        | "an item's number is from 0 to 18446744073709551615"
   bad_page        | false        | "a page has a count from 1 to 10000, and may skip 0 or more"
   bad_time        | false        | "a time is written like 2027-01-08T09:30:00Z"
+  bad_period      | false        | "give 1 to 1000 periods of 1 to 366 days, all begun by year 9999"
   same_category   | false        | "the right category and the chosen one have to differ"
   future_time     | false        | "that time is over a minute ahead of the server's clock"
   no_policy       | false        | "that policy version hasn't been declared"

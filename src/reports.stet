@@ -6,6 +6,7 @@ import ./dawid_skene { Estimate }
 import ./decision { ItemNumber }
 import ./dissents { Filter }
 import ./names { Name }
+import ./periods { Periods }
 import ./protocol { Page, Report }
 import ./refusal { Refusal }
 import ./state { State }
@@ -30,6 +31,7 @@ pub fn write(analysis: Analysis, report: Report) -> Text {
     :reviewers => rating_lines(analysis)
     :reviewer(name) => reviewer_lines(analysis, name)
     :examples(subject, page) => example_lines(analysis, Filter.of(subject, analysis), page)
+    :trend(subject, periods) => trend_lines(analysis, Filter.of(subject, analysis), periods)
   })
 }
 
@@ -124,6 +126,20 @@ fn example_lines(analysis: Analysis, filter: Filter, page: Page) -> List<Text> {
       + " votes={item.votes_for(verdict.category)}/{item.verdicts.size}"
       + " basis={example.basis.name} time={to_the_second(verdict.at)}"
   })
+}
+
+fn trend_lines(analysis: Analysis, filter: Filter, periods: Periods) -> List<Text> {
+  var lines = List<Text>()
+  for position, totals in dissents.trend(analysis, filter, periods) {
+    own = totals.own
+    lines.push(
+      "from={to_the_second(periods.beginning(position))}"
+        + " dissents={own.dissents}/{own.counted} doubted={own.doubted}"
+        + " rate={percent_if_known(own.rate())} others={percent_if_known(totals.others.rate())}"
+    )
+  }
+
+  lines
 }
 
 fn to_the_second(moment: Moment) -> Text { time.Timestamp.of(moment).format_fixed(0) }

@@ -102,9 +102,9 @@ fn respond(edit connection: listener.Connection, role: Role, request: Request) -
     :report(version, report) => {
       connection.flush()  // Earlier replies shouldn't wait for a long analysis.
       current = analyst.current_analysis(version)
-      if report is not :examples(_, _) { return reports.write(current, report) }
+      if report is not :examples(_, _) | :trend(_, _) { return reports.write(current, report) }
 
-      // This goes through every verdict, which other connections shouldn't wait for.
+      // These go through every verdict, which other connections shouldn't wait for.
       cores.compute(() => reports.write(current, report)) else fail Refusal.busy
     }
   }
