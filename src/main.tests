@@ -698,6 +698,35 @@ test "a verdict is no dissent until someone else has judged its item" {
   })
 }
 
+test "each lead follows a mixup to their own expert answer at once, while others do so too" {
+  with_anns_mixup(() => {
+    for i in 0..3 { sign_in_lead("lead-{i}") }
+    replies = simulate(only: [], () => tasks.map_index(3, i => {
+      send(
+        "lead-{i}",
+        """
+          VERDICT v {60 + i} new{i} fine 2026-02-0{1 + i}T09:00:00Z
+          EXPERT v {60 + i} eve hate 2026-02-09T09:00:00Z
+          EXAMPLES v new{i} * *
+          TREND v new{i} * * 2026-02-0{1 + i}T00:00:00Z 1 1
+          """,
+      )
+    }))
+
+    for i, reply in replies {
+      day = "2026-02-0{1 + i}"
+      expect reply == """
+        OK
+        OK
+        OK 1
+        item={60 + i} reviewer=new{i} right=hate chose=fine votes=1/1 basis=expert time={day}T09:00:00Z
+        OK 1
+        from={day}T00:00:00Z dissents=1/1 doubted=0 rate=unknown others=unknown
+        """
+    }
+  })
+}
+
 test "a request to follow a mixup is refused with its reason, and the connection stays open" {
   with_anns_mixup(() => {
     for (request, code) in [
