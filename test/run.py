@@ -57,6 +57,13 @@ class Client:
         print(f"{line}: {len(rows)} lines in {time.monotonic() - started:.2f} s")
         return [dict(field.split("=") for field in row) for row in rows]
 
+    def quick_report(self, line):
+        """For a version that's already analyzed."""
+        started = time.monotonic()
+        rows = self.report(line)
+        assert time.monotonic() - started < 2, f"{line} took over two seconds"
+        return rows
+
 
 def made_up_decisions():
     """Everyone calls 30% of c1 "c2", r0 calls 60% of c3 "c0", and anyone may slip."""
@@ -110,6 +117,20 @@ def check_reports():
     assert len(lead.report("ITEM v1 1")) == 1 + PER_ITEM
 
 
+def check_dissents():
+    lead = Client("lead")
+    for subject in ["* * *", "r0 c3 c0"]:
+        days = lead.quick_report(f"TREND v1 {subject} {WHEN} 1 1000")
+        assert [day["dissents"] for day in days[1:]] == ["0/0"] * 999
+        dissents, counted = map(int, days[0]["dissents"].split("/"))
+        if subject == "* * *":
+            assert counted == VERDICTS
+        else:
+            assert float(days[0]["rate"][:-1]) > 40 and float(days[0]["others"][:-1]) < 5
+        assert len(lead.quick_report(f"EXAMPLES v1 {subject} 10000")) == min(dissents, 10_000)
+        assert len(lead.quick_report(f"EXAMPLES v1 {subject} 10000 {dissents - 1}")) == 1
+
+
 def check_quotas():
     tool = Client("tool")
     if VERDICTS == MAX_VERDICTS:
@@ -122,15 +143,17 @@ def check_quotas():
     assert tool.ask(f"EXPERT v2 0 eve b {WHEN}") == "OK", "a correction needs no room"
 
 
-server = start_server()
-try:
-    load()
-    server.kill()  # What was confirmed has to survive this.
-    server.wait()
+if __name__ == "__main__":
     server = start_server()
-    check_reports()
-    check_quotas()
-    server.terminate()
-    assert server.wait(20) == 0, "the server didn't stop cleanly"
-finally:
-    server.kill()
+    try:
+        load()
+        server.kill()  # What was confirmed has to survive this.
+        server.wait()
+        server = start_server()
+        check_reports()
+        check_dissents()
+        check_quotas()
+        server.terminate()
+        assert server.wait(20) == 0, "the server didn't stop cleanly"
+    finally:
+        server.kill()
