@@ -32,6 +32,8 @@ pub type Analysis {
   sample: ProofOnly<Sample>,
   counts: ProofOnly<Counts>,
 }
+  claim @evidence.has_one_verdict_each()
+
   // Nobody is asked to look again at what an expert has answered.
   claim every doubt in @doubts {
     @evidence.items.get(doubt.item) is some(item) and item.expert is none

@@ -50,9 +50,29 @@ fn Filter.is_dissent(self, checked: Checked) -> Bool {
 }
 
 fn checked_verdicts(analysis: Analysis) -> List<Checked> {
+  claim every checked in result { checked.is_from(analysis) }
+  claim every checked in result { analysis.answer(checked.item)?.category() == checked.right }
+  claim every checked in result {
+    (checked.basis is :doubt) == any doubt in analysis.doubts { doubt.item == checked.item }
+  }
+
+  // Each verdict on an item that someone else judged too is there once.
+  claim every number: ItemNumber {
+    every name: Name {
+      copies_in(result, number, name) == Int(has_shared_verdict(analysis, number, name))
+    }
+  }
+
   doubts = Set.of(analysis.doubts.map(doubt => doubt.item))
   var all = List<Checked>()
   for number, item in analysis.evidence.items {
+    invariant every other: ItemNumber {
+      every name: Name {
+        copies_in(all, other, name)
+          == Int(not _rest.has(other) and has_shared_verdict(analysis, other, name))
+      }
+    }
+
     if not item.is_shared() { continue }
 
     right = analysis.answer(number)?.category() else panic("every known item has an answer")
@@ -64,7 +84,18 @@ fn checked_verdicts(analysis: Analysis) -> List<Checked> {
       :estimate
     }
 
-    for verdict in item.verdicts { all.push(Checked { item: number, verdict, right, basis }) }
+    spec before = all
+    for done, verdict in item.verdicts {
+      invariant every other: ItemNumber {
+        every name: Name {
+          copies_in(all, other, name)
+            == copies_in(before, other, name)
+              + Int(other == number and any i in 0..done { item.verdicts[i].judge == name })
+        }
+      }
+
+      all.push(Checked { item: number, verdict, right, basis })
+    }
   }
 
   all
@@ -72,6 +103,18 @@ fn checked_verdicts(analysis: Analysis) -> List<Checked> {
 
 // Returns the dissents, with the firmest first and then the newest.
 pub fn examples(analysis: Analysis, filter: Filter) -> List<Checked> {
+  claim is_permutation(
+    result,
+    checked_verdicts(analysis).filter(it => filter.covers_reviewer(it) and filter.covers_mixup(it)),
+  )
+
+  // Nobody is blamed for a verdict that no one else checked, or that matches its item's answer.
+  claim every example in result {
+    example.is_from(analysis)
+      and analysis.answer(example.item)?.category() == example.right
+      and example.verdict.category != example.right
+  }
+
   var found = checked_verdicts(analysis)
   found.retain(
     it => filter.has_reviewer_of(it) and filter.has_answer_of(it) and filter.is_dissent(it)
@@ -99,8 +142,13 @@ fn Totals.add(edit self, checked: Checked, filter: Filter) {
 pub data PeriodTotals { own: Totals = Totals {}, others: Totals = Totals {} }
 
 pub fn trend(analysis: Analysis, filter: Filter, periods: Periods) -> List<PeriodTotals> {
+  claim are_totals_of(result, checked_verdicts(analysis), filter, periods)
+
   var by_period = List.filled(periods.count, PeriodTotals {})
-  for checked in checked_verdicts(analysis) {
+  all = checked_verdicts(analysis)
+  for done, checked in all {
+    invariant are_totals_of(by_period, all[..done], filter, periods)
+
     if not filter.has_answer_of(checked) { continue }
 
     position = periods.position_of(checked.verdict.at) else continue
@@ -110,4 +158,102 @@ pub fn trend(analysis: Analysis, filter: Filter, periods: Periods) -> List<Perio
   }
 
   by_period
+}
+
+// ## What's listed and counted
+
+// The dissents that a trend counts in a period are the examples from that period.
+pub proof fn trend_counts_the_examples(
+  analysis: Analysis,
+  filter: Filter,
+  periods: Periods,
+  position: Size,
+) {
+  require position < periods.count
+  claim if trend(analysis, filter, periods) returns by_period {
+    if examples(analysis, filter) returns listed {
+      by_period[position].own.dissents
+        == listed.count(it => periods.includes(position, it.verdict.at))
+    }
+  }
+}
+
+pub proof fn no_example_is_repeated(
+  analysis: Analysis,
+  filter: Filter,
+  number: ItemNumber,
+  name: Name,
+) {
+  claim if examples(analysis, filter) returns listed { copies_in(listed, number, name) <= 1 }
+
+  if examples(analysis, filter) returns listed {
+    all = checked_verdicts(analysis)
+    kept = all.filter(it => filter.covers_reviewer(it) and filter.covers_mixup(it))
+    prove copies_in(listed, number, name) == copies_in(kept, number, name)
+    prove copies_in(kept, number, name) <= copies_in(all, number, name)
+  }
+}
+
+// Whether the evidence has this verdict, on an item that someone else judged too, and any expert's
+// answer is the right one.
+spec fn Checked.is_from(self, analysis: Analysis) -> Bool {
+  analysis.evidence.items.get(@item) is some(item)
+    and item.verdicts.has(@verdict)
+    and item.has_judge_besides(@verdict.judge)
+    and (item.expert is none or item.expert?.category == @right)
+}
+
+spec fn has_shared_verdict(analysis: Analysis, number: ItemNumber, name: Name) -> Bool {
+  analysis.evidence.items.get(number) is some(item)
+    and item.has_verdict_by(name)
+    and item.has_judge_besides(name)
+}
+
+spec fn copies_in(all: [Checked], number: ItemNumber, name: Name) -> Int {
+  all.count(it => it.item == number and it.verdict.judge == name)
+}
+
+spec fn Filter.covers_reviewer(self, checked: Checked) -> Bool {
+  if @reviewer is some(name) { checked.verdict.judge == name } else { true }
+}
+
+spec fn Filter.covers_answer(self, checked: Checked) -> Bool {
+  if @right is some(category) { checked.right == category } else { true }
+}
+
+spec fn Filter.covers_mixup(self, checked: Checked) -> Bool {
+  chosen = checked.verdict.category
+  @covers_answer(checked) and (@chose else chosen) == chosen and chosen != checked.right
+}
+
+spec fn are_totals_of(
+  by_period: [PeriodTotals],
+  all: [Checked],
+  filter: Filter,
+  periods: Periods,
+) -> Bool {
+  by_period.size == periods.count and every position, totals in by_period {
+    totals.own.are_of(
+      all,
+      filter,
+      it => filter.covers_reviewer(it) and periods.includes(position, it.verdict.at),
+    )
+      and totals.others.are_of(
+        all,
+        filter,
+        it => not filter.covers_reviewer(it) and periods.includes(position, it.verdict.at),
+      )
+  }
+}
+
+spec fn Totals.are_of(
+  self,
+  all: [Checked],
+  filter: Filter,
+  is_theirs: fn(Checked) -> Bool,
+) -> Bool {
+  @counted == all.count(it => is_theirs(it) and filter.covers_answer(it))
+    and @dissents == all.count(it => is_theirs(it) and filter.covers_mixup(it))
+    and @doubted
+      == all.count(it => is_theirs(it) and filter.covers_mixup(it) and it.basis is :doubt)
 }

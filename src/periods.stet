@@ -23,7 +23,15 @@ pub fn Periods.beginning(self, position: Size) -> Moment { @start + 24h * @days 
 
 // Returns none if the moment is before the first period, or after the last.
 pub fn Periods.position_of(self, moment: Moment) -> Size? {
+  claim if result is some(position) { position < @count }
+  claim every position in 0..@count { (result == position) == @includes(position, moment) }
+
   if moment < @start { return none }
   position = (moment - @start) / (24h * @days)
   if position < @count { position } else { none }
+}
+
+pub spec fn Periods.includes(self, position: Int, moment: Moment) -> Bool {
+  length = @days * 24h.micros()
+  position * length <= moment.micros() - @start.micros() < (position + 1) * length
 }
