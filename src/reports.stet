@@ -50,15 +50,13 @@ fn item_lines(analysis: Analysis, number: ItemNumber) -> List<Text> {
   item = analysis.evidence.items.get(number) else fail Refusal.no_item
   answer = analysis.answer(number) else panic("every known item has an answer")
   categories = analysis.evidence.policy.categories
-  var lines: List<Text> = [
-    match answer {
-      :expert(expert) => "answer={categories[expert.category]} basis=expert expert={expert.judge}"
-      :estimated(estimate) =>
-        "answer={categories[estimate.best]} basis=estimate {odds(analysis, estimate)}"
-      :unchecked(verdict) => "answer={categories[verdict.category]} basis=unchecked"
-    },
-  ]
+  basis: Text = match answer {
+    :expert(expert) => "expert expert={expert.judge}"
+    :estimated(estimate) => "estimate {odds(analysis, estimate)}"
+    :unchecked(_) => "unchecked"
+  }
 
+  var lines: List<Text> = ["answer={categories[answer.category()]} basis={basis}"]
   for verdict in item.verdicts {
     var line = "reviewer={verdict.judge} chose={categories[verdict.category]}"
     if analysis.cause_of_dissent(number, verdict) is some(cause) { line.add(" cause={cause.name}") }
