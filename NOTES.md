@@ -1,13 +1,13 @@
 # Notes
 
 ## Open questions about the spec
-None.
+- When two records are joined and both have a verdict on one item, which should stay? The ticket doesn't say, so rule 2 decides: the latest, and of two with the same time the later arrival. But verdicts that were saved before `RENAME` existed don't say when they arrived. If two of those have the same time, the one whose name, as it was sent, is first in ASCII order stays.
 
 ## Rules that must always hold
 1. An expert's answer is the item's answer, however many reviewers disagree.
-2. Only my latest verdict on an item counts, and it counts once.
+2. Only my latest verdict on an item counts, and it counts once, whichever of my names it was sent under.
 3. Nothing decided under one policy version affects a report on another.
-4. I'm never rated on an item that nobody else judged.
+4. I'm never rated on an item that nobody else judged. Another name of mine isn't someone else.
 5. A pair of categories is never said to confuse the team on the strength of one reviewer's verdicts, whichever way it's listed.
 6. A decision that the server has confirmed is never lost.
 7. Only team leads can read ratings, and nobody without a token can read or send anything.
@@ -15,6 +15,8 @@ None.
 9. The dissents that `TREND` counts in a period are exactly those that `EXAMPLES` lists from that period, each once.
 10. Neither `EXAMPLES` nor `TREND` shows or counts a replaced verdict, one under another version, or one on an item that nobody else judged.
 11. An example's `right` is always its item's answer in `ITEM`, and so the expert's where there is one.
+12. No report that's asked for after a rename is confirmed shows an earlier name.
+13. A rename is never half done, and a confirmed one survives a crash.
 
 ## Other rules
 The owner has settled these:
@@ -28,9 +30,9 @@ The owner has settled these:
 - A pair rests on one reviewer's verdicts (rule 5) if its five split items don't survive leaving those verdicts out. In the first way of listing it, it also does if its majority doesn't survive leaving out the reviewer who gives the others their second opinions. That person's expert answers stay in, and one reviewer may still be the one who tips a majority.
 - Each reviewer has their own mix of categories, though the textbook's Dawid-Skene has one mix for all.
 - The first way may list a pair on duels alone.
-- All tools are trusted alike. Any of them can send expert answers, or use up a version's 2,000 reviewers for good.
+- All tools are trusted alike. Any of them can send expert answers, or use up a version's 2,000 reviewers. Only a lead's joining two of them frees a place.
 - A tool can learn from `OK outdated` that a later decision exists, and so when it was made, but never its category.
-- Decisions are kept forever. A version that's full takes only corrections.
+- Decisions are kept forever. A version that's full takes only corrections and renames.
 
 These hold too:
 - A decision dated over a minute ahead of the server's clock is refused, since it would block its own correction.
@@ -46,3 +48,6 @@ These hold too:
 - Times are kept and compared to the microsecond. Any finer part is dropped, from a trend's `start` as from a decision's time.
 - If `EXAMPLES` or `TREND` has several malformed arguments, the refusal is for the first of them.
 - A `days` or `periods` that isn't a number gets `ERR bad_period`. So does a `start` that's written in the year 9999 but is after it in UTC.
+- A verdict that gives way to another in a join no longer counts toward its version's million.
+- An expert whose answers have all been replaced, and who gave no verdict, gets `ERR no_person`. Their earlier names stay theirs.
+- A tool that sends decisions under two names can tell from `OK outdated` or `ERR full` whether they're one person's.
