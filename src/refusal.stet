@@ -18,6 +18,8 @@ pub table Refusal | closes: Bool | explanation: Str {
   no_policy       | false        | "that policy version hasn't been declared"
   no_category     | false        | "that policy version has no such category"
   no_item         | false        | "nobody has judged that item under that policy version"
+  no_person       | false        | "that name has no decision under that policy version"
+  name_taken      | false        | "the new name is an earlier name of someone else"
   unrated         | false        | "that reviewer has judged no item that someone else judged too"
   policy_exists   | false        | "that policy version already has other categories"
   busy            | false        | "the server is too busy, so try again later"

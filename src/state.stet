@@ -20,13 +20,30 @@ pub data Verdict { category: Category, at: Moment }
 pub data ExpertAnswer { expert: Name, category: Category, at: Moment }
 pub data Reviewer {}
 
-// Every key begins with a policy version. A verdict's key goes on with its item and its reviewer,
-// so there's only ever room for one verdict from a reviewer on an item.
+pub data EarlierName { current: Name }
+pub data EarlierNameIndexes { person: store.Index<(Name, Name)> }
+
+pub EarlierNameIndexes is store.Indexes<(Name, Name), EarlierName> {
+  fn add_keys(edit self, key: (Name, Name), earlier: EarlierName) {
+    @person.add((key.0, earlier.current))
+  }
+}
+
+// Every key begins with a policy version. A verdict's key goes on with its item and a name of its
+// reviewer's.
+//
+// One person may have a million verdicts, which is more than one change can rewrite. So a rename
+// leaves each decision under the name that it was stored with, and `current_name` says whose it is.
+// Only `reviewers` goes by current names.
 pub type State {
   pub readonly policies: store.Table<Name, Policy> = store.Table(),
   pub readonly reviewers: store.Table<(Name, Name), Reviewer> = store.Table(),
   pub readonly verdicts: store.Table<(Name, ItemNumber, Name), Verdict> = store.Table(),
   pub readonly answers: store.Table<(Name, ItemNumber), ExpertAnswer> = store.Table(),
+  pub readonly earlier_names: store.Table<(
+    Name,
+    Name,
+  ), EarlierName, store.InMemory, EarlierNameIndexes> = store.Table(),
   revisions: store.Table<Name, Int> = store.Table(),
 }
 
@@ -67,9 +84,15 @@ pub State is saved_state.Stored {
         (key, _, _) => after.has_revised(before, key.0),
       )
       and after.answers.all_changes(before.answers, (key, _, _) => after.has_revised(before, key.0))
+      and after.earlier_names.all_changes(
+        before.earlier_names,
+        (key, _, _) => after.has_revised(before, key.0),
+      )
 
-    kept_revisions =
-      tx.keeps_rule("a version's revision goes up whenever its decisions change", revisions_tell)
+    kept_revisions = tx.keeps_rule(
+      "a version's revision goes up whenever its decisions or names change",
+      revisions_tell,
+    )
     proved require kept_revisions
   }
 }
@@ -95,7 +118,7 @@ pub fn State.policy(self, version: Name) -> Policy fails Refusal {
   @policies.get(version) else fail Refusal.no_policy
 }
 
-// How many decisions have been recorded under a version, including those that were later replaced.
+// How many decisions and renames a version has had, including those that were later replaced.
 pub fn State.revision(self, version: Name) -> Int fails Refusal {
   claim if succeeds { result == @revision_of(version) }
 
@@ -269,16 +292,30 @@ spec fn State.names(self, decision: Decision, category: Category) -> Bool {
 
 fn State.record_verdict(edit self, decision: Decision, category: Category) -> Receipt
     fails Refusal {
-  key = (decision.version, decision.item, decision.judge)
+  Decision { version, item, at, .. } = decision
+  person = @current_name(version, decision.judge)
+  key = (version, item, @name_on_latest_verdict(version, item, person) else decision.judge)
   if @verdicts.get(key) is some(kept) {
-    if kept.at > decision.at { return :outdated }
+    if kept.at > at { return :outdated }
   } else {
-    if @verdicts.count_under(decision.version) >= max_verdicts { fail Refusal.full }
-    @enroll(decision.version, decision.judge)
+    if @verdicts.count_under(version) >= max_verdicts { fail Refusal.full }
+    @enroll(version, person)
   }
 
-  @verdicts.put(key, Verdict { category, at: decision.at })
+  @verdicts.put(key, Verdict { category, at })
   :recorded
+}
+
+// Returns none if the person has no verdict on the item, under any of their names.
+fn State.name_on_latest_verdict(self, version: Name, item: ItemNumber, person: Name) -> Name? {
+  var latest: (Moment, Name)? = none
+  for name in @names_of(version, person) {
+    verdict = @verdicts.get((version, item, name)) else continue
+    if latest is some(found) and found >= (verdict.at, name) { continue }
+    latest = (verdict.at, name)
+  }
+
+  (try latest).1
 }
 
 fn State.record_answer(edit self, decision: Decision, category: Category) -> Receipt fails Refusal {
@@ -297,4 +334,46 @@ fn State.enroll(edit self, version: Name, reviewer: Name) fails Refusal {
   if @reviewers.has((version, reviewer)) { return }
   if @reviewers.count_under(version) >= max_reviewers { fail Refusal.full }
   @reviewers.insert((version, reviewer), Reviewer {})
+}
+
+// ## Renaming
+
+pub fn State.current_name(self, version: Name, name: Name) -> Name {
+  @earlier_names.get((version, name))?.current else name
+}
+
+// Returns a person's earlier names and their current one.
+fn State.names_of(self, version: Name, person: Name) -> List<Name> {
+  earlier = @earlier_names.all_with_key(it => it.person, (version, person)).keys()
+  earlier.map(key => key.1) + [person]
+}
+
+// Repeating a rename does nothing, so that a client can safely retry.
+pub fn State.rename(edit self, version: Name, old_name: Name, new_name: Name) fails Refusal {
+  revision = @revision(version)
+  if @current_name(version, old_name) == new_name { return }
+  if not @has_decision_by(version, old_name) { fail Refusal.no_person }
+  if @earlier_names.get((version, new_name)) is some(taken) and taken.current != old_name {
+    fail Refusal.name_taken
+  }
+
+  for name in @names_of(version, old_name) {
+    @earlier_names.put((version, name), EarlierName { current: new_name })
+  }
+
+  @earlier_names.remove((version, new_name))  // It's there if they're taking a name back.
+  if @reviewers.has((version, old_name)) {
+    @reviewers.remove((version, old_name))
+    @reviewers.put((version, new_name), Reviewer {})
+  }
+
+  @revisions.put(version, revision + 1)
+}
+
+fn State.has_decision_by(self, version: Name, person: Name) -> Bool {
+  if @earlier_names.has((version, person)) { return false }
+  @reviewers.has((version, person))
+    or @answers.all()
+      .under(version)
+      .any(row => @current_name(version, row.value().expert) == person)
 }

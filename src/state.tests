@@ -81,6 +81,58 @@ test "there's room for 1,000 policy versions" {
   expect state.declare("another", Policy(["a", "b"])) fails :full
 }
 
+// Each of these names has a verdict on item 7, at minute 5.
+fn state_with_verdicts_by(names: [Name]) -> State {
+  var state = new_state()
+  for name in names {
+    expect state.record(verdict(name, "fine", 5), now) == :recorded
+  }
+
+  state
+}
+
+fn current_names(state: State, names: [Name]) -> List<Name> {
+  names.map(name => state.current_name("v1", name))
+}
+
+test "a person's earlier names follow them, in that version alone, and can be taken back" {
+  var state = state_with_verdicts_by(["anne", "bob"])
+  state.rename("v1", "anne", "ann")
+  state.rename("v1", "ann", "zoe")
+  expect current_names(state, ["anne", "ann", "zoe", "bob"]) == ["zoe", "zoe", "zoe", "bob"]
+  expect state.current_name("v2", "anne") == "anne"
+
+  state.rename("v1", "zoe", "anne")
+  expect current_names(state, ["anne", "ann", "zoe"]) == ["anne", "anne", "anne"]
+  expect state.reviewers.all().keys() == [("v1", "anne"), ("v1", "bob")]
+}
+
+test "a verdict under any of a person's names corrects their latest one, or is outdated by it" {
+  var state = state_with_verdicts_by(["ann", "anne"])
+  expect state.record(verdict(each("ann", "anne"), "hate", 7), now) == :recorded
+  state.rename("v1", "anne", "ann")
+  state.rename("v1", "ann", "zoe")
+
+  name: Name = each("anne", "ann", "zoe")
+  expect state.record(verdict(name, "spam", 6), now) == :outdated
+  expect state.record(verdict(name, "spam", 7), now) == :recorded
+  expect state.verdicts.all().values().map(kept => kept.category).sorted() == [0, 2]
+}
+
+test "an expert can be renamed while an answer of theirs stands, and takes no reviewer's place" {
+  var state = new_state()
+  _ = state.record(answer("eve", "fine", 1), now)
+  expect state.rename("v2", "eve", "eva") fails :no_person
+  state.rename("v1", "eve", "eva")
+  state.rename("v1", "eva", "evi")
+  expect state.reviewers.size() == 0
+
+  _ = state.record(answer("max", "fine", 2), now)
+  expect state.rename("v1", "evi", "eve") fails :no_person
+  expect state.rename("v1", "max", "eve") fails :name_taken
+  state.rename("v1", "eve", "evi")  // This has been done already.
+}
+
 // Returns whether the stored rules allow this edit, which no command makes.
 fn is_allowed(make_edit: fn(edit State)) -> Bool {
   var before = new_state()
@@ -124,4 +176,8 @@ test "the stored rules refuse a change that a cached analysis would miss" {
   expect not is_allowed_as_revision(state => state.answers.put(("v2", 7), later))
   expect not is_allowed(state => state.verdicts.put(anns, Verdict { category: 1, at: now }))
   expect not is_allowed(state => state.revisions.put("v1", 1))
+
+  renamed = EarlierName { current: "zoe" }
+  expect is_allowed_as_revision(state => state.earlier_names.put(("v1", "ann"), renamed))
+  expect not is_allowed(state => state.earlier_names.put(("v1", "ann"), renamed))
 }
