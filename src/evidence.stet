@@ -4,7 +4,7 @@ import ./names { Name }
 import ./policy { Category, Policy }
 import ./state { ExpertAnswer, State }
 
-pub data Opinion { judge: Name, category: Category, at: Moment }
+pub data Opinion { judge: Name, category: Category, at: Moment, arrival: Int = 0 }
 pub data Item { verdicts: List<Opinion> = [], expert: Opinion? = none }
 
 // `revision` is the version's revision when this was gathered.
@@ -92,6 +92,10 @@ pub fn gather(state: State, version: Name) -> Evidence {
   policy = state.policy(version)
   var items = gather_verdicts(state, version)
   add_answers(edit items, state, version)
+  if state.earlier_names.count_under(version) > 0 {
+    for _, edit item in items { item = item.under_current_names(state, version) }
+  }
+
   Evidence { version, revision: state.revision(version), policy, items }
 }
 
@@ -160,7 +164,12 @@ fn gather_verdicts(state: State, version: Name) -> Map<ItemNumber, Item> {
     (_, number, judge) = row.key()
     stored = row.value()
     edit item = items.get_or_insert(number, Item {})
-    item.verdicts.push(Opinion { judge, category: stored.category, at: stored.at })
+    item.verdicts.push(Opinion {
+      judge,
+      category: stored.category,
+      at: stored.at,
+      arrival: stored.arrival,
+    })
   }
 
   items
@@ -190,4 +199,28 @@ fn add_answers(edit items: Map<ItemNumber, Item>, state: State, version: Name) {
     edit item = items.get_or_insert(row.key().1, Item {})
     item.expert = Opinion { judge: answer.expert, category: answer.category, at: answer.at }
   }
+}
+
+// Returns the item as it would be if everyone had always used their current name: with each
+// person's latest verdict, in the order of their names.
+fn Item.under_current_names(self, state: State, version: Name) -> Item {
+  var latest = Map<Name, Opinion>()
+  for stored in @verdicts {
+    verdict = stored.under_current_name(state, version)
+    if latest.get(verdict.judge) is some(kept) and not verdict.is_later_than(kept) { continue }
+    latest[verdict.judge] = verdict
+  }
+
+  Item {
+    verdicts: latest.values().sorted_by(verdict => verdict.judge[..]),
+    expert: @expert.map(answer => answer.under_current_name(state, version)),
+  }
+}
+
+fn Opinion.under_current_name(self, state: State, version: Name) -> Opinion {
+  Opinion { ..self, judge: state.current_name(version, @judge) }
+}
+
+fn Opinion.is_later_than(self, other: Opinion) -> Bool {
+  (@at, @arrival) > (other.at, other.arrival)
 }

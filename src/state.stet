@@ -16,7 +16,9 @@ const max_answers = 100_000
 // A decision that's dated further ahead than this would block its own correction.
 const max_clock_skew = 1m
 
-pub data Verdict { category: Category, at: Moment }
+// `arrival` is the revision that the verdict made, which settles a tie if two records are joined.
+// It's 0 in those that were saved before there were renames.
+pub data Verdict { category: Category, at: Moment, arrival: Int = 0 }
 pub data ExpertAnswer { expert: Name, category: Category, at: Moment }
 pub data Reviewer {}
 
@@ -258,7 +260,7 @@ pub fn State.record(edit self, decision: Decision, now: Moment) -> Receipt fails
   if decision.at > now + max_clock_skew { fail Refusal.future_time }
   revision = @revision(decision.version)
   receipt = match decision.kind {
-    :verdict => @record_verdict(decision, category)
+    :verdict => @record_verdict(decision, category, revision + 1)
     :expert_answer => @record_answer(decision, category)
   }
 
@@ -290,7 +292,7 @@ spec fn State.names(self, decision: Decision, category: Category) -> Bool {
     and policy.categories.get(category) == some(decision.category)
 }
 
-fn State.record_verdict(edit self, decision: Decision, category: Category) -> Receipt
+fn State.record_verdict(edit self, decision: Decision, category: Category, arrival: Int) -> Receipt
     fails Refusal {
   Decision { version, item, at, .. } = decision
   person = @current_name(version, decision.judge)
@@ -302,7 +304,7 @@ fn State.record_verdict(edit self, decision: Decision, category: Category) -> Re
     @enroll(version, person)
   }
 
-  @verdicts.put(key, Verdict { category, at })
+  @verdicts.put(key, Verdict { category, at, arrival })
   :recorded
 }
 

@@ -1,3 +1,5 @@
+import ./evidence
+
 const now = Moment.epoch() + 1h
 
 fn new_state() -> State {
@@ -117,6 +119,48 @@ test "a verdict under any of a person's names corrects their latest one, or is o
   expect state.record(verdict(name, "spam", 6), now) == :outdated
   expect state.record(verdict(name, "spam", 7), now) == :recorded
   expect state.verdicts.all().values().map(kept => kept.category).sorted() == [0, 2]
+}
+
+// Returns each verdict that a report on item 7 would go by.
+fn counted_verdicts(state: State) -> List<Text> {
+  found = evidence.gather(state, "v1")
+  found.items[7].verdicts.map(it => "{it.judge} {found.policy.categories[it.category]}")
+}
+
+test "of joined records' verdicts on an item, the latest counts, or on a tie the later arrival" {
+  (first, second): (Name, Name) = each(("ann", "anne"), ("anne", "ann"))
+  (minute, winner) = each((4, "hate"), (5, "spam"), (6, "spam"))
+  var state = state_with_verdicts_by(["bob"])
+  _ = state.record(verdict(first, "hate", 5), now)
+  _ = state.record(verdict(second, "spam", minute), now)
+  state.rename("v1", "anne", "ann")
+  expect counted_verdicts(state) == ["ann {winner}", "bob fine"]
+  state.rename("v1", "ann", "zoe")
+  expect counted_verdicts(state) == ["bob fine", "zoe {winner}"]
+
+  expect state.record(verdict(each(first, second), "fine", max(minute, 5)), now) == :recorded
+  expect counted_verdicts(state) == ["bob fine", "zoe fine"]
+}
+
+test "a tie between verdicts that were saved with no arrival goes the same way under any name" {
+  var state = state_with_verdicts_by(["ann", "anne"])
+  state.verdicts.put(("v1", 7, "ann"), Verdict { category: 1, at: now })
+  state.verdicts.put(("v1", 7, "anne"), Verdict { category: 2, at: now })
+  state.rename("v1", "anne", "ann")
+  expect counted_verdicts(state) == ["ann hate"]
+  state.rename("v1", "ann", "anne")
+  expect counted_verdicts(state) == ["anne hate"]
+
+  expect state.record(Decision { ..verdict("anne", "fine", 0), at: now }, now) == :recorded
+  expect counted_verdicts(state) == ["anne fine"]
+}
+
+test "an item isn't shared once everyone who judged it turns out to be one person" {
+  var state = state_with_verdicts_by(["ann"])
+  _ = state.record(each(verdict("anne", "spam", 1), answer("anne", "spam", 1)), now)
+  expect evidence.gather(state, "v1").items[7].is_shared()
+  state.rename("v1", "anne", "ann")
+  expect not evidence.gather(state, "v1").items[7].is_shared()
 }
 
 test "an expert can be renamed while an answer of theirs stands, and takes no reviewer's place" {
