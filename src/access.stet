@@ -47,6 +47,6 @@ pub fn is_allowed(role: Role, request: Request) -> Bool {
 
   match request {
     :decide(_) | :list_policies => true
-    :declare(_, _) | :report(_, _) => role is :lead
+    :declare(_, _) | :rename(_, _, _) | :report(_, _) => role is :lead
   }
 }

@@ -1,5 +1,5 @@
 // Analyzes a policy version when a lead asks, without holding up the other connections. It keeps
-// the latest analyses, and uses each until another decision is recorded under its version.
+// the latest analyses, and uses each until its version gets another decision or a rename.
 
 import cores
 import lru { Lru }
@@ -45,7 +45,7 @@ pub Cache is Analyses {
   }
 }
 
-// The result covers every decision that was confirmed before this call.
+// The result covers every decision and rename that was confirmed before this call.
 pub fn current_analysis(version: Name) -> Frozen<Analysis> {
   claim if succeeds { is_current(result.evidence, version) }
 

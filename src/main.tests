@@ -361,6 +361,7 @@ test "a tool can't do what only leads may" {
       "REVIEWER v1 ann",
       "EXAMPLES v1 * * *",
       "TREND v1 * * * 2020-01-01T00:00:00Z 7 3",
+      "RENAME v1 ann zoe",
     ] {
       expect send("tool", line) == "ERR forbidden"
     }
@@ -412,6 +413,8 @@ fn probing_requests() -> List<Text> {
     "EXAMPLES v1 * * *",
     "EXAMPLES v1 bob gore *",
     "TREND v1 ann * * 2020-01-01T00:00:00Z 7 3",
+    "RENAME v1 ann zoe",
+    "RENAME v1 zed zoe",
   ]
 
   for item, hour in ["08", "09", "10"] {
@@ -755,6 +758,168 @@ test "a request to follow a mixup is refused with its reason, and the connection
     expect send("tool", "EXAMPLES v ann spam SPAM") == "ERR same_category"
     expect send("tool", "EXAMPLES v * * *") == "ERR forbidden"
     expect send("tool", "TREND v9 * * * 2026-01-05T00:00:00Z 7 3") == "ERR forbidden"
+  })
+}
+
+// ## Renaming
+
+fn send_accepted(connection: Str, lines: [Text]) {
+  expect send(connection, lines.join("\n")) == lines.map(_ => "OK").join("\n")
+}
+
+// Ann passes four spam posts as fine in each of two weeks, and in the second she's called anne.
+fn send_split_record(version: Str) {
+  var lines: List<Text> = ["POLICY {version} fine hate spam"]
+  for item in 1..=40 {
+    (day, ann) = if item <= 30 { ("05", "ann") } else { ("12", "anne") }
+    for name in [ann, "bob", "cy"] {
+      is_passed = item <= 20 or (name == ann and item is 21..=24 | 31..=34)
+      choice = if is_passed { "fine" } else { "spam" }
+      lines.push("VERDICT {version} {item} {name} {choice} 2026-01-{day}T09:00:00Z")
+    }
+  }
+
+  lines.push("EXPERT {version} 21 eve spam {january_19}")
+  send_accepted("lead", lines)
+}
+
+fn with_split_record(scenario: fn()) {
+  with_server(() => {
+    send_split_record("v")
+    scenario()
+  })
+}
+
+const january_19 = "2026-01-19T09:00:00Z"
+const join = "RENAME v anne ann"
+
+fn rated_names(connection: Str) -> List<Text> {
+  send(connection, "REVIEWERS v").lines()[1..].map(line => line.cut(' ').0.trim_prefix("reviewer="))
+}
+
+fn expect_joined_record(connection: Str) {
+  expect rated_names(connection) == ["ann", "bob", "cy"]
+  for request in ["REVIEWER v anne", "EXAMPLES v anne * *", "TREND v anne * * {january_19} 7 3"] {
+    expect send(connection, request) == "ERR unrated"
+  }
+
+  expect send(connection, "REVIEWER v ann") == """
+    OK 2
+    reviewer=ann rated=40 accuracy=80.0% habits=1
+    right=spam chose=fine items=8/20 rate=40.0% typical=0.0% cause=habit
+    """
+}
+
+test "joined records show a habit that neither did, also after a repeat and a restart" {
+  with_split_record(() => {
+    for name in ["ann", "anne"] {
+      expect send("lead", "REVIEWER v {name}").lines()[1].ends_with(" habits=0")
+    }
+
+    for _ in 0..2 {
+      expect send("lead", join) == "OK"
+      expect_joined_record("lead")
+    }
+
+    power_loss()
+    start([])
+    sign_in_lead("again")
+    expect_joined_record("again")
+  })
+}
+
+test "an item shows its reviewers and its expert by their new names, in that version alone" {
+  with_split_record(() => {
+    send_split_record("w")
+    before = send("lead", "ITEM w 21")
+    expect before.contains("expert=eve\n") and before.contains("reviewer=cy ")
+    expect send("lead", "RENAME v CY al\nRENAME v eve eva") == "OK\nOK"
+    expect send("lead", "ITEM v 21") == """
+      OK 4
+      answer=spam basis=expert expert=eva
+      reviewer=al chose=spam
+      reviewer=ann chose=fine cause=slip
+      reviewer=bob chose=spam
+      """
+    expect send("tool", "VERDICT w 41 cy fine {january_19}") == "OK"  // So w is analyzed again.
+    expect send("lead", "ITEM w 21") == before
+  })
+}
+
+test "after a restart, an earlier name still corrects a verdict, and a replay doesn't undo that" {
+  with_split_record(() => {
+    expect send("lead", join) == "OK"
+    power_loss()
+    start([])
+    sign_in_tool("queue")
+    sign_in_lead("again")
+    expect send("queue", "VERDICT v 31 anne spam {january_19}") == "OK"
+    expect send("queue", "VERDICT v 31 anne fine 2026-01-12T09:00:00Z") == "OK outdated"
+    expect send("again", "TREND v ann spam fine 2026-01-05T00:00:00Z 7 3") == """
+      OK 3
+      from=2026-01-05T00:00:00Z dissents=4/10 doubted=0 rate=40.0% others=0.0%
+      from=2026-01-12T00:00:00Z dissents=3/9 doubted=0 rate=33.3% others=0.0%
+      from=2026-01-19T00:00:00Z dissents=0/1 doubted=0 rate=unknown others=unknown
+      """
+  })
+}
+
+test "a decision under any earlier name is recorded under the current one" {
+  with_split_record(() => {
+    send_accepted("lead", [join, "RENAME v ann zoe"])
+    send_accepted("tool", [
+      "VERDICT v 41 anne hate {january_19}",
+      "EXPERT v 42 ann hate {january_19}",
+    ])
+    expect send("lead", "ITEM v 41") == "OK 2\nanswer=hate basis=unchecked\nreviewer=zoe chose=hate"
+    expect send("lead", "ITEM v 42") == "OK 1\nanswer=hate basis=expert expert=zoe"
+  })
+}
+
+test "a person who is renamed back keeps both records" {
+  with_split_record(() => {
+    send_accepted("lead", [join, "RENAME v ann anne"])
+    expect send("lead", "REVIEWER v anne").lines()[1]
+      == "reviewer=anne rated=40 accuracy=80.0% habits=1"
+    expect send("lead", "REVIEWER v ann") == "ERR unrated"
+    expect send("tool", "VERDICT v 41 ann hate {january_19}") == "OK"
+    expect send("lead", "ITEM v 41").lines()[2] == "reviewer=anne chose=hate"
+  })
+}
+
+test "a rename needs no room, and a join frees a reviewer's place" {
+  with_server(() => {
+    expect send("lead", "POLICY w fine spam") == "OK"
+    send_accepted("tool", List.filled_by(2_000, i => "VERDICT w {i} r{i} fine {january_19}"))
+    dees = "VERDICT w 2000 dee fine {january_19}"
+    expect send("tool", dees) == "ERR full"
+    expect send("lead", "RENAME w r0 al") == "OK"
+    expect send("tool", dees) == "ERR full"
+    expect send("tool", "VERDICT w 2001 r0 fine {january_19}") == "OK"
+    expect send("lead", "RENAME w r1 r2") == "OK"
+    expect send("tool", dees) == "OK"
+    expect send("tool", "VERDICT w 2002 fay fine {january_19}") == "ERR full"
+  })
+}
+
+test "a rename is refused with its reason, changes nothing, and leaves the connection open" {
+  with_split_record(() => {
+    expect send("lead", join) == "OK"
+    for (request, code) in [
+      ("RENAME v bob", "bad_arguments"),
+      ("RENAME v * rob", "bad_name"),
+      ("RENAME v9 bob BOB", "same_name"),
+      ("RENAME v9 bob rob", "no_policy"),
+      ("RENAME v zed anne", "no_person"),
+      ("RENAME v anne bob", "no_person"),
+      ("RENAME v bob anne", "name_taken"),
+    ] {
+      expect send("lead", request) == "ERR {code}"
+    }
+
+    expect send("tool", "RENAME v9 bob BOB") == "ERR same_name"
+    expect send("tool", "{join}\nRENAME v9 bob rob") == "ERR forbidden\nERR forbidden"
+    expect_joined_record("lead")
   })
 }
 

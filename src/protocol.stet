@@ -14,6 +14,7 @@ pub type Request =
   | declare(version: Name, policy: Policy)
   | decide(Decision)
   | list_policies
+  | rename(version: Name, old_name: Name, new_name: Name)
   | report(version: Name, report: Report)
 
 // What a team lead can ask about one policy version.
@@ -52,6 +53,10 @@ pub fn parse(line: [u8]) -> Request fails Refusal {
     "POLICIES" => {
       [] = arguments else fail Refusal.bad_arguments
       :list_policies
+    }
+    "RENAME" => {
+      [version, old_name, new_name] = arguments else fail Refusal.bad_arguments
+      rename_request(parse_name(version), parse_name(old_name), parse_name(new_name))
     }
     "SUMMARY" => :report(parse_only_name(arguments), :summary)
     "PAIRS" => :report(parse_only_name(arguments), :pairs)
@@ -97,6 +102,11 @@ fn parse_decision(kind: Kind, arguments: [Str]) -> Decision {
     category: parse_name(category),
     at: time.parse(at) else fail Refusal.bad_time,
   }
+}
+
+fn rename_request(version: Name, old_name: Name, new_name: Name) -> Request {
+  if old_name == new_name { fail Refusal.same_name }
+  :rename(version, old_name, new_name)
 }
 
 fn parse_subject(reviewer: Str, right: Str, chose: Str) -> Subject {

@@ -31,6 +31,13 @@ test "a verdict has an item, a reviewer, a category and a time in any zone" {
   expect parse("VERDICT v1 7 ann spam {each("1700000000", "2020-02-30T00:00:00Z")}") fails :bad_time
 }
 
+test "a rename has a version and two different names" {
+  expect parse("RENAME V1 Anne ANN") == :rename("v1", "anne", "ann")
+  expect parse("RENAME {each("", "v1", "v1 a", "v1 a b c", "* a a a")}") fails :bad_arguments
+  expect parse("RENAME {each("* a a", "v1 * *", "v1 a b/c")}") fails :bad_name
+  expect parse("RENAME v1 bob BOB") fails :same_name
+}
+
 test "doubts come in pages" {
   expect parse("DOUBTS v1") == :report("v1", :doubts(Page { count: 100, skip: 0 }))
   expect parse("DOUBTS v1 10000 5") == :report("v1", :doubts(Page { count: 10_000, skip: 5 }))

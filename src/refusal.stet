@@ -14,6 +14,7 @@ pub table Refusal | closes: Bool | explanation: Str {
   bad_time        | false        | "a time is written like 2027-01-08T09:30:00Z"
   bad_period      | false        | "give 1 to 1000 periods of 1 to 366 days, all begun by year 9999"
   same_category   | false        | "the right category and the chosen one have to differ"
+  same_name       | false        | "the old name and the new one have to differ"
   future_time     | false        | "that time is over a minute ahead of the server's clock"
   no_policy       | false        | "that policy version hasn't been declared"
   no_category     | false        | "that policy version has no such category"

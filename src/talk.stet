@@ -99,6 +99,10 @@ fn respond(edit connection: listener.Connection, role: Role, request: Request) -
     }
     :decide(decision) => record_all(read_batch(edit connection, decision))
     :list_policies => reports.policies(database.state())
+    :rename(version, old_name, new_name) => {
+      database.change(rules.no_caller(), (state, _) => state.rename(version, old_name, new_name))
+      "OK"
+    }
     :report(version, report) => {
       connection.flush()  // Earlier replies shouldn't wait for a long analysis.
       current = analyst.current_analysis(version)
