@@ -46,6 +46,8 @@ pub type State {
     Name,
     Name,
   ), EarlierName, store.InMemory, EarlierNameIndexes> = store.Table(),
+  // How many of a version's stored verdicts gave way to another when two records were joined.
+  pub readonly superseded: store.Table<Name, Int> = store.Table(),
   revisions: store.Table<Name, Int> = store.Table(),
 }
 
@@ -300,12 +302,17 @@ fn State.record_verdict(edit self, decision: Decision, category: Category, arriv
   if @verdicts.get(key) is some(kept) {
     if kept.at > at { return :outdated }
   } else {
-    if @verdicts.count_under(version) >= max_verdicts { fail Refusal.full }
+    if @verdict_count(version) >= max_verdicts { fail Refusal.full }
     @enroll(version, person)
   }
 
   @verdicts.put(key, Verdict { category, at, arrival })
   :recorded
+}
+
+// How many verdicts count, which is one for each reviewer on each of their items.
+pub fn State.verdict_count(self, version: Name) -> Int {
+  @verdicts.count_under(version) - (@superseded.get(version) else 0)
 }
 
 // Returns none if the person has no verdict on the item, under any of their names.
@@ -359,16 +366,12 @@ pub fn State.rename(edit self, version: Name, old_name: Name, new_name: Name) fa
     fail Refusal.name_taken
   }
 
+  if @reviewers.has((version, old_name)) { @move_reviewer(version, old_name, new_name) }
   for name in @names_of(version, old_name) {
     @earlier_names.put((version, name), EarlierName { current: new_name })
   }
 
   @earlier_names.remove((version, new_name))  // It's there if they're taking a name back.
-  if @reviewers.has((version, old_name)) {
-    @reviewers.remove((version, old_name))
-    @reviewers.put((version, new_name), Reviewer {})
-  }
-
   @revisions.put(version, revision + 1)
 }
 
@@ -378,4 +381,27 @@ fn State.has_decision_by(self, version: Name, person: Name) -> Bool {
     or @answers.all()
       .under(version)
       .any(row => @current_name(version, row.value().expert) == person)
+}
+
+fn State.move_reviewer(edit self, version: Name, old_name: Name, new_name: Name) {
+  @reviewers.remove((version, old_name))
+  if @reviewers.has((version, new_name)) {
+    overlap = @count_judged_by_both(version, old_name, new_name)
+    @superseded.put(version, (@superseded.get(version) else 0) + overlap)
+  } else {
+    @reviewers.insert((version, new_name), Reviewer {})
+  }
+}
+
+// Counts the items that each of two people has a verdict on.
+fn State.count_judged_by_both(self, version: Name, one: Name, other: Name) -> Size {
+  (ones_names, others_names) = (Set.of(@names_of(version, one)), Set.of(@names_of(version, other)))
+  var ones_items = Set<ItemNumber>(), others_items = Set<ItemNumber>()
+  for row in @verdicts.all().under(version) {
+    (_, item, name) = row.key()
+    if ones_names.has(name) { ones_items.add(item) }
+    if others_names.has(name) { others_items.add(item) }
+  }
+
+  ones_items.count(item => others_items.has(item))
 }

@@ -163,6 +163,21 @@ test "an item isn't shared once everyone who judged it turns out to be one perso
   expect not evidence.gather(state, "v1").items[7].is_shared()
 }
 
+test "a verdict that gives way in a join frees its room, and does so once" {
+  var state = state_with_verdicts_by(["a", "b", "c", "d"])
+  state.superseded.put("v1", 4 - 1_000_000)  // This stands for the rest of a million verdicts.
+  for (old_name, new_name, freed) in [("a", "b", 1), ("b", "a", 0), ("c", "d", 1), ("a", "d", 1)] {
+    state.rename("v1", old_name, new_name)
+    for _ in 0..freed {
+      item = ItemNumber(100 + state.verdicts.size())
+      expect state.record(Decision { ..verdict("by{item}", "fine", 5), item }, now) == :recorded
+    }
+
+    expect state.record(Decision { ..verdict("a", "fine", 5), item: 8 }, now) fails :full
+    expect state.record(verdict(old_name, "spam", 5), now) == :recorded
+  }
+}
+
 test "an expert can be renamed while an answer of theirs stands, and takes no reviewer's place" {
   var state = new_state()
   _ = state.record(answer("eve", "fine", 1), now)
