@@ -923,6 +923,75 @@ test "a rename is refused with its reason, changes nothing, and leaves the conne
   })
 }
 
+// Anne has a verdict of her own, an expert answer, and a later verdict than Ann's on item 7.
+fn with_two_names(scenario: fn()) {
+  with_server(() => {
+    expect send("lead", "POLICY v1 fine spam") == "OK"
+    send_verdicts(["7 ann fine", "7 anne spam", "8 anne fine"])
+    expect send("tool", "EXPERT v1 9 anne spam {january_19}") == "OK"
+    expect names_shown() == names_apart  // This leaves an analysis in the cache.
+    scenario()
+  })
+}
+
+const names_apart: List<Text> = ["ann fine", "anne spam", "anne fine", "expert=anne"]
+const names_joined: List<Text> = ["ann spam", "ann fine", "expert=ann"]
+
+fn names_shown() -> List<Text> {
+  sign_in_lead("expert-reader")
+  expert = send("expert-reader", "ITEM v1 9").cut_last(' ').1 else ""
+  close("expert-reader")
+  verdicts_on(7) + verdicts_on(8) + ["{expert}"]
+}
+
+test "whatever fails, a rename is whole or not done, and a confirmed one is kept" {
+  with_two_names(() => {
+    reply = simulate(() => send("lead", "RENAME v1 anne ann"))
+    shown = names_shown()
+    expect shown == names_joined or (reply != "OK" and shown == names_apart)
+
+    sign_in_lead("again")
+    expect send("again", "RENAME v1 anne ann") == "OK"
+    power_loss()
+    start([])
+    expect names_shown() == names_joined
+  })
+}
+
+test "a rename that can't be saved isn't confirmed or shown" {
+  with_two_names(() => {
+    set_disk_fault(:full)
+    expect send("lead", "RENAME v1 anne ann") == "ERR down"
+    expect names_shown() == names_apart
+  })
+}
+
+test "a lead sees their rename at once, while a tool sends the old name and another lead reads" {
+  with_two_names(() => {
+    sign_in_lead("other")
+    requests = [
+      ("lead", "RENAME v1 anne ann\nITEM v1 8"),
+      ("tool", "VERDICT v1 10 anne fine {january_19}"),
+      ("other", "ITEM v1 8"),
+    ]
+
+    replies = simulate(only: [], () => tasks.map(requests, it => send(it.0, it.1)))
+    expect replies[0] == "OK\nOK 2\nanswer=fine basis=unchecked\nreviewer=ann chose=fine"
+    expect replies[1] == "OK"
+    expect names_shown() == names_joined and verdicts_on(10) == ["ann fine"]
+  })
+}
+
+test "when two leads rename one person differently at once, only one succeeds" {
+  with_two_names(() => {
+    for i in 0..2 { sign_in_lead("lead-{i}") }
+    replies =
+      simulate(only: [], () => tasks.map_index(2, i => send("lead-{i}", "RENAME v1 anne new{i}")))
+    expect replies.sorted() == ["ERR no_person", "OK"]
+    expect verdicts_on(8) == ["new{Int(replies[1] == "OK")} fine"]
+  })
+}
+
 // ## README.md
 
 const readme: [u8] = embed "../README.md"

@@ -1,5 +1,6 @@
 // These tests take random streams of decisions from the store to the text that leads read.
-import ./decision { Decision, Kind }
+import random
+import ./decision { Decision, Kind, Receipt }
 import ./evidence
 import ./policy { Policy }
 
@@ -134,5 +135,103 @@ test "where experts answer everything, a reviewer's report counts just their own
     expect lines.any(
       line => line.starts_with("right=c{truth} chose=c{chosen} items={made}/{seen} ")
     )
+  }
+}
+
+// ## Renaming
+
+// A slow model of one version, which rewrites its decisions as README.md says. They're in the order
+// that they arrived, and each of `earlier` is an earlier name and the current one.
+data Model { decisions: List<Decision> = [], earlier: List<(Name, Name)> = [] }
+
+fn are_rivals(one: Decision, other: Decision) -> Bool {
+  one.item == other.item
+    and one.kind == other.kind
+    and (one.kind is :expert_answer or one.judge == other.judge)
+}
+
+fn Model.record(edit self, sent: Decision) -> Receipt {
+  judge = @earlier.first_where(it => it.0 == sent.judge)?.1 else sent.judge
+  decision = Decision { ..sent, judge }
+  if @decisions.any(it => are_rivals(it, decision) and it.at > decision.at) { return :outdated }
+  @decisions.retain(it => not are_rivals(it, decision))
+  @decisions.push(decision)
+  :recorded
+}
+
+fn Model.rename(edit self, old_name: Name, new_name: Name) -> Refusal? {
+  if @earlier.has((old_name, new_name)) { return none }
+  if not @decisions.any(it => it.judge == old_name) { return :no_person }
+  if @earlier.any(it => it.0 == new_name and it.1 != old_name) { return :name_taken }
+
+  @earlier.retain(it => it.0 != new_name)
+  @earlier = @earlier.map(it => (it.0, if it.1 == old_name { new_name } else { it.1 }))
+  @earlier.push((old_name, new_name))
+  for decision in replace(edit @decisions, []) { _ = @record(decision) }
+  none
+}
+
+const now = Moment.epoch() + 1h
+const versions: List<Name> = ["v1", "v1.1"]
+
+fn empty_versions() -> State {
+  var state = State.new()
+  for version in versions { state.declare(version, Policy(["c0", "c1", "c2"])) }
+  state
+}
+
+fn refusal_of_rename(edit state: State, version: Name, old_name: Name, new_name: Name) -> Refusal? {
+  state.rename(version, old_name, new_name) catch reason { return reason }
+  none
+}
+
+fn every_report(state: State, version: Name) -> List<Text> {
+  found = analysis.analyze(Frozen.of(evidence.gather(state, version)))
+  anyone = dissents.Subject { reviewer: none, right: none, chose: none }
+  var reports: List<Report> = [:summary, :doubts(Page {}), :pairs, :reviewers]
+  reports.push(:examples(anyone, Page {}))
+  for number in found.evidence.items.keys() { reports.push(:item(number)) }
+  for name in found.findings.ratings.keys() { reports.push(:reviewer(name)) }
+  reports.map(report => write(found, report))
+}
+
+// There are few names, items and times, so people are often joined and renamed back, and their
+// verdicts often overlap and tie.
+test "after any renames, it's as if everyone had always used their current name" (seed: Int) {
+  var rng = random.new(seed), state = empty_versions(), models = [Model {}, Model {}]
+  (name_count, item_count, step_count) = (2 + rng.below(9), 1 + rng.below(8), rng.below(120))
+  rename_odds = 2 + rng.below(20)
+  for _ in 0..step_count {
+    which = Int(rng.below(5) == 0)
+    name: Name = "r{rng.below(name_count)}"
+    other: Name = "r{rng.below(name_count + 3)}"
+    if name != other and rng.below(rename_odds) == 0 {
+      expect refusal_of_rename(edit state, versions[which], name, other)
+        == models[which].rename(name, other)
+    } else {
+      decision = Decision {
+        kind: if rng.below(6) == 0 { :expert_answer } else { :verdict },
+        version: versions[which],
+        item: ItemNumber(rng.below(item_count)),
+        judge: name,
+        category: "c{rng.below(3)}",
+        at: Moment.epoch() + 1s * rng.below(3),
+      }
+
+      expect state.record(decision, now) == models[which].record(decision)
+    }
+  }
+
+  for which, model in models {
+    version = versions[which]
+    var plain = empty_versions()
+    expect plain.record_all(model.decisions, now).all(receipt => receipt is :recorded)
+    shown = every_report(state, version)
+    expect shown == every_report(plain, version)
+    for (name, _) in model.earlier { expect not "{shown.join(" ")} ".contains("={name} ") }
+
+    // These are what the limits go by.
+    expect state.verdict_count(version) == model.decisions.count(it => it.kind is :verdict)
+    expect state.reviewers.all().under(version).keys() == plain.reviewers.all().keys()
   }
 }
