@@ -1,7 +1,7 @@
 #!/bin/sh
 # Runs test/run.py at the limits on reviewers and categories: first with as many shared items as
-# there can be, and then with as many verdicts on each. Then it runs all_dissent.py. Set PROGRAM to
-# the built server's full path and PORT to a free port.
+# there can be, and then with as many verdicts on each. Then it runs all_dissent.py and
+# largest_rename.py. Set PROGRAM to the built server's full path and PORT to a free port.
 set -e
 run="$(cd "$(dirname "$0")/../test" && pwd)/run.py"
 folder=$(mktemp -d)
@@ -12,3 +12,4 @@ for verdicts_per_item in 2 2000; do
 done
 
 DATA="$folder/dissent" "$(dirname "$0")/all_dissent.py"
+DATA="$folder/rename" "$(dirname "$0")/largest_rename.py"

@@ -5,6 +5,7 @@ The test runner sets PROGRAM and PORT. The arguments set the size, for slow/larg
 
     run.py [VERDICTS REVIEWERS CATEGORIES VERDICTS_PER_ITEM]
 """
+import functools
 import os
 import random
 import socket
@@ -65,6 +66,7 @@ class Client:
         return rows
 
 
+@functools.cache
 def made_up_decisions():
     """Everyone calls 30% of c1 "c2", r0 calls 60% of c3 "c0", and anyone may slip."""
     rng = random.Random(1)
@@ -143,6 +145,27 @@ def check_quotas():
     assert tool.ask(f"EXPERT v2 0 eve b {WHEN}") == "OK", "a correction needs no room"
 
 
+def check_join():
+    """The verdicts that give way in a join leave room for others."""
+    lead = Client("lead")
+    for request in ["RENAME v1 r0 al", "RENAME v1 r1 al", "RENAME v1 eve eva"]:
+        started = time.monotonic()
+        assert lead.ask(request) == "OK"
+        print(f"{request}: {time.monotonic() - started:.2f} s")
+        assert time.monotonic() - started < 2, f"{request} took over two seconds"
+
+    items = [line.split()[2] for line in made_up_decisions() if " r0 " in line or " r1 " in line]
+    overlap = len(items) - len(set(items))
+    assert lead.report("SUMMARY v1")[0]["verdicts"] == str(VERDICTS - overlap)
+    names = {row["reviewer"] for row in lead.report("REVIEWERS v1")}
+    assert names == {"al"} | {f"r{i}" for i in range(2, REVIEWERS)}
+    assert lead.report("ITEM v1 0")[0]["expert"] == "eva"
+    if VERDICTS == MAX_VERDICTS:
+        lines = [f"VERDICT v1 {ITEMS + i} r1 c0 {WHEN}\n" for i in range(overlap + 1)]
+        replies = lead.stream(lines)
+        assert replies[:-1] == ["OK"] * overlap and replies[-1].startswith("ERR full")
+
+
 if __name__ == "__main__":
     server = start_server()
     try:
@@ -153,6 +176,7 @@ if __name__ == "__main__":
         check_reports()
         check_dissents()
         check_quotas()
+        check_join()
         server.terminate()
         assert server.wait(20) == 0, "the server didn't stop cleanly"
     finally:
