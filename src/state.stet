@@ -318,13 +318,24 @@ pub fn State.verdict_count(self, version: Name) -> Int {
 // Returns none if the person has no verdict on the item, under any of their names.
 fn State.name_on_latest_verdict(self, version: Name, item: ItemNumber, person: Name) -> Name? {
   var latest: (Moment, Name)? = none
-  for name in @names_of(version, person) {
+  for name in @names_to_try(version, item, person) {
     verdict = @verdicts.get((version, item, name)) else continue
     if latest is some(found) and found >= (verdict.at, name) { continue }
     latest = (verdict.at, name)
   }
 
   (try latest).1
+}
+
+// Returns some of a person's names, among which is each that has a verdict on the item. A person
+// may have thousands of names, and an item thousands of verdicts, so this goes through the fewer.
+fn State.names_to_try(self, version: Name, item: ItemNumber, person: Name) -> List<Name> {
+  earlier_count = @earlier_names.count_by(it => it.person, (version, person))
+  if earlier_count == 0 { return [person] }
+  if earlier_count < @verdicts.count_under((version, item)) { return @names_of(version, person) }
+
+  on_item = @verdicts.all().under((version, item)).keys().map(key => key.2)
+  on_item.filter(name => @current_name(version, name) == person)
 }
 
 fn State.record_answer(edit self, decision: Decision, category: Category) -> Receipt fails Refusal {
