@@ -82,21 +82,61 @@ pub fn gather(state: State, version: Name) -> Evidence {
     result.version == version and result.revision == state.revision_of(version)
   }
 
-  // It has just the verdicts and expert answers that are stored under this version, each once.
-  claim if succeeds { has_stored_verdicts(result.items, state, version) }
-  claim if succeeds { has_stored_answers(result.items, state, version) }
+  // It has just each person's latest verdicts and the expert answers that are stored under this
+  // version, each once and under its judge's current name.
+  claim if succeeds { has_latest_verdicts(result.items, state, version) }
+  claim if succeeds { has_current_answers(result.items, state, version) }
   claim if succeeds {
     every _, item in result.items { item.has_one_verdict_each() and item.is_judged() }
+  }
+
+  // No report can show an earlier name.
+  claim if succeeds and state.is_valid() {
+    every _, item in result.items {
+      every verdict in item.verdicts { not state.is_earlier_name(version, verdict.judge) }
+        and not (item.expert is some(expert) and state.is_earlier_name(version, expert.judge))
+    }
   }
 
   policy = state.policy(version)
   var items = gather_verdicts(state, version)
   add_answers(edit items, state, version)
-  if state.earlier_names.count_under(version) > 0 {
-    for _, edit item in items { item = item.under_current_names(state, version) }
-  }
-
+  use_current_names(edit items, state, version)
   Evidence { version, revision: state.revision(version), policy, items }
+}
+
+// Each verdict in `items` is stored under a name of its judge's, and each that's stored is there
+// or has given way to a later one of that person's.
+spec fn has_latest_verdicts(items: Map<ItemNumber, Item>, state: State, version: Name) -> Bool {
+  every number, item in items {
+    every verdict in item.verdicts {
+      any name: Name {
+        state.person_called(version, name) == verdict.judge
+          and is_stored(Opinion { ..verdict, judge: name }, state, version, number)
+      }
+    }
+  }
+    and every key: (Name, ItemNumber, Name) {
+      if key.0 == version and state.verdicts.row(key) is some(stored) {
+        items.get(key.1) is some(item)
+          and item.has_verdict_since(state.person_called(version, key.2), stored.at, stored.arrival)
+      }
+    }
+}
+
+spec fn Item.has_verdict_since(self, person: Name, at: Moment, arrival: Int) -> Bool {
+  any verdict in @verdicts { verdict.judge == person and verdict.is_since(at, arrival) }
+}
+
+spec fn has_current_answers(items: Map<ItemNumber, Item>, state: State, version: Name) -> Bool {
+  every number: ItemNumber {
+    if state.answers.row((version, number)) is some(answer) {
+      expert = state.person_called(version, answer.expert)
+      items.get(number) is some(item) and item.is_answered_by(ExpertAnswer { ..answer, expert })
+    } else {
+      items.get(number)?.expert is none
+    }
+  }
 }
 
 // Each verdict in `items` is the one that's stored under the version, and none is left out.
@@ -126,6 +166,7 @@ spec fn is_stored(verdict: Opinion, state: State, version: Name, number: ItemNum
   state.verdicts.row((version, number, verdict.judge)) is some(stored)
     and stored.category == verdict.category
     and stored.at == verdict.at
+    and stored.arrival == verdict.arrival
 }
 
 spec fn Item.is_answered_by(self, answer: ExpertAnswer) -> Bool {
@@ -201,20 +242,80 @@ fn add_answers(edit items: Map<ItemNumber, Item>, state: State, version: Name) {
   }
 }
 
+fn use_current_names(edit items: Map<ItemNumber, Item>, state: State, version: Name) {
+  proved require has_stored_verdicts(items, state, version)
+  proved require has_stored_answers(items, state, version)
+  proved require every _, item in items { item.has_one_verdict_each() and item.is_judged() }
+
+  claim has_latest_verdicts(items, state, version)
+  claim has_current_answers(items, state, version)
+  claim every _, item in items { item.has_one_verdict_each() and item.is_judged() }
+
+  if state.earlier_names.count_under(version) == 0 {
+    prove every name: Name { state.person_called(version, name) == name }
+    return
+  }
+
+  for _, edit item in items { item = item.under_current_names(state, version) }
+  prove every number: ItemNumber {
+    if (old items).get(number) is some(stored) {
+      items.get(number) is some(item) and item.is_renamed_from(stored, state, version)
+    } else {
+      items.get(number) is none
+    }
+  }
+}
+
 // Returns the item as it would be if everyone had always used their current name: with each
 // person's latest verdict, in the order of their names.
 fn Item.under_current_names(self, state: State, version: Name) -> Item {
+  claim result.is_renamed_from(self, state, version)
+
   var latest = Map<Name, Opinion>()
-  for stored in @verdicts {
+  for done, stored in @verdicts {
+    invariant every name, verdict in latest {
+      verdict.judge == name
+        and any source in @verdicts { verdict.is_renamed_from(source, state, version) }
+    }
+
+    invariant every i in 0..done {
+      latest.get(state.person_called(version, @verdicts[i].judge)) is some(kept)
+        and kept.is_since(@verdicts[i].at, @verdicts[i].arrival)
+    }
+
     verdict = stored.under_current_name(state, version)
     if latest.get(verdict.judge) is some(kept) and not verdict.is_later_than(kept) { continue }
     latest[verdict.judge] = verdict
   }
 
-  Item {
-    verdicts: latest.values().sorted_by(verdict => verdict.judge[..]),
-    expert: @expert.map(answer => answer.under_current_name(state, version)),
-  }
+  verdicts = latest.values().sorted_by(verdict => verdict.judge[..])
+  prove latest.values().all_distinct(verdict => verdict.judge)
+  proof permutation_distinct(latest.values(), verdicts, verdict => verdict.judge)
+  prove every _, verdict in latest { verdicts.has(verdict) }
+  Item { verdicts, expert: @expert.map(answer => answer.under_current_name(state, version)) }
+}
+
+spec fn Item.is_renamed_from(self, stored: Item, state: State, version: Name) -> Bool {
+  @has_one_verdict_each()
+    and every verdict in @verdicts {
+      any source in stored.verdicts { verdict.is_renamed_from(source, state, version) }
+    }
+    and every source in stored.verdicts {
+      @has_verdict_since(state.person_called(version, source.judge), source.at, source.arrival)
+    }
+    and if stored.expert is some(source) {
+      @expert is some(expert) and expert.is_renamed_from(source, state, version)
+    } else {
+      @expert is none
+    }
+}
+
+spec fn Opinion.is_renamed_from(self, stored: Opinion, state: State, version: Name) -> Bool {
+  self == Opinion { ..stored, judge: state.person_called(version, stored.judge) }
+}
+
+spec fn Opinion.is_since(self, at: Moment, arrival: Int) -> Bool {
+  @at > at or (@at == at and @arrival >= arrival)
 }
 
 fn Opinion.under_current_name(self, state: State, version: Name) -> Opinion {

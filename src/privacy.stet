@@ -11,11 +11,12 @@ import ./refusal { Refusal }
 import ./reports
 import ./state { State }
 
-// Whether they have the same policy versions and reviewers, and decisions at the same times. The
-// categories chosen may differ, and so may which expert gave an answer.
+// Whether they have the same policy versions, reviewers and earlier names, and decisions at the
+// same times. The categories chosen may differ, and so may which expert gave an answer.
 pub spec fn are_alike(one: State, other: State) -> Bool {
   identical(one.policies, other.policies)
     and every key: (Name, Name) { one.reviewers.row(key) == other.reviewers.row(key) }
+    and every key: (Name, Name) { one.earlier_names.row(key) == other.earlier_names.row(key) }
     and every key: (Name, ItemNumber, Name) {
       one.verdicts.row(key)?.at == other.verdicts.row(key)?.at
     }
@@ -24,6 +25,7 @@ pub spec fn are_alike(one: State, other: State) -> Bool {
       one.reviewers.count_in(:under(version)) == other.reviewers.count_in(:under(version))
         and one.verdicts.count_in(:under(version)) == other.verdicts.count_in(:under(version))
         and one.answers.count_in(:under(version)) == other.answers.count_in(:under(version))
+        and one.superseded.row(version) == other.superseded.row(version)
     }
 }
 
@@ -94,6 +96,19 @@ proof fn steps_agree(one: State, other: State, sent: Decision, other_sent: Decis
     receipt == other_receipt
       and are_alike(state, other_state)
       and identical(state.policies, one.policies)
+  }
+
+  person = one.person_called(sent.version, sent.judge)
+  prove person == other.person_called(sent.version, sent.judge)
+  lookups_agree(one, other, sent.version, sent.item, person)
+}
+
+proof fn lookups_agree(one: State, other: State, version: Name, item: ItemNumber, person: Name) {
+  require are_alike(one, other)
+  claim if one.name_on_latest_verdict(version, item, person) returns found {
+    if other.name_on_latest_verdict(version, item, person) returns other_found {
+      found == other_found
+    }
   }
 }
 

@@ -98,8 +98,30 @@ pub State is saved_state.Stored {
       revisions_tell,
     )
     proved require kept_revisions
+
+    if not tx.skips_proof {
+      proved require if before.is_valid() { after.is_valid() }
+    }
   }
 }
+
+// Every change keeps this true.
+pub spec fn State.is_valid(self) -> Bool { @has_no_chain_of_names() and @has_past_arrivals() }
+
+// Whether nobody's current name is also an earlier name.
+spec fn State.has_no_chain_of_names(self) -> Bool {
+  every version: Name {
+    every name: Name { not @is_earlier_name(version, @person_called(version, name)) }
+  }
+}
+
+spec fn State.has_past_arrivals(self) -> Bool {
+  every key: (Name, ItemNumber, Name) {
+    if @verdicts.row(key) is some(verdict) { verdict.arrival <= @revision_of(key.0) }
+  }
+}
+
+pub proof fn new_state_is_valid() { claim State {}.is_valid() }
 
 fn State.has_revised(self, before: State, version: Name) -> Bool {
   claim result == (@revision_of(version) > before.revision_of(version))
@@ -138,7 +160,8 @@ pub fn State.record_all(edit self, batch: [Decision], now: Moment) -> List<Recei
   claim result.size == batch.size
   claim every i, decision in batch { result[i] is :refused(_) or @has_caught_up_with(decision) }
 
-  claim @follows(old self)
+  claim @follows(old self) and identical(@earlier_names, old @earlier_names)
+  claim if (old self).is_valid() { @is_valid() }
   claim @marks_changes(old self)
   claim (old self).one_by_one(batch, now) is some(run)
     and identical(run.state, self)
@@ -150,18 +173,35 @@ pub fn State.record_all(edit self, batch: [Decision], now: Moment) -> List<Recei
       and identical(run.state, self)
       and run.receipts == receipts
 
+    invariant receipts.size == done
+    invariant @follows(old self) and identical(@earlier_names, old @earlier_names)
+    invariant @marks_changes(old self)
+    invariant if (old self).is_valid() { @is_valid() }
+    invariant every i in 0..done { receipts[i] is :refused(_) or @has_caught_up_with(batch[i]) }
+
+    spec before = self
     receipts.push(@record(decision, now) catch reason { Receipt.refused(reason) })
+    prove every i in 0..done {
+      if before.has_caught_up_with(batch[i]) { @has_caught_up_with(batch[i]) }
+    } by {
+      stays_caught_up(before, self, batch[i])
+    }
   }
 
   receipts
 }
 
 spec fn State.has_caught_up_with(self, decision: Decision) -> Bool {
-  Decision { version, item, judge, at, .. } = decision
+  Decision { version, item, at, .. } = decision
   match decision.kind {
-    :verdict => @verdicts.row((version, item, judge)) is some(kept) and kept.at >= at
+    :verdict => any name: Name { @rival_of(decision, name) is some(kept) and kept.at >= at }
     :expert_answer => @answers.row((version, item)) is some(kept) and kept.at >= at
   }
+}
+
+proof fn stays_caught_up(before: State, after: State, decision: Decision) {
+  require after.follows(before), identical(after.earlier_names, before.earlier_names)
+  claim if before.has_caught_up_with(decision) { after.has_caught_up_with(decision) }
 }
 
 pub spec data Run { state: State, receipts: List<Receipt> }
@@ -211,16 +251,19 @@ spec fn State.marks_changes(self, before: State) -> Bool {
 pub fn State.record(edit self, decision: Decision, now: Moment) -> Receipt fails Refusal {
   claim if fails or result is :outdated { identical(self, old self) }
 
-  // Whatever order a reviewer's verdicts on an item arrive in, the latest is the one that's kept.
-  spec verdict_key = (decision.version, decision.item, decision.judge)
+  // Whatever order a reviewer's verdicts on an item arrive in, and under whichever of their names,
+  // the latest is the one that's kept.
   claim if succeeds and decision.kind is :verdict {
-    if old @verdicts.row(verdict_key) is some(earlier) and earlier.at > decision.at {
+    if (old self).has_verdict_after(decision) {
       result is :outdated
     } else {
-      result is :recorded
-        and @verdicts.row(verdict_key) is some(kept)
-        and kept.at == decision.at
-        and @names(decision, kept.category)
+      result is :recorded and any name: Name {
+        @rival_of(decision, name) is some(kept)
+          and kept.at == decision.at
+          and kept.arrival == @revision_of(decision.version)
+          and @names(decision, kept.category)
+          and @verdicts.differs_only_at(old @verdicts, (decision.version, decision.item, name))
+      }
     }
   }
 
@@ -240,10 +283,20 @@ pub fn State.record(edit self, decision: Decision, now: Moment) -> Receipt fails
 
   // Nobody else's verdict is touched, and nor is another item or another policy version. However
   // late a verdict is, it never displaces an expert's answer.
-  claim @verdicts.differs_only_at(old @verdicts, verdict_key)
+  claim every key: (Name, ItemNumber, Name) {
+    @verdicts.row(key) == old @verdicts.row(key)
+      or (key.0 == decision.version
+        and key.1 == decision.item
+        and @rival_of(decision, key.2) is not none)
+  }
+
   claim @answers.differs_only_at(old @answers, answer_key)
   claim if decision.kind is :verdict { identical(@answers, old @answers) }
   claim if decision.kind is :expert_answer { identical(@verdicts, old @verdicts) }
+  claim identical(@earlier_names, old @earlier_names)
+  claim @follows(old self) and @marks_changes(old self)
+  claim if succeeds { @has_caught_up_with(decision) }
+  claim if (old self).is_valid() { @is_valid() }
 
   // Any change makes the version's earlier analyses out of date.
   claim if succeeds and result is not :outdated {
@@ -282,10 +335,32 @@ spec fn State.has_room_for(self, decision: Decision) -> Bool {
     return @answers.row((version, item)) is not none or @answers.count_in(:under(version)) < 100_000
   }
 
-  has_place =
-    @reviewers.row((version, judge)) is not none or @reviewers.count_in(:under(version)) < 2_000
-  @verdicts.row((version, item, judge)) is not none
-    or (has_place and @verdicts.count_in(:under(version)) < 1_000_000)
+  has_place = @reviewers.row((version, @person_called(version, judge))) is not none
+    or @reviewers.count_in(:under(version)) < 2_000
+  counted = @verdicts.count_in(:under(version)) - (@superseded.row(version) else 0)
+  (has_place and counted < 1_000_000) or any name: Name { @rival_of(decision, name) is not none }
+}
+
+// The verdict on the decision's item that's stored under this name, if it's one of the judge's.
+spec fn State.rival_of(self, decision: Decision, name: Name) -> Verdict? {
+  Decision { version, item, judge, .. } = decision
+  @verdict_as(version, item, @person_called(version, judge), name)
+}
+
+spec fn State.verdict_as(
+  self,
+  version: Name,
+  item: ItemNumber,
+  person: Name,
+  name: Name,
+) -> Verdict? {
+  if @is_name_of(version, name, person) { @verdicts.row((version, item, name)) } else { none }
+}
+
+spec fn State.has_verdict_after(self, decision: Decision) -> Bool {
+  any name: Name {
+    @rival_of(decision, name) is some(stored) and stored.at > decision.at
+  }
 }
 
 // Whether `category` is the one that the decision names.
@@ -298,7 +373,7 @@ fn State.record_verdict(edit self, decision: Decision, category: Category, arriv
     fails Refusal {
   Decision { version, item, at, .. } = decision
   person = @current_name(version, decision.judge)
-  key = (version, item, @name_on_latest_verdict(version, item, person) else decision.judge)
+  key = (version, item, @name_on_latest_verdict(version, item, person) else person)
   if @verdicts.get(key) is some(kept) {
     if kept.at > at { return :outdated }
   } else {
@@ -316,9 +391,30 @@ pub fn State.verdict_count(self, version: Name) -> Int {
 }
 
 // Returns none if the person has no verdict on the item, under any of their names.
-fn State.name_on_latest_verdict(self, version: Name, item: ItemNumber, person: Name) -> Name? {
+pub fn State.name_on_latest_verdict(self, version: Name, item: ItemNumber, person: Name) -> Name? {
+  claim every other: Name {
+    if @verdict_as(version, item, person, other) is some(rival) {
+      result is some(name)
+        and @verdicts.row((version, item, name)) is some(kept)
+        and (rival.at, other) <= (kept.at, name)
+    }
+  }
+
+  claim if result is some(name) { @verdict_as(version, item, person, name) is not none }
+
   var latest: (Moment, Name)? = none
-  for name in @names_to_try(version, item, person) {
+  candidates = @names_to_try(version, item, person)
+  for done, name in candidates {
+    invariant if latest is some(found) {
+      @verdict_as(version, item, person, found.1)?.at == found.0
+    }
+
+    invariant every i in 0..done {
+      if @verdicts.row((version, item, candidates[i])) is some(rival) {
+        latest is some(found) and (rival.at, candidates[i]) <= found
+      }
+    }
+
     verdict = @verdicts.get((version, item, name)) else continue
     if latest is some(found) and found >= (verdict.at, name) { continue }
     latest = (verdict.at, name)
@@ -330,12 +426,24 @@ fn State.name_on_latest_verdict(self, version: Name, item: ItemNumber, person: N
 // Returns some of a person's names, among which is each that has a verdict on the item. A person
 // may have thousands of names, and an item thousands of verdicts, so this goes through the fewer.
 fn State.names_to_try(self, version: Name, item: ItemNumber, person: Name) -> List<Name> {
+  claim every name in result { @is_name_of(version, name, person) }
+  claim every name: Name {
+    if @verdict_as(version, item, person, name) is not none { result.has(name) }
+  }
+
   earlier_count = @earlier_names.count_by(it => it.person, (version, person))
   if earlier_count == 0 { return [person] }
   if earlier_count < @verdicts.count_under((version, item)) { return @names_of(version, person) }
 
-  on_item = @verdicts.all().under((version, item)).keys().map(key => key.2)
-  on_item.filter(name => @current_name(version, name) == person)
+  keys = @verdicts.all().under((version, item)).keys()
+  on_item = keys.map(key => key.2)
+  prove every name: Name {
+    if @verdicts.row((version, item, name)) is not none {
+      keys.has((version, item, name)) and on_item.has(name)
+    }
+  }
+
+  on_item.filter(name => name == person or @current_name(version, name) == person)
 }
 
 fn State.record_answer(edit self, decision: Decision, category: Category) -> Receipt fails Refusal {
@@ -359,17 +467,59 @@ fn State.enroll(edit self, version: Name, reviewer: Name) fails Refusal {
 // ## Renaming
 
 pub fn State.current_name(self, version: Name, name: Name) -> Name {
+  claim result == @person_called(version, name)
+
   @earlier_names.get((version, name))?.current else name
+}
+
+pub spec fn State.person_called(self, version: Name, name: Name) -> Name {
+  if @earlier_names.row((version, name)) is some(earlier) { earlier.current } else { name }
+}
+
+pub spec fn State.is_earlier_name(self, version: Name, name: Name) -> Bool {
+  @earlier_names.row((version, name)) is not none
+}
+
+spec fn State.is_name_of(self, version: Name, name: Name, person: Name) -> Bool {
+  name == person or @person_called(version, name) == person
 }
 
 // Returns a person's earlier names and their current one.
 fn State.names_of(self, version: Name, person: Name) -> List<Name> {
+  claim every name: Name { result.has(name) == @is_name_of(version, name, person) }
+
   earlier = @earlier_names.all_with_key(it => it.person, (version, person)).keys()
   earlier.map(key => key.1) + [person]
 }
 
 // Repeating a rename does nothing, so that a client can safely retry.
 pub fn State.rename(edit self, version: Name, old_name: Name, new_name: Name) fails Refusal {
+  claim if fails { identical(self, old self) }
+  claim if (old self).person_called(version, old_name) == new_name { identical(self, old self) }
+  claim match (old self).reason_not_to_rename(version, old_name, new_name) {
+    some(reason) => fails reason
+    none => succeeds
+  }
+
+  // All of the person's names now lead to the new one, and every other name is left as it was.
+  claim if succeeds and (old self).is_valid() {
+    @person_called(version, old_name) == new_name and every key: (Name, Name) {
+      was = (old self).person_called(key.0, key.1)
+      @person_called(key.0, key.1)
+        == if key.0 == version and was == old_name { new_name } else { was }
+    }
+  }
+
+  claim if (old self).is_valid() { @is_valid() }
+
+  // No decision is lost or altered, and the version's earlier analyses are out of date.
+  claim identical(@verdicts, old @verdicts) and identical(@answers, old @answers)
+  claim identical(self, old self) or @revision_of(version) > (old self).revision_of(version)
+  claim @revisions.differs_only_at(old @revisions, version)
+  claim every key: (Name, Name) {
+    key.0 == version or @earlier_names.row(key) == old @earlier_names.row(key)
+  }
+
   revision = @revision(version)
   if @current_name(version, old_name) == new_name { return }
   if not @has_decision_by(version, old_name) { fail Refusal.no_person }
@@ -378,41 +528,118 @@ pub fn State.rename(edit self, version: Name, old_name: Name, new_name: Name) fa
   }
 
   if @reviewers.has((version, old_name)) { @move_reviewer(version, old_name, new_name) }
-  for name in @names_of(version, old_name) {
+  @move_names(version, old_name, new_name)
+  @revisions.put(version, revision + 1)
+}
+
+fn State.move_names(edit self, version: Name, old_name: Name, new_name: Name) {
+  claim identical(self, State { ..old self, earlier_names: @earlier_names })
+  claim every key: (Name, Name) {
+    if key == (version, new_name) {
+      @earlier_names.row(key) is none
+    } else if key.0 == version and (old self).is_name_of(version, key.1, old_name) {
+      @earlier_names.row(key)?.current == new_name
+    } else {
+      @earlier_names.row(key) == old @earlier_names.row(key)
+    }
+  }
+
+  moved = @names_of(version, old_name)
+  for done, name in moved {
+    invariant every key: (Name, Name) {
+      if key.0 == version and moved[..done].has(key.1) {
+        @earlier_names.row(key)?.current == new_name
+      } else {
+        @earlier_names.row(key) == old @earlier_names.row(key)
+      }
+    }
+
     @earlier_names.put((version, name), EarlierName { current: new_name })
   }
 
   @earlier_names.remove((version, new_name))  // It's there if they're taking a name back.
-  @revisions.put(version, revision + 1)
+}
+
+// It says nothing of room, since a rename needs none.
+spec fn State.reason_not_to_rename(
+  self,
+  version: Name,
+  old_name: Name,
+  new_name: Name,
+) -> Refusal? {
+  if @policies.row(version) is none { return :no_policy }
+  if @person_called(version, old_name) == new_name { return none }
+  if not @has_judged(version, old_name) { return :no_person }
+  is_taken = @is_earlier_name(version, new_name) and @person_called(version, new_name) != old_name
+  if is_taken { :name_taken } else { none }
+}
+
+spec fn State.has_judged(self, version: Name, person: Name) -> Bool {
+  not @is_earlier_name(version, person)
+    and (@reviewers.row((version, person)) is not none or any item: ItemNumber {
+      @answers.row((version, item)) is some(answer)
+        and @person_called(version, answer.expert) == person
+    })
 }
 
 fn State.has_decision_by(self, version: Name, person: Name) -> Bool {
+  claim result == @has_judged(version, person)
+
   if @earlier_names.has((version, person)) { return false }
-  @reviewers.has((version, person))
-    or @answers.all()
-      .under(version)
-      .any(row => @current_name(version, row.value().expert) == person)
+  if @reviewers.has((version, person)) { return true }
+
+  for row in @answers.all().under(version) {
+    invariant every item: ItemNumber {
+      if @answers.row((version, item)) is some(answer)
+          and not _rest.rows_left().has((version, item)) {
+        @person_called(version, answer.expert) != person
+      }
+    }
+
+    prove @answers.row((version, row.key().1)) == row.value()
+    if @current_name(version, row.value().expert) == person { return true }
+  }
+
+  false
 }
 
 fn State.move_reviewer(edit self, version: Name, old_name: Name, new_name: Name) {
   @reviewers.remove((version, old_name))
   if @reviewers.has((version, new_name)) {
-    overlap = @count_judged_by_both(version, old_name, new_name)
+    overlap = @items_judged_by_both(version, old_name, new_name).size
     @superseded.put(version, (@superseded.get(version) else 0) + overlap)
   } else {
     @reviewers.insert((version, new_name), Reviewer {})
   }
 }
 
-// Counts the items that each of two people has a verdict on.
-fn State.count_judged_by_both(self, version: Name, one: Name, other: Name) -> Size {
+pub fn State.items_judged_by_both(self, version: Name, one: Name, other: Name) -> Set<ItemNumber> {
+  claim every item: ItemNumber {
+    result.has(item)
+      == (@has_verdict_on(version, item, one) and @has_verdict_on(version, item, other))
+  }
+
   (ones_names, others_names) = (Set.of(@names_of(version, one)), Set.of(@names_of(version, other)))
   var ones_items = Set<ItemNumber>(), others_items = Set<ItemNumber>()
   for row in @verdicts.all().under(version) {
+    invariant every item in ones_items { @has_verdict_on(version, item, one) }
+    invariant every item in others_items { @has_verdict_on(version, item, other) }
+    invariant every key: (Name, ItemNumber, Name) {
+      if key.0 == version and @verdicts.row(key) is not none and not _rest.rows_left().has(key) {
+        (ones_items.has(key.1) or not @is_name_of(version, key.2, one))
+          and (others_items.has(key.1) or not @is_name_of(version, key.2, other))
+      }
+    }
+
     (_, item, name) = row.key()
+    prove @verdicts.row((version, item, name)) is not none
     if ones_names.has(name) { ones_items.add(item) }
     if others_names.has(name) { others_items.add(item) }
   }
 
-  ones_items.count(item => others_items.has(item))
+  ones_items.intersection(others_items)
+}
+
+spec fn State.has_verdict_on(self, version: Name, item: ItemNumber, person: Name) -> Bool {
+  any name: Name { @verdict_as(version, item, person, name) is not none }
 }

@@ -84,6 +84,14 @@ fn respond(edit connection: listener.Connection, role: Role, request: Request) -
     any record_all(batch) returned receipts { batch.first() == decision and result == receipts }
   }
 
+  // A rename is confirmed only once the store has synced a change that made it.
+  claim if succeeds and request is :rename(version, old_name, new_name) {
+    saved_state.Database.change returned _
+      and any State.rename(_, under, was, now) returned _ {
+        under == version and was == old_name and now == new_name
+      }
+  }
+
   // A report is the one that was asked for, and is written from the named version's analysis.
   claim before reports.write(found, written) {
     request is :report(version, asked) and found.evidence.version == version and written == asked
