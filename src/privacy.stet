@@ -29,6 +29,13 @@ pub spec fn are_alike(one: State, other: State) -> Bool {
     }
 }
 
+// Who gave the expert answers can decide whether a rename is refused.
+pub spec fn have_same_experts(one: State, other: State) -> Bool {
+  every key: (Name, ItemNumber) {
+    one.answers.row(key)?.expert == other.answers.row(key)?.expert
+  }
+}
+
 // Whether they differ only in which of their version's categories they name.
 pub spec fn differ_only_in_choice(one: Decision, other: Decision, state: State) -> Bool {
   one == other
@@ -61,7 +68,11 @@ pub fn receipts_hide_choices(
   proof runs_agree(one, other, batch, other_batch, now)
   receipts = one.record_all(batch, now)
   other_receipts = other.record_all(other_batch, now)
-  proof_only(receipts == other_receipts and are_alike(one, other))
+  proof_only(
+    receipts == other_receipts
+      and are_alike(one, other)
+      and (have_same_experts(one, other) or not have_same_experts(old one, old other))
+  )
 }
 
 proof fn runs_agree(
@@ -77,6 +88,7 @@ proof fn runs_agree(
     run.receipts == other_run.receipts
       and are_alike(run.state, other_run.state)
       and identical(run.state.policies, one.policies)
+      and (have_same_experts(run.state, other_run.state) or not have_same_experts(one, other))
   }
 
   if batch.size > 0 {
@@ -96,6 +108,7 @@ proof fn steps_agree(one: State, other: State, sent: Decision, other_sent: Decis
     receipt == other_receipt
       and are_alike(state, other_state)
       and identical(state.policies, one.policies)
+      and (have_same_experts(state, other_state) or not have_same_experts(one, other))
   }
 
   person = one.person_called(sent.version, sent.judge)
@@ -123,10 +136,52 @@ pub fn declaring_hides_choices(
 
   refusal = try_declare(edit one, version, policy)
   other_refusal = try_declare(edit other, version, policy)
-  proof_only(refusal == other_refusal and are_alike(one, other))
+  proof_only(
+    refusal == other_refusal
+      and are_alike(one, other)
+      and (have_same_experts(one, other) or not have_same_experts(old one, old other))
+  )
 }
 
 fn try_declare(edit state: State, version: Name, policy: Policy) -> Refusal? {
   state.declare(version, policy) catch reason { return reason }
+  none
+}
+
+pub fn renaming_hides_choices(
+  edit one: State,
+  edit other: State,
+  version: Name,
+  old_name: Name,
+  new_name: Name,
+) -> ProofOnly<Bool> fails nothing {
+  proved require are_alike(one, other) and have_same_experts(one, other)
+  claim result
+
+  proof overlaps_agree(one, other, version, old_name, new_name)
+  refusal = try_rename(edit one, version, old_name, new_name)
+  other_refusal = try_rename(edit other, version, old_name, new_name)
+  proof_only(refusal == other_refusal and are_alike(one, other) and have_same_experts(one, other))
+}
+
+proof fn overlaps_agree(one: State, other: State, version: Name, old_name: Name, new_name: Name) {
+  require are_alike(one, other)
+  claim if one.items_judged_by_both(version, old_name, new_name) returns items {
+    if other.items_judged_by_both(version, old_name, new_name) returns other_items {
+      items.size == other_items.size
+    }
+  }
+
+  if one.items_judged_by_both(version, old_name, new_name) returns items {
+    if other.items_judged_by_both(version, old_name, new_name) returns other_items {
+      prove every item: ItemNumber { items.has(item) == other_items.has(item) }
+      pigeonhole(items.keys(), item => item, other_items.keys())
+      pigeonhole(other_items.keys(), item => item, items.keys())
+    }
+  }
+}
+
+fn try_rename(edit state: State, version: Name, old_name: Name, new_name: Name) -> Refusal? {
+  state.rename(version, old_name, new_name) catch reason { return reason }
   none
 }

@@ -604,13 +604,14 @@ fn State.has_decision_by(self, version: Name, person: Name) -> Bool {
 }
 
 fn State.move_reviewer(edit self, version: Name, old_name: Name, new_name: Name) {
-  @reviewers.remove((version, old_name))
   if @reviewers.has((version, new_name)) {
     overlap = @items_judged_by_both(version, old_name, new_name).size
     @superseded.put(version, (@superseded.get(version) else 0) + overlap)
   } else {
     @reviewers.insert((version, new_name), Reviewer {})
   }
+
+  @reviewers.remove((version, old_name))
 }
 
 pub fn State.items_judged_by_both(self, version: Name, one: Name, other: Name) -> Set<ItemNumber> {
