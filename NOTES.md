@@ -48,6 +48,6 @@ These hold too:
 - Times are kept and compared to the microsecond. Any finer part is dropped, from a trend's `start` as from a decision's time.
 - If `EXAMPLES` or `TREND` has several malformed arguments, the refusal is for the first of them.
 - A `days` or `periods` that isn't a number gets `ERR bad_period`. So does a `start` that's written in the year 9999 but is after it in UTC.
-- A verdict that gives way to another in a join no longer counts toward its version's million.
+- A verdict that gives way to another in a join no longer counts toward its version's million, though it stays on disk.
 - An expert whose answers have all been replaced, and who gave no verdict, gets `ERR no_person`. Their earlier names stay theirs.
 - A tool that sends decisions under two names can tell from `OK outdated` or `ERR full` whether they're one person's.
