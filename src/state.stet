@@ -22,6 +22,7 @@ pub data Verdict { category: Category, at: Moment, arrival: Int = 0 }
 pub data ExpertAnswer { expert: Name, category: Category, at: Moment }
 pub data Reviewer {}
 
+pub type EarlierNames = store.Table<(Name, Name), EarlierName, store.InMemory, EarlierNameIndexes>
 pub data EarlierName { current: Name }
 pub data EarlierNameIndexes { person: store.Index<(Name, Name)> }
 
@@ -42,10 +43,7 @@ pub type State {
   pub readonly reviewers: store.Table<(Name, Name), Reviewer> = store.Table(),
   pub readonly verdicts: store.Table<(Name, ItemNumber, Name), Verdict> = store.Table(),
   pub readonly answers: store.Table<(Name, ItemNumber), ExpertAnswer> = store.Table(),
-  pub readonly earlier_names: store.Table<(
-    Name,
-    Name,
-  ), EarlierName, store.InMemory, EarlierNameIndexes> = store.Table(),
+  pub readonly earlier_names: EarlierNames = store.Table(),
   // How many of a version's stored verdicts gave way to another when two records were joined.
   pub readonly superseded: store.Table<Name, Int> = store.Table(),
   revisions: store.Table<Name, Int> = store.Table(),
@@ -527,6 +525,7 @@ pub fn State.rename(edit self, version: Name, old_name: Name, new_name: Name) fa
     fail Refusal.name_taken
   }
 
+  // This comes first, since it has to tell the two people's verdicts apart.
   if @reviewers.has((version, old_name)) { @move_reviewer(version, old_name, new_name) }
   @move_names(version, old_name, new_name)
   @revisions.put(version, revision + 1)
