@@ -51,3 +51,48 @@ README.md or NOTES.md allows each of these, but they could hurt someone.
 - **A join can keep the wrong one of two verdicts that were saved before `RENAME`.** With the old build, ann calls an item fine, and then anne calls it spam with the same time. After the upgrade and the join, it's fine, though the later arrival should count. This is the open question in NOTES.md.
 - **A rename can join two people by accident, for good.** zoe had only an unshared item, so `REVIEWERS` didn't list her. `RENAME v ann zoe` replied a plain `OK`, and after `RENAME v zoe ann` her verdict was ann's. Should a join have to be asked for?
 - **A reviewer can overrule colleagues with their own expert answers.** ann had 50.0% and a habit, and two colleagues had 100.0%. A tool sent her ten dissents again as her expert answers. She then had 94.8% and no habit, and they had 44.8%. NOTES.md has this as settled.
+
+## 2027-01-08, at 73d0baf
+
+The code hasn't changed since the review above, so its findings still stand.
+
+### What I tried
+All of it was on the built server. These showed no fault:
+- 20,000 good and bad lines mixed and cut into random packets, CRLF, a tool that closes its sending side early, and times in the year 0, before 1970 and on a leap second.
+- Twelve leads writing and reading back at once, over more versions than the cache holds. No report was out of date.
+- A stop during an analysis while three tools streamed, and a data file that couldn't grow. After a restart, there were exactly as many verdicts as had been confirmed.
+- 1,000 versions, five of them with a million verdicts, and then a kill. That took 1 GB, and the restart 2 s.
+- A million noisy verdicts in 64 categories, with one person giving every second opinion. The analysis took 47 s at most. Pure noise at every limit took 187 s on a busy machine, where README.md says two minutes.
+
+I also tried 1,800 random teams in which just one reviewer ever errs, with one or two queues of posts. That never listed a pair, but showed bug 1. And I compared 900 teams, with every item answered by an expert, against README.md's rules in exact fractions. Whether the pair was listed always matched, but the causes showed bug 2.
+
+### Bugs
+
+**1. If a careless reviewer works in two queues, faultless colleagues can be given his habit, though they outvote him two to one.** After `POLICY v fine spam`, send what this prints. ann and bob work a queue that's 95% spam, and cy and dee one that's 95% fine. Those four are always right. zed is the third reviewer in both, and passes 30% of posts as fine without looking.
+
+    for start, team, usual, rare in (0, "ann bob zed", "spam", "fine"), (1000, "cy dee zed", "fine", "spam"):
+        for i in range(1000):
+            right = usual if i < 950 else rare
+            for who in team.split():
+                chose = "fine" if who == "zed" and i % 10 < 3 else right
+                print(f"VERDICT v {start + i} {who} {chose} 2026-01-05T09:00:00Z")
+
+- Right: zed has 85% and the habit of calling spam fine, and nobody else has one. He's the lone dissenter on every split item, and passes 30% of the spam in each queue. SPEC.md asks for each reviewer's habits. README.md says that reviewers "needn't all get the same kinds of post", and that "careful reviewers aren't blamed for their mix of posts or for an erratic partner".
+- Seen: **zed has `accuracy=97.2% habits=0`, and ann and bob each have `accuracy=75.5% habits=1`.** `REVIEWER v ann` has `right=fine chose=spam items=245/295 rate=83.1% typical=0.0% cause=habit`. All 285 spam items that zed passed in her queue have `answer=fine`. They're listed as doubts, but the ratings carry no warning, and `SUMMARY` says `settled=yes`.
+
+Some variations:
+- With 900 in place of 950, the ratings are right.
+- With 980, `ITEM v 0` is 95.8% sure of zed's verdict. ann and bob keep their habits with ten times the items, or if zed passes only 10%. They also keep them after an expert has answered 30 of the split items, all in their favor.
+- It happens with two verdicts on each item too. Leave out bob and dee, and ann still has the habit.
+
+A reviewer who never erred had a habit in 210 of my 1,800 random teams, which had 3 to 8 people and often lopsided queues. 26 of those had three verdicts on each item. It didn't happen in 50 teams where zed was one of eleven in each queue.
+
+**2. A reviewer at exactly twice the norm is sometimes not given the habit.** After `POLICY v fine spam`, the expert eve answers items 1 to 20 spam and 21 to 40 fine. ann, bob and cy judge all 40, and are right except that all three call 21 to 24 spam, bob and cy call 1 and 2 fine, and ann calls 1 to 12 fine.
+
+- Right: ann has the habit. The norm is 10% + 20% = 30%. Her 60% is "twice as often as the norm", and is six more items, where README.md asks for five.
+- Seen: `habits=0`, and `right=spam chose=fine items=12/20 rate=60.0% typical=10.0% cause=guidance`. If the same norm is made of 15% + 15% (21 to 23, and 1 to 3), her 12/20 is a habit.
+
+This is minor. All 24 mismatches that I saw, in 4,665 mixups, were exactly on that edge.
+
+### For the owner to decide
+- **Someone who gives every second opinion, and passes everything, is rated best.** Four faultless reviewers share out 1,000 items, 200 of them spam, and zed calls all 1,000 fine. `REVIEWERS` gives zed 100.0% and the others 80.0%. A spam item is a doubt, but has `answer=fine basis=estimate confidence=100.0%`. README.md does say that a duel can't show who is wrong. Should an accuracy or a confidence that rests on duels alone say so?
