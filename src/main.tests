@@ -992,6 +992,53 @@ test "when two leads rename one person differently at once, only one succeeds" {
   })
 }
 
+// ## Who is blamed
+
+// Ann and Bob work a queue that's mostly spam, and Cy and Dee one that's mostly fine. They never
+// err. Zed works in both, and passes 30% of the posts unread.
+fn send_two_queues(usual_count: Int) {
+  var lines: List<Text> = ["POLICY v1 fine spam"]
+  for item in 0..2_000 {
+    is_in_spam_queue = item < 1_000
+    truth = if is_in_spam_queue == (item % 1_000 < usual_count) { "spam" } else { "fine" }
+    team = if is_in_spam_queue { ["ann", "bob", "zed"] } else { ["cy", "dee", "zed"] }
+    for name in team {
+      choice = if name == "zed" and item % 10 < 3 { "fine" } else { truth }
+      lines.push("VERDICT v1 {item} {name} {choice} {january_19}")
+    }
+  }
+
+  send_accepted("lead", lines)
+}
+
+fn rating_of(reviewer: Str) -> Text { send("lead", "REVIEWER v1 {reviewer}").lines()[1] }
+
+fn accuracy_of(reviewer: Str) -> F64? {
+  (try rating_of(reviewer).cut_text("accuracy=").1).cut('%').0.to_float()
+}
+
+fn habits_of(reviewer: Str) -> List<Text> {
+  habits = mixups_of(reviewer)
+  habits.lines().filter(line => line.ends_with("=habit")).map(line => line.cut_text(" items=").0)
+}
+
+test "a careless reviewer in two lopsided queues has the habit, and those who outvote him don't" {
+  (usual_count, answer_count) = each((950, 0), (980, 0), (980, 30))
+  with_server(() => {
+    send_two_queues(usual_count)
+    for i in 0..answer_count { send_items(10 * i, 10 * i, [], answer: "spam") }
+
+    expect accuracy_of("zed") is some(his) and 84.0 <= his <= 86.0
+    expect habits_of("zed") == ["right=spam chose=fine"]
+    for name in ["ann", "bob", "cy", "dee"] {
+      expect accuracy_of(name) is some(theirs) and theirs >= 99.0
+      expect habits_of(name) == []
+    }
+
+    expect send("lead", "ITEM v1 1").contains("answer=spam ")
+  })
+}
+
 // ## README.md
 
 const readme: [u8] = embed "../README.md"
