@@ -1,3 +1,4 @@
+import random
 import ./policy { Category }
 import ./teams { evidence_of, fine, hate, insult, judged, opinion, spam }
 
@@ -107,4 +108,50 @@ test "careful reviewers are rated as such, and their agreement stands, whichever
 
   // Now and then, all of an item's reviewers do make the same slip.
   expect overruled_count(items, found) < 5
+}
+
+// Each of up to three queues has faultless reviewers of its own, and most or all of its posts are
+// in one category. Two of them judge each item, and then zed does, who often gives one stock
+// verdict.
+fn queues_with_zed(seed: Int) -> List<Item> {
+  var rng = random.new(seed), items = List<Item>()
+  (stock_verdict, unread_share) = ([fine, fine, spam][rng.below(3)], rng.float())
+  expert_share = [0.0, 0.0, 0.03][rng.below(3)]
+  for number in 0..1 + rng.below(3) {
+    var team = List.filled_by(2 + rng.below(3), i => Name("r{i}@queue{number}"))
+    var categories = [fine, hate, spam]
+    rng.shuffle(edit categories)
+    item_count = [200, 1_000, 3_000][rng.below(3)]
+    rare_count = [0, 10, 20, 50, 100][rng.below(5)]
+    for i in 0..item_count {
+      truth = categories[Int(i < rare_count)]
+      rng.shuffle(edit team)
+      zeds = opinion("zed", if rng.float() < unread_share { stock_verdict } else { truth })
+      items.push(Item {
+        verdicts: [opinion(team[0], truth), opinion(team[1], truth), zeds],
+        expert: if rng.float() < expert_share { opinion("eve", truth) } else { none },
+      })
+    }
+  }
+
+  items
+}
+
+test "whatever the queues, only a careless reviewer who is always outvoted is blamed" (seed: u32) {
+  items = queues_with_zed(seed)
+  found = analyze(evidence_of(items))
+  for number, item in items {
+    expect found.estimates[ItemNumber(number)].best == item.verdicts[0].category
+  }
+
+  zeds_right_count = items.count(item => item.verdicts[2].category == item.verdicts[0].category)
+  for name, rating in found.findings.ratings {
+    if name == "zed" {
+      expect (rating.accuracy - F64(zeds_right_count) / F64(items.size)).abs() < 0.01
+    } else {
+      expect rating.accuracy > 0.99 and rating.tendencies.all(it => it.cause is :slip)
+    }
+  }
+
+  expect found.findings.confusions.is_empty()
 }
