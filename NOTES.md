@@ -42,7 +42,7 @@ These hold too:
 - A reviewer with no shared item isn't in `REVIEWERS`, and `REVIEWER` gives `ERR unrated`.
 - If two categories are equally likely, either may be named as the answer. The item is then always a doubt.
 - Pairs are ordered by their rates before rounding.
-- Each reviewer starts with some imaginary verdicts, 80% of them right, and some imaginary items, which have the whole team's mix of categories. The more categories, the more of both. They steady the estimates, and aren't in any reported count.
+- Each reviewer starts with some imaginary verdicts, 80% of them right, and some imaginary items, which have the whole team's mix of categories but under two items of any one. The more categories, the more of both. They steady the estimates, and aren't in any reported count.
 - The server closes the connection after a failed sign-in, an unknown command (a blank line is one), a line over 8,192 bytes, `ERR down`, or ten idle minutes. src/refusal.stet lists the reasons for refusing a request.
 - A report that waits five minutes for other analyses gets `ERR busy`.
 - Times are kept and compared to the microsecond. Any finer part is dropped, from a trend's `start` as from a decision's time.

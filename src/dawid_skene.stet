@@ -17,8 +17,10 @@ const imaginary_errors = 0.5
 const imaginary_odds = 4.0
 
 // Each reviewer's mix starts with this many imaginary items for each category that there is. They
-// have the mix of all the items.
-const imaginary_items = 2.5
+// have the mix of all the items, except that no category gets more than a few. Otherwise a large
+// queue's usual category would draw a small queue's answers to it.
+const imaginary_items = 5.0
+const max_imaginary_items = 1.5
 
 pub data Vote { reviewer: Size, category: Size }
 
@@ -46,9 +48,13 @@ pub type Counts { grid: Grid, guesses: ProofOnly<List<Guess>> }
 spec data Guess { votes: List<Vote>, chances: List<F64> }
 
 // The cells of `logs` are the logarithms of each reviewer's rates. Multiplying the rates themselves
-// would underflow on an item that has many votes. A reviewer's rarity for a category is n if one in
-// n of their items belongs to it.
-type Model { logs: Grid, rarities: List<List<F64>> }
+// would underflow on an item that has many votes.
+// `shares` has each category's share of all the items.
+type Model { logs: Grid, mixes: List<Mix>, shares: List<F64> }
+
+// A reviewer's rarity for a category is n if one in n of their items belongs to it. Items are
+// predicted from the `adjusted` rarities.
+type Mix { rarities: List<F64>, adjusted: List<F64> }
 
 pub fn fit(cases: [Case], reviewer_count: Size, category_count: Size) -> Fit {
   require category_count >= 2
@@ -60,14 +66,22 @@ pub fn fit(cases: [Case], reviewer_count: Size, category_count: Size) -> Fit {
   claim result.counts.go_by_known_answers(cases)
 
   var model = tally(cases, reviewer_count, category_count, (case, edit chances) => {
-    share_votes(case, edit chances)
+    follow_majority(case, edit chances)
   }).model()
 
+  var priors = List.filled(category_count, 0.0)
   var rounds = 0, has_settled = false
   while rounds < max_rounds and not has_settled {
-    next = tally(cases, reviewer_count, category_count, (case, edit chances) => {
-      model.weigh_votes(case, edit chances)
+    var predicted = List.filled(reviewer_count, List.filled(category_count, 0.0))
+    var next = tally(cases, reviewer_count, category_count, (case, edit chances) => {
+      model.predict(case.votes, edit priors)
+      for vote in case.votes { add_to(edit predicted[vote.reviewer], priors) }
+      model.weigh_votes(case, priors, edit chances)
     }).model()
+
+    for reviewer, edit mix in next.mixes {
+      mix.adjust(model.mixes[reviewer], predicted[reviewer], next.shares)
+    }
 
     has_settled = next.distance_from(model) < tolerance
     model = next
@@ -76,7 +90,8 @@ pub fn fit(cases: [Case], reviewer_count: Size, category_count: Size) -> Fit {
 
   var estimates = List<Estimate>()
   counts = tally(cases, reviewer_count, category_count, (case, edit chances) => {
-    model.weigh_votes(case, edit chances)
+    model.predict(case.votes, edit priors)
+    model.weigh_votes(case, priors, edit chances)
     estimates.push(likeliest(chances))
   })
 
@@ -107,22 +122,29 @@ fn Grid.start_of(self, vote: Vote) -> Int {
 // ## From the reviewers' rates to the right answers
 // Each of these sets `chances` to the probability of each category.
 
-// The first guess, before anything is known about the reviewers.
-fn share_votes(case: Case, edit chances: [F64]) {
+// The first guess, before anything is known about the reviewers. An outvoted category gets no
+// share, since one careless reviewer's shares could outnumber all the real items of a rare one.
+fn follow_majority(case: Case, edit chances: [F64]) {
   claim goes_by_known_answer(case, chances)
 
   chances.fill(0.0)
   if case.known is some(truth) {
     chances[truth] = 1.0
   } else {
-    for vote in case.votes { chances[vote.category] += 1.0 / F64(case.votes.size) }
+    for vote in case.votes { chances[vote.category] += 1.0 }
+    most = chances.max() else panic("there are at least two categories")
+    for edit chance in chances {
+      chance = if chance == most { 1.0 } else { 0.0 }
+    }
+
+    normalize(edit chances)
   }
 }
 
-fn Model.weigh_votes(self, case: Case, edit chances: [F64]) {
+fn Model.weigh_votes(self, case: Case, priors: [F64], edit chances: [F64]) {
   claim goes_by_known_answer(case, chances)
 
-  if case.known is not none { return share_votes(case, edit chances) }
+  if case.known is not none { return follow_majority(case, edit chances) }
 
   chances.fill(0.0)
   for vote in case.votes {
@@ -131,18 +153,23 @@ fn Model.weigh_votes(self, case: Case, edit chances: [F64]) {
   }
 
   highest = chances.max() else panic("there are at least two categories")
-  for edit chance in chances { chance = (chance - highest).exp() }
-  @weigh_mixes(case.votes, edit chances)
-  total = chances.sum()
-  for edit chance in chances { chance /= total }
+  for category, edit chance in chances { chance = (chance - highest).exp() * priors[category] }
+  normalize(edit chances)
 }
 
-// Scales each category by the harmonic mean of its shares in the voters' mixes. The item went to
-// all of them, so it's unlikely to be in a category that even one of them hardly ever gets.
-fn Model.weigh_mixes(self, votes: [Vote], edit chances: [F64]) {
-  var rarities = List.filled(chances.size, 0.0)
-  for vote in votes { add_to(edit rarities, @rarities[vote.reviewer]) }
-  for category, rarity in rarities { chances[category] /= rarity }
+// Goes by who judged the item, and not by what they chose. A category gets the harmonic mean of its
+// shares in their mixes. The item went to all of them, so it's unlikely to be in a category that
+// even one of them hardly ever gets.
+fn Model.predict(self, votes: [Vote], edit chances: [F64]) {
+  chances.fill(0.0)
+  for vote in votes { add_to(edit chances, @mixes[vote.reviewer].adjusted) }
+  for edit chance in chances { chance = 1.0 / chance }
+  normalize(edit chances)
+}
+
+fn normalize(edit chances: [F64]) {
+  total = chances.sum()
+  for edit chance in chances { chance /= total }
 }
 
 // A tie goes to the category with the lower number.
@@ -243,21 +270,42 @@ fn Counts.model(take self) -> Model {
   item_count = grid.by_truth.sum() + F64(size)
   shares = grid.by_truth.map(count => (count + 1.0) / item_count)
 
-  var rarities = List<List<F64>>()
+  var mixes = List<Mix>()
   for start in 0..grid.cells.size by size * size {
-    rarities.push(rarities_in(grid.cells[start..start + size * size], shares))
+    rarities = rarities_in(grid.cells[start..start + size * size], shares)
+    mixes.push(Mix { rarities, adjusted: rarities })
     to_log_rates(edit grid.cells[start..start + size * size], size)
   }
 
-  Model { logs: grid, rarities }
+  Model { logs: grid, mixes, shares }
 }
 
 // Takes one reviewer's counts, and each category's share of all the items.
 fn rarities_in(cells: [F64], shares: [F64]) -> List<F64> {
-  var seen = shares.map(share => imaginary_items * F64(shares.size) * share)
+  var seen = shares.map(share => imaginary_weight(share, shares.size) * share)
   for by_truth in cells.chunks(shares.size) { add_to(edit seen, by_truth) }
   total = seen.sum()
   seen.map(count => total / count)
+}
+
+// A category that has this share of all the items gets that share of this many imaginary ones.
+fn imaginary_weight(share: F64, category_count: Size) -> F64 {
+  min(imaginary_items * F64(category_count), max_imaginary_items / share)
+}
+
+// Someone who works in two queues has the mix of neither, and so would predict items in each that
+// aren't there. The model would find those among their errors, and blame whoever outvoted them. So
+// each round makes a category rarer if the `earlier` model `predicted` more items of it than this
+// reviewer had, and commoner if it predicted fewer.
+fn Mix.adjust(edit self, earlier: Mix, predicted: [F64], shares: [F64]) {
+  for category, rarity in earlier.adjusted {
+    imagined = imaginary_weight(shares[category], shares.size) / rarity
+    excess = (predicted[category] + imagined) * @rarities[category]
+    @adjusted[category] = rarity * excess
+  }
+
+  total_share = @adjusted.map(rarity => 1.0 / rarity).sum()
+  for edit rarity in @adjusted { rarity *= total_share }
 }
 
 // Turns one reviewer's counts into the logarithms of their rates.
@@ -286,7 +334,7 @@ fn Model.distance_from(self, other: Model) -> F64 {
 }
 
 fn Model.log_rarities(self) -> List<F64> {
-  @rarities.flat_map(own => own.map(rarity => rarity.ln()))
+  @mixes.flat_map(mix => mix.rarities.map(rarity => rarity.ln()))
 }
 
 fn largest_gap(these: [F64], those: [F64]) -> F64 {

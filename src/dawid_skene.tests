@@ -10,10 +10,12 @@ fn case_of(choices: [Int]) -> Case {
 fn textbook(cases: [Case], reviewers: Size, categories: Size, rounds: Int) -> List<List<F64>> {
   var chances = cases.map(case => List.filled_by(categories, truth => {
     if case.known is some(known) { return F64(Int(truth == known)) }
-    F64(case.votes.count(vote => vote.category == truth)) / F64(case.votes.size)
+    support = List.filled_by(categories, it => case.votes.count(vote => vote.category == it))
+    F64(Int(support[truth] == support.max())) / F64(support.count(it => it == support.max()))
   }))
 
-  for _ in 0..rounds {
+  var adjusted = List.filled(reviewers, scaled_to_one(List.filled(categories, 1.0)))
+  for round in 0..rounds {
     var counts = List.filled(reviewers, List.filled_by(categories, truth => {
       List.filled_by(categories, chosen => if chosen == truth {
         2.0 * F64(categories - 1)
@@ -30,31 +32,46 @@ fn textbook(cases: [Case], reviewers: Size, categories: Size, rounds: Int) -> Li
       }
     }
 
-    shares = List.filled_by(categories, truth => 1.0 + chances.map(row => row[truth]).sum())
-    var mixes =
-      List.filled(reviewers, shares.map(share => 2.5 * F64(categories) * share / shares.sum()))
-    for i, case in cases {
-      for vote in case.votes {
-        for truth in 0..categories { mixes[vote.reviewer][truth] += chances[i][truth] }
+    shares =
+      scaled_to_one(List.filled_by(categories, it => 1.0 + chances.map(row => row[it]).sum()))
+    imaginary = shares.map(share => min(5.0 * F64(categories) * share, 1.5))
+    priors = cases.map(case => harmonic_mean(case, adjusted))
+    for reviewer, edit mix in adjusted {
+      var seen = copy imaginary
+      var predicted = List.filled_by(categories, it => imaginary[it] * mix[it] / shares[it])
+      for i, case in cases {
+        if not case.votes.any(vote => vote.reviewer == reviewer) { continue }
+        for truth in 0..categories {
+          seen[truth] += chances[i][truth]
+          predicted[truth] += priors[i][truth]
+        }
       }
+
+      corrected = List.filled_by(categories, it => mix[it] * seen[it] / predicted[it])
+      mix = scaled_to_one(if round == 0 { seen } else { corrected })
     }
 
     for i, case in cases {
       if case.known is not none { continue }
-      var weights = List.filled_by(categories, truth => {
-        1.0 / case.votes.map(vote => mixes[vote.reviewer].sum() / mixes[vote.reviewer][truth]).sum()
-      })
-
+      var weights = harmonic_mean(case, adjusted)
       for vote in case.votes {
         for truth, row in counts[vote.reviewer] { weights[truth] *= row[vote.category] / row.sum() }
       }
 
-      chances[i] = weights.map(weight => weight / weights.sum())
+      chances[i] = scaled_to_one(weights)
     }
   }
 
   chances
 }
+
+fn harmonic_mean(case: Case, mixes: [List<F64>]) -> List<F64> {
+  scaled_to_one(List.filled_by(mixes[0].size, truth => {
+    1.0 / case.votes.map(vote => 1.0 / mixes[vote.reviewer][truth]).sum()
+  }))
+}
+
+fn scaled_to_one(weights: [F64]) -> List<F64> { weights.map(weight => weight / weights.sum()) }
 
 type Small = Int where 0 <= it < 3
 

@@ -123,18 +123,18 @@ test "leads read the doubtful items, until an expert or a correction settles the
     send_verdicts(["1 ann spam", "1 bob spam", "2 ann fine", "2 bob hate"])
     send_verdicts(["3 cy fine", "3 di spam", "4 ann hate"])
 
-    first = "item=3 reason=uncertain answer=spam confidence=60.9% runner_up=fine"
-    second = "item=2 reason=uncertain answer=fine confidence=67.8% runner_up=hate"
+    first = "item=3 reason=uncertain answer=spam confidence=64.9% runner_up=fine"
+    second = "item=2 reason=uncertain answer=fine confidence=66.9% runner_up=hate"
     expect send("lead", "DOUBTS v1") == "OK 2\n{first}\n{second}"
     expect send("lead", "DOUBTS v1 1") == "OK 1\n{first}"
     expect send("lead", "DOUBTS v1 5 1") == "OK 1\n{second}"
     expect send("lead", "DOUBTS v1 5 9") == "OK 0"
     expect send("lead", "ITEM v1 1")
-      .starts_with("OK 3\nanswer=spam basis=estimate confidence=98.5% runner_up=fine\n")
+      .starts_with("OK 3\nanswer=spam basis=estimate confidence=98.6% runner_up=fine\n")
     expect send("lead", "ITEM v1 2").ends_with("reviewer=bob chose=hate cause=open")
     expect send("lead", "ITEM v1 4") == "OK 2\nanswer=hate basis=unchecked\nreviewer=ann chose=hate"
     expect send("lead", "SUMMARY v1")
-      == "OK 1\nitems=4 shared=3 verdicts=7 expert_answers=0 doubts=2 rounds=16 settled=yes"
+      == "OK 1\nitems=4 shared=3 verdicts=7 expert_answers=0 doubts=2 rounds=17 settled=yes"
 
     expect send("tool", "EXPERT v1 2 eve spam 2020-01-01T10:00:00Z") == "OK"
     expect send("tool", "VERDICT v1 3 cy spam 2020-01-01T10:00:00Z") == "OK"
