@@ -22,6 +22,9 @@ const imaginary_odds = 4.0
 const imaginary_items = 5.0
 const max_imaginary_items = 1.5
 
+// The product of this many rates can't underflow, since none is under one in ten million.
+const max_factors = 24
+
 pub data Vote { reviewer: Size, category: Size }
 
 // One item. If its right answer is `known`, that's used in place of an estimate.
@@ -47,10 +50,8 @@ pub type Counts { grid: Grid, guesses: ProofOnly<List<Guess>> }
 // A case's votes, and the probability that it was given for each category.
 spec data Guess { votes: List<Vote>, chances: List<F64> }
 
-// The cells of `logs` are the logarithms of each reviewer's rates. Multiplying the rates themselves
-// would underflow on an item that has many votes.
 // `shares` has each category's share of all the items.
-type Model { logs: Grid, mixes: List<Mix>, shares: List<F64> }
+type Model { rates: Grid, mixes: List<Mix>, shares: List<F64> }
 
 // A reviewer's rarity for a category is n if one in n of their items belongs to it. Items are
 // predicted from the `adjusted` rarities.
@@ -120,7 +121,7 @@ fn Grid.start_of(self, vote: Vote) -> Int {
 }
 
 // ## From the reviewers' rates to the right answers
-// Each of these sets `chances` to the probability of each category.
+// `chances` is set to the probability of each category.
 
 // The first guess, before anything is known about the reviewers. An outvoted category gets no
 // share, since one careless reviewer's shares could outnumber all the real items of a rare one.
@@ -146,15 +147,34 @@ fn Model.weigh_votes(self, case: Case, priors: [F64], edit chances: [F64]) {
 
   if case.known is not none { return follow_majority(case, edit chances) }
 
-  chances.fill(0.0)
-  for vote in case.votes {
-    start = @logs.start_of(vote)
-    add_to(edit chances, @logs.cells[start..start + chances.size])
+  if case.votes.size <= max_factors {
+    @multiply_rates(case.votes, edit chances)
+  } else {
+    @multiply_many_rates(case.votes, edit chances)
   }
 
-  highest = chances.max() else panic("there are at least two categories")
-  for category, edit chance in chances { chance = (chance - highest).exp() * priors[category] }
+  multiply_by(edit chances, priors)
   normalize(edit chances)
+}
+
+fn Model.multiply_rates(self, votes: [Vote], edit products: [F64]) {
+  products.fill(1.0)
+  for vote in votes {
+    start = @rates.start_of(vote)
+    multiply_by(edit products, @rates.cells[start..start + products.size])
+  }
+}
+
+// This goes by way of logarithms, which are slow, and scales the highest product to 1.
+fn Model.multiply_many_rates(self, votes: [Vote], edit products: [F64]) {
+  var logs = List.filled(products.size, 0.0)
+  for part in votes.chunks(max_factors) {
+    @multiply_rates(part, edit products)
+    add_to(edit logs, products.map(product => product.ln()))
+  }
+
+  highest = logs.max() else panic("there are at least two categories")
+  for category, log in logs { products[category] = (log - highest).exp() }
 }
 
 // Goes by who judged the item, and not by what they chose. A category gets the harmonic mean of its
@@ -274,10 +294,10 @@ fn Counts.model(take self) -> Model {
   for start in 0..grid.cells.size by size * size {
     rarities = rarities_in(grid.cells[start..start + size * size], shares)
     mixes.push(Mix { rarities, adjusted: rarities })
-    to_log_rates(edit grid.cells[start..start + size * size], size)
+    to_rates(edit grid.cells[start..start + size * size], size)
   }
 
-  Model { logs: grid, mixes, shares }
+  Model { rates: grid, mixes, shares }
 }
 
 // Takes one reviewer's counts, and each category's share of all the items.
@@ -308,8 +328,8 @@ fn Mix.adjust(edit self, earlier: Mix, predicted: [F64], shares: [F64]) {
   for edit rarity in @adjusted { rarity *= total_share }
 }
 
-// Turns one reviewer's counts into the logarithms of their rates.
-fn to_log_rates(edit cells: [F64], size: Size) {
+// Turns one reviewer's counts into their rates.
+fn to_rates(edit cells: [F64], size: Size) {
   imaginary_right = imaginary_odds * imaginary_errors * F64(size - 1)
   for truth in 0..size {
     var total = 0.0
@@ -319,29 +339,22 @@ fn to_log_rates(edit cells: [F64], size: Size) {
       total += cell
     }
 
-    for chosen in 0..size {
-      edit cell = cells[chosen * size + truth]
-      cell = (cell / total).ln()
-    }
+    for chosen in 0..size { cells[chosen * size + truth] /= total }
   }
 }
 
 fn Model.distance_from(self, other: Model) -> F64 {
-  max(
-    largest_gap(@log_rarities(), other.log_rarities()),
-    largest_gap(@logs.cells, other.logs.cells),
-  )
+  max(largest_gap(@rarities(), other.rarities()), largest_gap(@rates.cells, other.rates.cells))
 }
 
-fn Model.log_rarities(self) -> List<F64> {
-  @mixes.flat_map(mix => mix.rarities.map(rarity => rarity.ln()))
-}
+fn Model.rarities(self) -> List<F64> { @mixes.flat_map(mix => mix.rarities) }
 
+// Each gap is a fraction of the value in `those`.
 fn largest_gap(these: [F64], those: [F64]) -> F64 {
   require these.size == those.size
 
   var largest = 0.0
-  for i, value in these { largest = max(largest, (value - those[i]).abs()) }
+  for i, value in these { largest = max(largest, (value / those[i] - 1.0).abs()) }
   largest
 }
 
@@ -350,6 +363,12 @@ simd fn add_to(edit totals: [F64], amounts: [F64]) {
   claim every i in 0..totals.size { identical(totals[i], (old totals)[i] + amounts[i]) }
 
   for i in 0..totals.size { totals[i] += amounts[i] }
+}
+
+simd fn multiply_by(edit products: [F64], factors: [F64]) {
+  require products.size == factors.size
+
+  for i in 0..products.size { products[i] *= factors[i] }
 }
 
 // ## What the counts add up

@@ -102,6 +102,21 @@ test "the fit is the textbook's" (drawn: [(Small, Small?, Small?, Small?)]) {
   expect (found.counts.votes(0, truth: 1, chosen: 2) - ones_called_two).abs() < 1e-6
 }
 
+test "the fit is the textbook's however many votes an item has" {
+  reviewer_count = each(max_factors, max_factors + 1, 3 * max_factors)
+  var rng = random.new(1)
+  cases = List.filled_by(6, _ => case_of(List.filled_by(reviewer_count, _ => rng.below(3))))
+  found = fit(cases, reviewer_count, 3)
+  expected = textbook(cases, reviewer_count, 3, found.rounds + 1)
+  for truth in 0..3 {
+    for chosen in 0..3 {
+      own = [0, 1, 2, 3, 4, 5].filter(i => cases[i].votes[0].category == chosen)
+      count = own.map(i => expected[i][truth]).sum()
+      expect (found.counts.votes(0, truth, chosen) - count).abs() <= 1e-6 * count
+    }
+  }
+}
+
 test "it learns who is careful, and so beats a majority vote" {
   accuracies = [0.95, 0.95, 0.45, 0.45, 0.45]
   var rng = random.new(1)
