@@ -1039,6 +1039,29 @@ test "a careless reviewer in two lopsided queues has the habit, and those who ou
   })
 }
 
+test "a rating that rests on duels says how many are doubts, until an expert answers them" {
+  var lines: List<Text> = ["POLICY v1 fine spam"]
+  names = ["ann", "bob", "cy", "dee", "zed"]
+  for item in 0..1_000 {
+    truth = if item < 200 { "spam" } else { "fine" }
+    lines.push("VERDICT v1 {item} {names[item % 4]} {truth} {january_19}")
+    lines.push("VERDICT v1 {item} zed fine {january_19}")
+  }
+
+  with_server(() => {
+    send_accepted("lead", lines)
+    for (his, theirs) in [(200, 50), (180, 45)] {
+      listing = send("lead", "REVIEWERS v1")
+      for i, name in names {
+        expect rating_of(name).ends_with(" doubted={if name == "zed" { his } else { theirs }}")
+        expect rating_of(name) == listing.lines()[1 + i]
+      }
+
+      send_items(0, 19, [], answer: "spam")
+    }
+  })
+}
+
 // ## README.md
 
 const readme: [u8] = embed "../README.md"
