@@ -81,6 +81,24 @@ test "each reviewer is rated once on each item that someone else judged too" (st
   }
 }
 
+test "a rating ends with how many of the listed doubts show that reviewer's verdict" (
+  steps: [Step],
+) {
+  found = analysis_after(steps)
+  doubts = write(found, :doubts(Page {}))
+  items = doubts.lines()[1..].map(line => {
+    number = line.cut(' ').0.trim_prefix("item=").to_u64() else panic("a doubt names its item")
+    write(found, :item(number))
+  })
+
+  listing = write(found, :reviewers)
+  for i, name in found.findings.ratings.keys().sorted() {
+    line = listing.lines()[1 + i]
+    expect line.ends_with(" doubted={items.count(item => item.contains("reviewer={name} "))}")
+    expect write(found, :reviewer(name)).lines()[1] == line
+  }
+}
+
 test "an item's answer is the expert's, and every verdict against it is marked" (steps: [Step]) {
   found = analysis_after(steps)
   latest = latest_under_v1(steps)
