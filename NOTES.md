@@ -17,6 +17,7 @@
 11. An example's `right` is always its item's answer in `ITEM`, and so the expert's where there is one.
 12. No report that's asked for after a rename is confirmed shows an earlier name.
 13. A rename is never half done, and a confirmed one survives a crash.
+14. My `doubted` is exactly the number of items in `DOUBTS` that I gave a verdict on.
 
 ## Other rules
 The owner has settled these:

@@ -26,6 +26,7 @@ pub type Analysis {
   pub readonly evidence: Frozen<Evidence>,
   estimates: Map<ItemNumber, Estimate>,
   pub readonly doubts: List<Doubt>,  // the least certain first
+  doubt_counts: Map<Name, Int>,
   pub readonly findings: Findings,
   pub readonly rounds: Int,
   pub readonly has_settled: Bool,
@@ -37,6 +38,10 @@ pub type Analysis {
   // Nobody is asked to look again at what an expert has answered.
   claim every doubt in @doubts {
     @evidence.items.get(doubt.item) is some(item) and item.expert is none
+  }
+
+  claim every name: Name {
+    (@doubt_counts.get(name) else 0) == judged_by(@evidence, @doubts, name)
   }
 
   // No pair is said to confuse the team on the strength of one reviewer, or of a minority.
@@ -65,6 +70,11 @@ spec fn has_shared_verdict(evidence: Evidence, name: Name) -> Bool {
   any _, item in evidence.items { item.has_verdict_by(name) and item.has_judge_besides(name) }
 }
 
+// How many of the doubts this person gave a verdict on.
+spec fn judged_by(evidence: Evidence, doubts: [Doubt], name: Name) -> Int {
+  doubts.count(doubt => evidence.items.get(doubt.item) is some(item) and item.has_verdict_by(name))
+}
+
 pub fn analyze(take evidence: Frozen<Evidence>) -> Analysis {
   proved require evidence.has_one_verdict_each()
   claim identical(result.evidence, old evidence)
@@ -77,6 +87,7 @@ pub fn analyze(take evidence: Frozen<Evidence>) -> Analysis {
   doubts = find_doubts(evidence, estimates)
   misses = Misses.of(evidence, estimates, Set.of(doubts.map(doubt => doubt.item)))
   Analysis {
+    doubt_counts: count_doubts(evidence, doubts),
     doubts,
     findings: confusions.study(evidence, sample.cases, fit, sample.reviewers.keys(), misses),
     evidence,
@@ -89,6 +100,12 @@ pub fn analyze(take evidence: Frozen<Evidence>) -> Analysis {
 }
 
 pub fn Analysis.shared_item_count(self) -> Size { @estimates.size }
+
+pub fn Analysis.doubt_count(self, reviewer: Name) -> Int {
+  claim result == judged_by(@evidence, @doubts, reviewer)
+
+  @doubt_counts.get(reviewer) else 0
+}
 
 // Returns none if nobody has judged the item.
 pub fn Analysis.answer(self, number: ItemNumber) -> Answer? {
@@ -225,6 +242,33 @@ fn find_doubts(evidence: Evidence, estimates: Map<ItemNumber, Estimate>) -> List
 
   doubts.sort_by(doubt => (doubt.estimate.confidence, doubt.item))
   doubts
+}
+
+fn count_doubts(evidence: Evidence, doubts: [Doubt]) -> Map<Name, Int> {
+  proved require evidence.has_one_verdict_each()
+  claim every name: Name {
+    (result.get(name) else 0) == judged_by(evidence, doubts, name)
+  }
+
+  var counts = Map<Name, Int>()
+  for done, doubt in doubts {
+    invariant every name: Name {
+      (counts.get(name) else 0) == judged_by(evidence, doubts[..done], name)
+    }
+
+    spec before = counts
+    verdicts = evidence.items[doubt.item].verdicts
+    for at, verdict in verdicts {
+      invariant every name: Name {
+        (counts.get(name) else 0)
+          == (before.get(name) else 0) + Int(any i in 0..at { verdicts[i].judge == name })
+      }
+
+      counts.increment(verdict.judge)
+    }
+  }
+
+  counts
 }
 
 fn reason_to_doubt(item: Item, estimate: Estimate) -> DoubtReason? {

@@ -173,13 +173,13 @@ test "leads read each reviewer's mistakes, and what's behind them" {
     send_verdicts(["100 ann fine", "101 di fine"])  // Nobody else judges these.
     expect send("lead", "REVIEWERS v1") == """
       OK 3
-      reviewer=ann rated=40 accuracy=87.5% habits=0
-      reviewer=bob rated=40 accuracy=85.0% habits=0
-      reviewer=cy rated=40 accuracy=67.5% habits=1
+      reviewer=ann rated=40 accuracy=87.5% habits=0 doubted=0
+      reviewer=bob rated=40 accuracy=85.0% habits=0 doubted=0
+      reviewer=cy rated=40 accuracy=67.5% habits=1 doubted=0
       """
     expect send("lead", "REVIEWER v1 cy") == """
       OK 3
-      reviewer=cy rated=40 accuracy=67.5% habits=1
+      reviewer=cy rated=40 accuracy=67.5% habits=1 doubted=0
       right=spam chose=fine items=8/20 rate=40.0% typical=5.0% cause=habit
       right=insult chose=hate items=5/20 rate=25.0% typical=25.0% cause=guidance
       """
@@ -217,7 +217,7 @@ test "the only reviewer who has seen much of a category isn't blamed for finding
 
     expect send("lead", "REVIEWER v1 ann") == """
       OK 2
-      reviewer=ann rated=17 accuracy=64.7% habits=0
+      reviewer=ann rated=17 accuracy=64.7% habits=0 doubted=0
       right=hate chose=fine items=6/12 rate=50.0% typical=unknown cause=guidance
       """
   })
@@ -805,7 +805,7 @@ fn expect_joined_record(connection: Str) {
 
   expect send(connection, "REVIEWER v ann") == """
     OK 2
-    reviewer=ann rated=40 accuracy=80.0% habits=1
+    reviewer=ann rated=40 accuracy=80.0% habits=1 doubted=0
     right=spam chose=fine items=8/20 rate=40.0% typical=0.0% cause=habit
     """
 }
@@ -813,7 +813,7 @@ fn expect_joined_record(connection: Str) {
 test "joined records show a habit that neither did, also after a repeat and a restart" {
   with_split_record(() => {
     for name in ["ann", "anne"] {
-      expect send("lead", "REVIEWER v {name}").lines()[1].ends_with(" habits=0")
+      expect send("lead", "REVIEWER v {name}").lines()[1].ends_with(" habits=0 doubted=0")
     }
 
     for _ in 0..2 {
@@ -880,7 +880,7 @@ test "a person who is renamed back keeps both records" {
   with_split_record(() => {
     send_accepted("lead", [join, "RENAME v ann anne"])
     expect send("lead", "REVIEWER v anne").lines()[1]
-      == "reviewer=anne rated=40 accuracy=80.0% habits=1"
+      == "reviewer=anne rated=40 accuracy=80.0% habits=1 doubted=0"
     expect send("lead", "REVIEWER v ann") == "ERR unrated"
     expect send("tool", "VERDICT v 41 ann hate {january_19}") == "OK"
     expect send("lead", "ITEM v 41").lines()[2] == "reviewer=anne chose=hate"

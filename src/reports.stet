@@ -86,20 +86,21 @@ fn confusion_line(analysis: Analysis, confusion: Confusion) -> Text {
 }
 
 fn rating_lines(analysis: Analysis) -> List<Text> {
-  var lines = analysis.findings.ratings.map((name, rating) => rating_line(name, rating))
+  var lines = analysis.findings.ratings.map((name, rating) => rating_line(analysis, name, rating))
   lines.sort()  // Each line begins with the reviewer's name.
   lines
 }
 
-fn rating_line(name: Name, rating: Rating) -> Text {
+fn rating_line(analysis: Analysis, name: Name, rating: Rating) -> Text {
   habit_count = rating.tendencies.count(tendency => tendency.cause is :habit)
   "reviewer={name} rated={rating.rated} accuracy={percent(rating.accuracy)} habits={habit_count}"
+    + " doubted={analysis.doubt_count(name)}"
 }
 
 fn reviewer_lines(analysis: Analysis, name: Name) -> List<Text> {
   rating = analysis.findings.ratings.get(name) else fail Refusal.unrated
   categories = analysis.evidence.policy.categories
-  var lines: List<Text> = [rating_line(name, rating)]
+  var lines: List<Text> = [rating_line(analysis, name, rating)]
   for tendency in rating.tendencies {
     tally = tendency.tally
     lines.push(

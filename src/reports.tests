@@ -145,7 +145,7 @@ test "where experts answer everything, a reviewer's report counts just their own
   lines = write(found, :reviewer("r{judge}")).lines().map(line => "{line}")
   wrong = own.filter(((truth, chosen)) => truth != chosen)
   accuracy = (100.0 * F64(own.size - wrong.size) / F64(own.size)).to_fixed(1)
-  expect lines[1] == "reviewer=r{judge} rated={own.size} accuracy={accuracy}% habits=0"
+  expect lines[1] == "reviewer=r{judge} rated={own.size} accuracy={accuracy}% habits=0 doubted=0"
   expect lines.size == 2 + Set.of(wrong).size
   for (truth, chosen) in wrong {
     made = own.count(it => it == (truth, chosen))
