@@ -1,3 +1,4 @@
+import random
 import ./analysis
 import ./evidence { Item, Opinion }
 import ./policy { Category }
@@ -61,9 +62,11 @@ test "two verdicts on each item are enough to tell one reviewer's habit from the
 }
 
 // Returns each reviewer who has a habit, with the habit.
-fn habits(items: [Item]) -> List<(Name, Size, Size)> {
+fn habits(items: [Item]) -> List<(Name, Size, Size)> { habits_in(evidence_of(items)) }
+
+fn habits_in(gathered: Frozen<Evidence>) -> List<(Name, Size, Size)> {
   var found = List<(Name, Size, Size)>()
-  for name, rating in analysis.analyze(evidence_of(items)).findings.ratings {
+  for name, rating in analysis.analyze(gathered).findings.ratings {
     for tendency in rating.tendencies {
       if tendency.cause is :habit {
         found.push((name, tendency.mixup.truth, tendency.mixup.chosen))
@@ -341,4 +344,55 @@ test "a category that's 1% of the posts is listed if forty reviewers all pass ha
   hateful = simulated(seed, 40, 50, (_, _, roll) => if roll < 0.5 { fine } else { hate }, [hate])
   answered = hateful.map(item => Item { ..item, expert: opinion("eve", hate) })
   expect confused(simulated(seed, 40, 4_950, (_, truth, _) => truth, [fine]) + answered) == [(0, 1)]
+}
+
+// ## Luck
+
+// A kind of team whose reviewers all pass the same share of posts unread, unless r0 is given a
+// share of their own for spam. The categories other than fine are equally common.
+data TeamKind {
+  reviewer_count: Size = 8,
+  item_count: Size = 4_000,
+  verdicts_each: Size = 3,
+  category_count: Size = 5,
+  fine_share: F64 = 0.8,
+  unread_share: F64 = 0.1,
+  expert_share: F64 = 0.0,
+  unread_spam_of_r0: F64? = none,
+}
+
+fn TeamKind.drawn_habits(self, seed: Int) -> List<(Name, Size, Size)> {
+  var rng = random.new(seed), names = List.filled_by(@reviewer_count, i => Name("r{i}"))
+  items = List.filled_by(@item_count, _ => {
+    truth: Category = if rng.float() < @fine_share {
+      fine
+    } else {
+      1 + rng.below(@category_count - 1)
+    }
+
+    rng.shuffle(edit names)
+    verdicts = names[..@verdicts_each].map(name => {
+      own_share = if name == "r0" and truth == spam { @unread_spam_of_r0 } else { none }
+      opinion(name, if rng.float() < (own_share else @unread_share) { fine } else { truth })
+    })
+
+    Item {
+      verdicts,
+      expert: if rng.float() < @expert_share { opinion("eve", truth) } else { none },
+    }
+  })
+
+  habits_in(evidence_of(items, List.filled_by(@category_count, i => Name("c{i.zero_pad(2)}"))))
+}
+
+test "someone's bad luck is called a habit in at most one team of eight in twenty" {
+  set_time_limit(120s)
+  kind = each(TeamKind {}, TeamKind { unread_share: 0.06 }, TeamKind { expert_share: 1.0 })
+  expect List.filled_by(100, seed => kind.drawn_habits(seed)).count(it => it != []) <= 5
+}
+
+test "passing four times as much spam as colleagues do is a habit in at least nine teams in ten" {
+  set_time_limit(120s)
+  found = List.filled_by(100, seed => TeamKind { unread_spam_of_r0: 0.4 }.drawn_habits(seed))
+  expect found.count(it => it.has(("r0", spam, fine))) >= 90
 }

@@ -10,11 +10,14 @@ pub const hate: Category = 1
 pub const insult: Category = 2
 pub const spam: Category = 3
 
-pub fn evidence_of(items: [Item]) -> Frozen<Evidence> {
+pub fn evidence_of(
+  items: [Item],
+  categories: List<Name> = ["fine", "hate", "insult", "spam"],
+) -> Frozen<Evidence> {
   Frozen.of(Evidence {
     version: "v1",
     revision: 0,
-    policy: Policy { categories: ["fine", "hate", "insult", "spam"] },
+    policy: Policy { categories },
     items: Map.of_pairs(List.filled_by(items.size, i => (ItemNumber(i), items[i]))),
   })
 }
