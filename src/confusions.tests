@@ -396,3 +396,24 @@ test "passing four times as much spam as colleagues do is a habit in at least ni
   found = List.filled_by(100, seed => TeamKind { unread_spam_of_r0: 0.4 }.drawn_habits(seed))
   expect found.count(it => it.has(("r0", spam, fine))) >= 90
 }
+
+test "among equally good reviewers, at most one team in twenty has a habit, whatever its kind" {
+  set_time_limit(120s)
+  reviewer_count = each(3, 8, 30)
+  var rng = random.new(reviewer_count)
+  found = List.filled_by(100, seed => {
+    kind = TeamKind {
+      reviewer_count,
+      item_count: 200 + rng.below(3_000),
+      verdicts_each: min(2 + rng.below(4), reviewer_count),
+      category_count: 2 + rng.below(9),
+      fine_share: 0.9 * rng.float(),
+      unread_share: 0.3 * rng.float(),
+      expert_share: [0.0, 0.1, 1.0][rng.below(3)],
+    }
+
+    kind.drawn_habits(seed)
+  })
+
+  expect found.count(it => it != []) <= 5
+}
