@@ -3,6 +3,7 @@
 import ./dawid_skene { Case, Counts, Fit, Vote }
 import ./duels { Duels }
 import ./evidence { Evidence, Item, Opinion }
+import ./luck { Luck }
 import ./misses { is_rising, Misses }
 import ./names { Name }
 
@@ -29,6 +30,12 @@ fn Tally.is_frequent(self) -> Bool { @made >= min_items and 10 * @made >= @seen 
 
 fn Tally.telling_rate(self) -> F64? {
   if @is_telling() { @rate() } else { none }
+}
+
+// Whether it's made at least twice as often as the norm, and on at least five more items.
+fn Tally.stands_out(self, norm: F64) -> Bool {
+  expected = norm * F64(@seen)
+  F64(@made) >= max(2.0 * expected, expected + F64(min_items))
 }
 
 spec fn Tally.shows_a_mixup(self) -> Bool { @seen >= 5 and @made > 0 }
@@ -90,6 +97,7 @@ pub fn study(
   })
 
   duels = Duels.of(cases, fit.estimates, reviewers.size, category_count)
+  luck = Luck.of(cases, reviewers.size, category_count)
   var confusions = List<Confusion>()
   for a in 0..category_count {
     invariant every pair in confusions { pair.is_widespread(evidence) }
@@ -116,13 +124,14 @@ pub fn study(
 
       // However the pair is listed, a habit is measured against its estimated rate.
       norm = Norm { typical: a_as_b, pair_rate, is_team_wide: listed is not none }
-      add_tendencies(edit ratings, mixup, one_way, norm, duels)
+      add_tendencies(edit ratings, mixup, one_way, norm, duels, luck)
       add_tendencies(
         edit ratings,
         mixup.reversed(),
         other_way,
         Norm { ..norm, typical: b_as_a },
         duels,
+        luck,
       )
     }
   }
@@ -187,12 +196,15 @@ fn whole(count: F64) -> Size {
 // direction would blame the unlucky.
 data Norm { typical: F64?, pair_rate: F64, is_team_wide: Bool }
 
+fn Norm.rate(self) -> F64 { max(@pair_rate, min_norm) }
+
 fn add_tendencies(
   edit ratings: [Rating],
   mixup: Mixup,
   tallies: [Tally],
   norm: Norm,
   duels: Duels,
+  luck: Luck,
 ) {
   claim every reviewer, rating in ratings {
     rating.adds_only((old ratings)[reviewer], mixup, tallies.get(reviewer))
@@ -200,7 +212,11 @@ fn add_tendencies(
 
   for reviewer, tally in tallies {
     if tally.made == 0 { continue }
-    cause = cause_of(tally, norm, () => is_borne_out(duels, reviewer, mixup))
+    cause = cause_of(tally, norm, () => {
+      is_beyond_luck(luck, reviewer, mixup, tallies, norm.rate())
+        and is_borne_out(duels, reviewer, mixup)
+    })
+
     ratings[reviewer].tendencies.push(Tendency { mixup, tally, typical: norm.typical, cause })
   }
 }
@@ -226,6 +242,14 @@ fn rate(counts: Counts, reviewer: Size, category_count: Size) -> Rating {
   Rating { rated: whole(seen), accuracy: right / seen }
 }
 
+// Colleagues who stand out too are left out of the comparison, or a busy one's habit would hide
+// this reviewer's.
+fn is_beyond_luck(luck: Luck, reviewer: Size, mixup: Mixup, tallies: [Tally], norm: F64) -> Bool {
+  not luck.could_explain(reviewer, mixup.truth, mixup.chosen, other => {
+    not tallies[other].stands_out(norm)
+  })
+}
+
 // The model shares out the blame for a duel by guesswork. So a habit also has to show in the plain
 // counts, either of the reviewer's other items or of their duels.
 fn is_borne_out(duels: Duels, reviewer: Size, mixup: Mixup) -> Bool {
@@ -245,8 +269,7 @@ fn cause_of(tally: Tally, norm: Norm, is_confirmed: fn() -> Bool) -> Cause {
   // What confuses the whole team is never put down to a slip, and nothing else to the guidance.
   claim if norm.is_team_wide { result is :habit | :guidance } else { result is not :guidance }
 
-  expected = max(norm.pair_rate, min_norm) * F64(tally.seen)
-  stands_out = F64(tally.made) >= max(2.0 * expected, expected + F64(min_items))
+  stands_out = tally.stands_out(norm.rate())
   if tally.is_frequent() and stands_out and norm.typical is not none and is_confirmed() {
     return :habit
   }

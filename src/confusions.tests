@@ -417,3 +417,19 @@ test "among equally good reviewers, at most one team in twenty has a habit, what
 
   expect found.count(it => it != []) <= 5
 }
+
+test "a record that luck could explain is open, until colleagues have shown that they do better" {
+  (seen, cause) = each((5, Cause.open), (20, Cause.habit))
+  items = audited("ann", spam, fine, right: 14, wrong: 6)
+    + audited("bob", spam, fine, right: seen, wrong: 0)
+    + audited("cy", spam, fine, right: seen, wrong: 0)
+  found = analysis.analyze(evidence_of(items)).findings
+  expect found.cause("ann", Mixup { truth: spam, chosen: fine }) == cause
+}
+
+test "a busy colleague's habit doesn't hide the same habit in someone else" {
+  var items = audited("ann", spam, fine, right: 60, wrong: 40)
+    + audited("dan", spam, fine, right: 100, wrong: 900)
+  for i in 0..3 { items += audited("r{i}", spam, fine, right: 100, wrong: 0) }
+  expect habits(items) == [("ann", spam, fine), ("dan", spam, fine)]
+}
