@@ -1062,6 +1062,52 @@ test "a rating that rests on duels says how many are doubts, until an expert ans
   })
 }
 
+// Eve answers the items from `first` to `last`, and everyone in `wrong_counts` judges them all.
+// Each calls that many of them `chosen`, from the first on.
+fn send_answered(first: Int, last: Int, truth: Str, chosen: Str, wrong_counts: [(Str, Int)]) {
+  send_items(first, last, [], answer: truth)
+  for (name, count) in wrong_counts {
+    if count > 0 { send_items(first, first + count - 1, ["{name} {chosen}"]) }
+    send_items(first + count, last, ["{name} {truth}"])
+  }
+}
+
+test "one reviewer's gross error is a habit, though the whole team errs the other way" {
+  with_server(() => {
+    expect send("lead", "POLICY v1 fine hate") == "OK"
+    team = ["ann", "bob", "cy", "dan", "dee"]
+    send_answered(1, 100, "hate", "fine", team.map(name => (name, 25)))
+    send_answered(101, 1_100, "fine", "hate", team.map(name => (name, 400 * Int(name == "dan"))))
+    expect send("lead", "PAIRS v1") == "OK 1\na=fine b=hate reviewers=5/5 a_as_b=0.0% b_as_a=25.0%"
+    expect team.filter(name => habits_of(name) != []) == ["dan"]
+    expect send("lead", "REVIEWER v1 dan") == """
+      OK 3
+      reviewer=dan rated=1100 accuracy=61.4% habits=1 doubted=0
+      right=fine chose=hate items=400/1000 rate=40.0% typical=0.0% cause=habit
+      right=hate chose=fine items=25/100 rate=25.0% typical=25.0% cause=guidance
+      """
+  })
+}
+
+test "exactly twice the norm is a habit, and one item fewer isn't" {
+  with_server(() => {
+    expect send("lead", "POLICY v1 fine spam") == "OK"
+    send_answered(1, 200, "spam", "fine", [("ann", 80), ("bob", 40), ("cy", 40)])
+    send_answered(201, 400, "fine", "spam", [("ann", 20), ("bob", 20), ("cy", 20)])
+    expect send("lead", "REVIEWER v1 ann") == """
+      OK 3
+      reviewer=ann rated=400 accuracy=75.0% habits=1 doubted=0
+      right=spam chose=fine items=80/200 rate=40.0% typical=20.0% cause=habit
+      right=fine chose=spam items=20/200 rate=10.0% typical=10.0% cause=guidance
+      """
+
+    send_items(80, 80, ["ann spam"])
+    expect rating_of("ann").contains(" habits=0 ")
+    expect mixups_of("ann").lines()[0]
+      == "right=spam chose=fine items=79/200 rate=39.5% typical=20.0% cause=guidance"
+  })
+}
+
 // ## README.md
 
 const readme: [u8] = embed "../README.md"
