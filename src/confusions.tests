@@ -259,6 +259,51 @@ test "whoever has a habit has a colleague who saw five such items and made it ha
   }
 }
 
+// A record on 400 items, which leaves no room for luck, or on four, which is too few to count. The
+// rates are whole tenths, so they often land exactly on twice the norm.
+fn drawn_record(edit rng: random.Rng) -> Tally {
+  if rng.below(8) == 0 { return Tally { made: rng.below(5), seen: 4 } }
+  Tally { made: 40 * rng.below(1 + rng.below(11)), seen: 400 }
+}
+
+fn percent_in(record: Tally) -> Int? {
+  if record.seen >= 5 { 100 * record.made / record.seen } else { none }
+}
+
+fn lower_middle(percents: [Int]) -> Int { percents.sorted()[(percents.size - 1) / 2] }
+
+// README.md's norm in whole percents, for someone in the team and one of the two directions.
+fn modeled_norm(team: [[Tally; 2]], own: [Tally; 2], way: Int) -> Int? {
+  typical = [0, 1].map(direction => {
+    percents = team.filter_map(both => percent_in(both[direction]))
+    if percents.size >= 2 { some(lower_middle(percents)) } else { none }
+  })
+
+  this_way = try typical[way]
+  totals = team.map(both => both.filter_map(it => percent_in(it))).filter(it => not it.is_empty())
+  pair_rate = max(this_way + (typical[1 - way] else 0), lower_middle(totals.map(it => it.sum())))
+  [pair_rate - (percent_in(own[1 - way]) else 0), this_way, 5].max()
+}
+
+test "on ample evidence, just those at twice the norm have a habit, and never most of a team" (
+  seed: u32,
+) {
+  var rng = random.new(seed), items = List<Item>(), expected = List<(Name, Size, Size)>()
+  team = List.filled_by(2 + rng.below(5), _ => [drawn_record(edit rng), drawn_record(edit rng)])
+  for i, own in team {
+    for way, (truth, chosen) in [(hate, insult), (insult, hate)] {
+      items += audited("r{i}", truth, chosen, own[way].seen - own[way].made, own[way].made)
+      if modeled_norm(team, own, way) is some(norm) and (percent_in(own[way]) else 0) >= 2 * norm {
+        expected.push(("r{i}", truth, chosen))
+      }
+    }
+  }
+
+  found = habits(items)
+  expect found == expected
+  expect 2 * Set.of(found.map(habit => habit.0)).size <= team.size
+}
+
 test "someone else's habit doesn't help one erratic reviewer to get a pair listed" {
   team =
     simulated(1, 3, 1_000, (i, truth, roll) => harsh(truth, roll, if i == 0 { 0.4 } else { 0.0 }))
