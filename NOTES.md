@@ -18,6 +18,7 @@
 12. No report that's asked for after a rename is confirmed shows an earlier name.
 13. A rename is never half done, and a confirmed one survives a crash.
 14. My `doubted` is exactly the number of items in `DOUBTS` that I gave a verdict on.
+15. A pair is never the personal habit of most of the team.
 
 ## Other rules
 The owner has settled these:

@@ -3,6 +3,7 @@
 import ./dawid_skene { Case, Counts, Fit, Vote }
 import ./duels { Duels }
 import ./evidence { Evidence, Item, Opinion }
+import ./fraction { Fraction, zero }
 import ./luck { Luck }
 import ./misses { is_rising, Misses }
 import ./names { Name }
@@ -11,7 +12,7 @@ import ./names { Name }
 const min_items = 5
 
 // Everyone slips, so nobody is measured against a lower rate than this.
-const min_norm = 0.05
+const min_norm = Fraction { numerator: 5, denominator: 100 }
 
 // An error, which is choosing one category where another is right.
 pub data Mixup { truth: Size, chosen: Size }
@@ -28,14 +29,16 @@ fn Tally.is_telling(self) -> Bool { @seen >= min_items }
 
 fn Tally.is_frequent(self) -> Bool { @made >= min_items and 10 * @made >= @seen }
 
-fn Tally.telling_rate(self) -> F64? {
-  if @is_telling() { @rate() } else { none }
+fn Tally.telling_rate(self) -> Fraction? {
+  if @is_telling() { Fraction { numerator: @made, denominator: @seen } } else { none }
 }
 
 // Whether it's made at least twice as often as the norm, and on at least five more items.
-fn Tally.stands_out(self, norm: F64) -> Bool {
-  expected = norm * F64(@seen)
-  F64(@made) >= max(2.0 * expected, expected + F64(min_items))
+fn Tally.stands_out(self, norm: Fraction) -> Bool {
+  claim if result and @telling_rate() is some(own) { own.exceeds(norm) }
+
+  expected = norm.numerator * @seen
+  @made * norm.denominator >= max(2 * expected, expected + min_items * norm.denominator)
 }
 
 spec fn Tally.shows_a_mixup(self) -> Bool { @seen >= 5 and @made > 0 }
@@ -109,9 +112,17 @@ pub fn study(
       both_ways = List.filled_by(reviewers.size, i => (one_way[i], other_way[i]))
       team = team_record(both_ways)
       (a_as_b, b_as_a) = (typical_rate(one_way), typical_rate(other_way))
-      pair_rate = max((a_as_b else 0.0) + (b_as_a else 0.0), typical_total(both_ways))
+      pair_rate = (a_as_b else zero).plus(b_as_a else zero).at_least(typical_total(both_ways))
       prone = prone_reviewers(reviewers, one_way, other_way)
-      estimated = Confusion { a, b, team, a_as_b, b_as_a, pair_rate }
+      estimated = Confusion {
+        a,
+        b,
+        team,
+        a_as_b: a_as_b?.to_float(),
+        b_as_a: b_as_a?.to_float(),
+        pair_rate: pair_rate.to_float(),
+      }
+
       shows_in_estimates =
         confuses_team(evidence, mixup, team, prone) and outlasts_hub(cases, duels, mixup, both_ways)
       listed: Confusion? = if shows_in_estimates {
@@ -124,11 +135,12 @@ pub fn study(
 
       // However the pair is listed, a habit is measured against its estimated rate.
       norm = Norm { typical: a_as_b, pair_rate, is_team_wide: listed is not none }
-      add_tendencies(edit ratings, mixup, one_way, norm, duels, luck)
+      add_tendencies(edit ratings, mixup, one_way, other_way, norm, duels, luck)
       add_tendencies(
         edit ratings,
         mixup.reversed(),
         other_way,
+        one_way,
         Norm { ..norm, typical: b_as_a },
         duels,
         luck,
@@ -192,16 +204,20 @@ fn whole(count: F64) -> Size {
 // ## One reviewer
 
 // What a reviewer is measured against. `pair_rate` is the typical rate in both directions together.
-// Where everyone guesses, the model's errors fall unevenly by chance, and a comparison in just one
-// direction would blame the unlucky.
-data Norm { typical: F64?, pair_rate: F64, is_team_wide: Bool }
+data Norm { typical: Fraction?, pair_rate: Fraction, is_team_wide: Bool }
 
-fn Norm.rate(self) -> F64 { max(@pair_rate, min_norm) }
+// Takes the reviewer's own record in the other direction. Where everyone guesses, each leans their
+// own way, so they're allowed whatever part of the pair's rate they haven't used up there.
+fn Norm.rate_for(self, other_way: Tally) -> Fraction {
+  unused = @pair_rate.minus(other_way.telling_rate() else zero)
+  unused.at_least(@typical else zero).at_least(min_norm)
+}
 
 fn add_tendencies(
   edit ratings: [Rating],
   mixup: Mixup,
   tallies: [Tally],
+  other_way: [Tally],
   norm: Norm,
   duels: Duels,
   luck: Luck,
@@ -210,14 +226,16 @@ fn add_tendencies(
     rating.adds_only((old ratings)[reviewer], mixup, tallies.get(reviewer))
   }
 
+  typical = norm.typical?.to_float()
   for reviewer, tally in tallies {
     if tally.made == 0 { continue }
-    cause = cause_of(tally, norm, () => {
-      is_beyond_luck(luck, reviewer, mixup, tallies, norm.rate())
+    cause = cause_of(tally, other_way[reviewer], norm, () => {
+      own_norm = norm.rate_for(other_way[reviewer])
+      is_beyond_luck(luck, reviewer, mixup, tallies, own_norm)
         and is_borne_out(duels, reviewer, mixup)
     })
 
-    ratings[reviewer].tendencies.push(Tendency { mixup, tally, typical: norm.typical, cause })
+    ratings[reviewer].tendencies.push(Tendency { mixup, tally, typical, cause })
   }
 }
 
@@ -244,7 +262,13 @@ fn rate(counts: Counts, reviewer: Size, category_count: Size) -> Rating {
 
 // Colleagues who stand out too are left out of the comparison, or a busy one's habit would hide
 // this reviewer's.
-fn is_beyond_luck(luck: Luck, reviewer: Size, mixup: Mixup, tallies: [Tally], norm: F64) -> Bool {
+fn is_beyond_luck(
+  luck: Luck,
+  reviewer: Size,
+  mixup: Mixup,
+  tallies: [Tally],
+  norm: Fraction,
+) -> Bool {
   not luck.could_explain(reviewer, mixup.truth, mixup.chosen, other => {
     not tallies[other].stands_out(norm)
   })
@@ -259,17 +283,22 @@ fn is_borne_out(duels: Duels, reviewer: Size, mixup: Mixup) -> Bool {
 }
 
 // `is_confirmed` may be slow, so it's only asked about what looks like a habit.
-fn cause_of(tally: Tally, norm: Norm, is_confirmed: fn() -> Bool) -> Cause {
+fn cause_of(tally: Tally, other_way: Tally, norm: Norm, is_confirmed: fn() -> Bool) -> Cause {
   // Nobody is said to have a habit for a few mistakes, or for a rare one.
   claim if result is :habit { tally.made >= 5 and 10 * tally.made >= tally.seen }
 
   // Nor is anyone who has no colleague to be compared with.
   claim if result is :habit { norm.typical is not none }
 
+  // Nor is anyone who mixes the pair up no more than the team does, in its two directions together.
+  claim if result is :habit and tally.telling_rate() is some(own) {
+    own.exceeds(norm.pair_rate.minus(other_way.telling_rate() else zero))
+  }
+
   // What confuses the whole team is never put down to a slip, and nothing else to the guidance.
   claim if norm.is_team_wide { result is :habit | :guidance } else { result is not :guidance }
 
-  stands_out = tally.stands_out(norm.rate())
+  stands_out = tally.stands_out(norm.rate_for(other_way))
   if tally.is_frequent() and stands_out and norm.typical is not none and is_confirmed() {
     return :habit
   }
@@ -282,22 +311,25 @@ fn cause_of(tally: Tally, norm: Norm, is_confirmed: fn() -> Bool) -> Cause {
 
 // This is the median, so that neither a busy reviewer nor a wild one counts for more than the rest.
 // One reviewer alone says nothing about what's typical.
-fn typical_rate(tallies: [Tally]) -> F64? {
+fn typical_rate(tallies: [Tally]) -> Fraction? {
   rates = tallies.filter_map(tally => tally.telling_rate())
   if rates.size >= 2 { median(rates) } else { none }
 }
 
 // The median of each reviewer's rates in the two directions added up. If half the team leans each
 // way, this is high, though the typical rate in each direction is low.
-fn typical_total(tallies: [(Tally, Tally)]) -> F64 {
+fn typical_total(tallies: [(Tally, Tally)]) -> Fraction {
   totals = tallies
     .filter(both => both.0.is_telling() or both.1.is_telling())
-    .map(both => (both.0.telling_rate() else 0.0) + (both.1.telling_rate() else 0.0))
-  if totals.is_empty() { 0.0 } else { median(totals) }
+    .map(both => (both.0.telling_rate() else zero).plus(both.1.telling_rate() else zero))
+  if totals.is_empty() { zero } else { median(totals) }
 }
 
 // Of two middle rates, this is the lower.
-fn median(rates: [F64]) -> F64 { rates.sorted_by(rate => rate)[(rates.size - 1) / 2] }
+fn median(take rates: List<Fraction>) -> Fraction {
+  rates.sort_with((one, other) => one.is_under(other))
+  rates[(rates.size - 1) / 2]
+}
 
 // Takes each reviewer's tallies for the two directions of a pair.
 fn team_record(tallies: [(Tally, Tally)]) -> TeamRecord {
