@@ -887,6 +887,31 @@ test "a person who is renamed back keeps both records" {
   })
 }
 
+test "a rename to an unused name changes no pair or cause, also after a restart" {
+  with_server(() => {
+    expect send("lead", "POLICY v1 fine spam") == "OK"
+    var sent = 0
+    for (first, second, split_count) in [("ann", "bob", 8), ("bob", "cy", 2), ("cy", "dee", 3)] {
+      for (one, other) in [("fine", "fine"), ("spam", "spam"), ("spam", "fine"), ("fine", "spam")] {
+        count = if one == other { 20 } else { split_count }
+        send_items(sent + 1, sent + count, ["{first} {one}", "{second} {other}"])
+        sent += count
+      }
+    }
+
+    requests = "PAIRS v1\nREVIEWER v1 cy"
+    before = send("lead", requests)
+    expect before.contains("reviewer=cy rated=90 ")
+    expect send("lead", "RENAME v1 ann zoe") == "OK"
+    expect send("lead", requests) == before
+
+    power_loss()
+    start([])
+    sign_in_lead("again")
+    expect send("again", requests) == before
+  })
+}
+
 test "a rename needs no room, and a join frees a reviewer's place" {
   with_server(() => {
     expect send("lead", "POLICY w fine spam") == "OK"
