@@ -253,3 +253,60 @@ test "after any renames, it's as if everyone had always used their current name"
     expect state.reviewers.all().under(version).keys() == plain.reviewers.all().keys()
   }
 }
+
+// Small groups each agree on some items, and split others evenly, so many counts and estimates tie.
+fn evenly_split_decisions(edit rng: random.Rng, take people: List<Name>) -> List<Decision> {
+  var decisions = List<Decision>(), item: ItemNumber = 0
+  for _ in 0..1 + rng.below(4) {
+    rng.shuffle(edit people)
+    group = people.first_items([2, 2, 2, 3, 4][rng.below(5)])
+    (agreed_count, split_count) = (rng.below(20), rng.below(10))
+    for i in 0..2 * (agreed_count + split_count) {
+      item += 1
+      for seat, judge in group {
+        category: Name = "c{(if i < 2 * agreed_count { i } else { i + seat }) % 2}"
+        decisions.push(Decision { kind: :verdict, version: "v1", item, judge, category, at: now })
+      }
+    }
+  }
+
+  if rng.below(4) == 0 and rng.choice(decisions) is some(verdict) {
+    decisions.push(Decision { ..verdict, kind: :expert_answer })
+  }
+
+  decisions
+}
+
+// All that's found of the team, and of each of these people in turn, with no name in it.
+fn findings_on(state: State, people: [Name]) -> List<Text> {
+  found = analysis.analyze(Frozen.of(evidence.gather(state, "v1")))
+  var lines: List<Text> = [write(found, :pairs), write(found, :summary), "{found.doubts}"]
+  for name in people {
+    rating = found.findings.ratings.get(name) else continue
+    lines.push("{rating} {found.doubt_count(name)}")
+    for number, item in found.evidence.items {
+      verdict = item.verdicts.first_where(it => it.judge == name) else continue
+      if found.cause_of_dissent(number, verdict) is some(cause) { lines.push("{number} {cause}") }
+    }
+  }
+
+  lines
+}
+
+test "renaming people to unused names changes no pair, rating or cause, to the last digit" (
+  seed: u32,
+) {
+  var rng = random.new(seed), state = empty_versions()
+  var people = List.filled_by(3 + rng.below(4), i => Name("r{i}"))
+  decisions = evenly_split_decisions(edit rng, people)
+  expect state.record_all(decisions, now).all(receipt => receipt is :recorded)
+  people.retain(name => decisions.any(decision => decision.judge == name))
+
+  before = findings_on(state, people)
+  for i in 0..people.size {
+    unused: Name = "{["a", "z"][rng.below(2)]}{rng.below(10)}-{i}"
+    state.rename("v1", people[i], unused)
+    people[i] = unused
+    expect findings_on(state, people) == before
+  }
+}
