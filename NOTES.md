@@ -19,6 +19,7 @@
 13. A rename is never half done, and a confirmed one survives a crash.
 14. My `doubted` is exactly the number of items in `DOUBTS` that I gave a verdict on.
 15. A pair is never the personal habit of most of the team.
+16. Renaming someone to an unused name changes no pair, rating or cause.
 
 ## Other rules
 The owner has settled these:

@@ -131,7 +131,8 @@ pub fn Analysis.cause_of_dissent(self, number: ItemNumber, verdict: Opinion) -> 
   if estimate.confidence < sure_enough and cause is not :guidance { :open } else { cause }
 }
 
-// All that the estimator is shown. It numbers the reviewers in the order that they're met.
+// All that the estimator is shown. No number or order in its cases depends on how a name is
+// spelled, since even the order of a sum could break a tie.
 type Sample {
   numbers: List<ItemNumber> = [],
   cases: List<Case> = [],
@@ -144,17 +145,10 @@ fn Sample.of(evidence: Evidence) -> Sample {
     result.reviewers.has(name) == has_shared_verdict(evidence, name)
   }
 
-  var sample = Sample {}
+  reviewers = number_reviewers(evidence)
+  var sample = Sample { reviewers }
   for number, item in evidence.items {
-    invariant is_numbered(sample.reviewers)
     invariant sample.shows(evidence)
-    invariant every name, _ in sample.reviewers { has_shared_verdict(evidence, name) }
-    invariant every done, earlier in evidence.items {
-      if not _rest.has(done) and earlier.is_shared() {
-        every verdict in earlier.verdicts { sample.reviewers.has(verdict.judge) }
-      }
-    }
-
     invariant every other: ItemNumber {
       sample.numbers.count_of(other) == Int(
         not _rest.has(other) and evidence.items.get(other) is some(earlier) and earlier.is_shared()
@@ -165,6 +159,51 @@ fn Sample.of(evidence: Evidence) -> Sample {
   }
 
   sample
+}
+
+// Numbers the reviewers of shared items in the order of their records. Two who have the same record
+// can swap numbers without changing any case.
+pub fn number_reviewers(evidence: Evidence) -> Map<Name, Size> {
+  claim is_numbered(result)
+  claim every name: Name { result.has(name) == has_shared_verdict(evidence, name) }
+
+  records = shared_records(evidence)
+  var reviewers = Map<Name, Size>()
+  for name in records.keys().sorted_by(name => records[name][..]) {
+    invariant is_numbered(reviewers)
+
+    _ = reviewers.get_or_insert(name, reviewers.size)
+  }
+
+  reviewers
+}
+
+// What each reviewer chose on each of their shared items.
+fn shared_records(evidence: Evidence) -> Map<Name, List<(ItemNumber, Size)>> {
+  claim every name: Name { result.has(name) == has_shared_verdict(evidence, name) }
+
+  var records = Map<Name, List<(ItemNumber, Size)>>()
+  for number, item in evidence.items {
+    invariant every name, _ in records { has_shared_verdict(evidence, name) }
+    invariant every done, earlier in evidence.items {
+      if not _rest.has(done) and earlier.is_shared() {
+        every verdict in earlier.verdicts { records.has(verdict.judge) }
+      }
+    }
+
+    if not item.is_shared() { continue }
+
+    spec before = records
+    for at, verdict in item.verdicts {
+      invariant every name: Name {
+        records.has(name) == (before.has(name) or any i in 0..at { item.verdicts[i].judge == name })
+      }
+
+      records.get_or_insert(verdict.judge, []).push((number, verdict.category))
+    }
+  }
+
+  records
 }
 
 // Whether it has each shared item once, and no other.
@@ -190,39 +229,27 @@ spec fn is_case_of(case: Case, item: Item, reviewers: Map<Name, Size>) -> Bool {
 }
 
 spec fn are_votes_of(votes: [Vote], verdicts: [Opinion], reviewers: Map<Name, Size>) -> Bool {
-  votes.size == verdicts.size and every i, verdict in verdicts {
-    reviewers.get(verdict.judge) == votes[i].reviewer and votes[i].category == verdict.category
-  }
+  every verdict in verdicts { reviewers.has(verdict.judge) }
+    and is_permutation(votes, verdicts.map(verdict => {
+      Vote { reviewer: reviewers.get(verdict.judge) else 0, category: verdict.category }
+    }))
 }
 
 fn Sample.add(edit self, number: ItemNumber, item: Item) {
   // Nobody is rated on an item that no one else judged.
   proved require every verdict in item.verdicts { item.has_judge_besides(verdict.judge) }
 
-  proved require is_numbered(@reviewers)
-  claim is_numbered(@reviewers)
-  claim every name, reviewer in old @reviewers { @reviewers.get(name) == reviewer }
-  claim every name: Name {
-    @reviewers.has(name) == ((old @reviewers).has(name) or item.has_verdict_by(name))
-  }
-
+  proved require every verdict in item.verdicts { @reviewers.has(verdict.judge) }
   claim @numbers == old @numbers + [number]
   claim @cases.last() is some(case)
     and @cases == old @cases + [case]
     and is_case_of(case, item, @reviewers)
 
-  var votes = List<Vote>()
-  for done, verdict in item.verdicts {
-    invariant every name, _ in @reviewers {
-      (old @reviewers).has(name) or item.has_verdict_by(name)
-    }
+  var votes = item.verdicts.map(verdict => {
+    Vote { reviewer: @reviewers[verdict.judge], category: verdict.category }
+  })
 
-    invariant are_votes_of(votes, item.verdicts[..done], @reviewers)
-
-    reviewer = @reviewers.get_or_insert(verdict.judge, @reviewers.size)
-    votes.push(Vote { reviewer, category: verdict.category })
-  }
-
+  votes.sort_by(vote => vote.reviewer)
   @numbers.push(number)
   @cases.push(Case { votes, known: item.expert?.category })
 }

@@ -95,14 +95,14 @@ fn drawn_team(seed: Int) -> List<Item> {
 
 // What the first way finds by itself, since it's shown no misses.
 fn without_misses(found: Analysis) -> Findings {
-  var reviewers = Map<Name, Size>()
+  reviewers = analysis.number_reviewers(found.evidence)
   cases = reported_items(found).map(it => {
     votes = it.item.verdicts.map(verdict => Vote {
-      reviewer: reviewers.get_or_insert(verdict.judge, reviewers.size),
+      reviewer: reviewers[verdict.judge],
       category: verdict.category,
     })
 
-    Case { votes, known: it.item.expert?.category }
+    Case { votes: votes.sorted_by(vote => vote.reviewer), known: it.item.expert?.category }
   })
 
   fit = dawid_skene.fit(cases, reviewers.size, 4)
