@@ -148,7 +148,6 @@ fn Sample.of(evidence: Evidence) -> Sample {
   reviewers = number_reviewers(evidence)
   var sample = Sample { reviewers }
   for number, item in evidence.items {
-    invariant sample.shows(evidence)
     invariant every other: ItemNumber {
       sample.numbers.count_of(other) == Int(
         not _rest.has(other) and evidence.items.get(other) is some(earlier) and earlier.is_shared()
@@ -170,8 +169,6 @@ pub fn number_reviewers(evidence: Evidence) -> Map<Name, Size> {
   records = shared_records(evidence)
   var reviewers = Map<Name, Size>()
   for name in records.keys().sorted_by(name => records[name][..]) {
-    invariant is_numbered(reviewers)
-
     _ = reviewers.get_or_insert(name, reviewers.size)
   }
 

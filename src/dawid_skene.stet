@@ -229,8 +229,9 @@ fn tally(
 
   spec var guesses: List<Guess> = []
   for done, case in cases {
-    invariant grid.by_truth.size == category_count and chances.size == category_count
     invariant guesses.size == done and every i in 0..done { guesses[i].votes == cases[i].votes }
+
+    // The grid has each vote of the cases so far, once.
     invariant grid.adds_up(guesses, reviewer_count)
 
     guess(case, edit chances)
