@@ -1,7 +1,7 @@
 # Notes
 
 ## Open questions about the spec
-- When two records are joined and both have a verdict on one item, which should stay? The ticket doesn't say, so rule 2 decides: the latest, and of two with the same time the later arrival. But verdicts that were saved before `RENAME` existed don't say when they arrived. If two of those have the same time, the one whose name, as it was sent, is first in ASCII order stays.
+None.
 
 ## Rules that must always hold
 1. An expert's answer is the item's answer, however many reviewers disagree.
@@ -36,6 +36,10 @@ The owner has settled these:
 - All tools are trusted alike. Any of them can send expert answers, or use up a version's 2,000 reviewers. Only a lead's joining two of them frees a place.
 - A tool can learn from `OK outdated` that a later decision exists, and so when it was made, but never its category.
 - Decisions are kept forever. A version that's full takes only corrections and renames.
+- Of two joined verdicts with one time that were both saved before `RENAME` existed, the one whose name, as it was sent, is first in ASCII order stays.
+- A join needn't be asked for: renaming someone to a name that's in use is one.
+- `PAIRS` doesn't say when its evidence is thin.
+- Ratings from duels may be backwards. They only have to show `doubted`.
 
 These hold too:
 - A decision dated over a minute ahead of the server's clock is refused, since it would block its own correction.
@@ -44,6 +48,7 @@ These hold too:
 - An expert answer isn't a verdict, so it doesn't rate the expert.
 - A reviewer with no shared item isn't in `REVIEWERS`, and `REVIEWER` gives `ERR unrated`.
 - If two categories are equally likely, either may be named as the answer. The item is then always a doubt.
+- If two reviewers are each the main partner of the most people, the pair is estimated again without just one of them. Their verdicts decide which, and their names don't.
 - Pairs are ordered by their rates before rounding.
 - Each reviewer starts with some imaginary verdicts, 80% of them right, and some imaginary items, which have the whole team's mix of categories but under two items of any one. The more categories, the more of both. They steady the estimates, and aren't in any reported count.
 - The server closes the connection after a failed sign-in, an unknown command (a blank line is one), a line over 8,192 bytes, `ERR down`, or ten idle minutes. src/refusal.stet lists the reasons for refusing a request.
