@@ -30,11 +30,13 @@ fn sign_in_tool(connection: Str) { expect send(connection, "AUTH tool {tool_toke
 
 fn sign_in_lead(connection: Str) { expect send(connection, "AUTH lead {lead_token}") == "OK" }
 
-// Sends lines on the named connection, which stays open, and returns the replies. An error's
-// explanation is left out.
+// Sends lines on the named connection, which stays open, and returns the replies.
 fn send(connection: Str, lines: Str) -> Text {
-  replies = write_bytes(connection, "{lines}\n", 10s).bytes().utf8_lossy()
-  replies.lines().map(line => without_explanation(line)).join("\n")
+  without_explanations(write_bytes(connection, "{lines}\n", 10s).bytes())
+}
+
+fn without_explanations(replies: [u8]) -> Text {
+  replies.utf8_lossy().lines().map(line => without_explanation(line)).join("\n")
 }
 
 fn without_explanation(line: Str) -> Text {
@@ -1130,6 +1132,128 @@ test "exactly twice the norm is a habit, and one item fewer isn't" {
     expect rating_of("ann").contains(" habits=0 ")
     expect mixups_of("ann").lines()[0]
       == "right=spam chose=fine items=79/200 rate=39.5% typical=20.0% cause=guidance"
+  })
+}
+
+// ## Ties and edges
+
+fn with_four_categories(scenario: fn()) {
+  with_server(() => {
+    expect send("lead", "POLICY v1 fine hate spam threat") == "OK"
+    scenario()
+  })
+}
+
+test "a version with no decision has empty reports" {
+  with_four_categories(() => {
+    expect send("lead", "PAIRS v1\nDOUBTS v1\nREVIEWERS v1") == "OK 0\nOK 0\nOK 0"
+    expect send("lead", "SUMMARY v1")
+      == "OK 1\nitems=0 shared=0 verdicts=0 expert_answers=0 doubts=0 rounds=1 settled=yes"
+  })
+}
+
+test "pairs and mixups that tie keep the order of their categories" {
+  with_four_categories(() => {
+    var sent = 0
+    for name in ["ann", "bob"] {
+      for (one, other) in [("hate", "spam"), ("fine", "threat")] {
+        send_answered(sent + 1, sent + 20, one, other, [(name, 5)])
+        send_answered(sent + 21, sent + 40, other, one, [(name, 5)])
+        sent += 40
+      }
+    }
+
+    expect send("lead", "PAIRS v1") == """
+      OK 2
+      a=fine b=threat reviewers=2/2 a_as_b=25.0% b_as_a=25.0%
+      a=hate b=spam reviewers=2/2 a_as_b=25.0% b_as_a=25.0%
+      """
+    expect send("lead", "REVIEWER v1 ann") == """
+      OK 5
+      reviewer=ann rated=80 accuracy=75.0% habits=0 doubted=0
+      right=fine chose=threat items=5/20 rate=25.0% typical=25.0% cause=guidance
+      right=threat chose=fine items=5/20 rate=25.0% typical=25.0% cause=guidance
+      right=hate chose=spam items=5/20 rate=25.0% typical=25.0% cause=guidance
+      right=spam chose=hate items=5/20 rate=25.0% typical=25.0% cause=guidance
+      """
+  })
+}
+
+test "a habit's chance is at most 2%, shared among the records with a mistake" {
+  (bobs_count, does_bob_err, cause) = each(
+    (16, false, "habit"),  // The chance of Ann's record is 1.99%.
+    (15, false, "open"),   // 2.39%
+    (16, true, "open"),
+    (20, true, "open"),   // 1.01%
+    (21, true, "habit"),  // 0.86%
+  )
+
+  with_four_categories(() => {
+    send_answered(1, 20, "spam", "fine", [("ann", 6)])
+    send_items(21, 20 + bobs_count, ["bob spam"], answer: "spam")
+    if does_bob_err { send_items(100, 100, ["bob spam"], answer: "fine") }
+    expect mixups_of("ann")
+      == "right=spam chose=fine items=6/20 rate=30.0% typical=0.0% cause={cause}"
+  })
+}
+
+test "a reviewer is rated against their own expert answer only if someone else judged the item" {
+  with_four_categories(() => {
+    send_verdicts(["1 ann spam", "1 bob fine", "2 ann fine"])
+    for item in 1..=2 {
+      expect send("tool", "EXPERT v1 {item} ann spam 2020-01-01T09:00:00Z") == "OK"
+    }
+
+    expect send("lead", "REVIEWERS v1") == """
+      OK 2
+      reviewer=ann rated=1 accuracy=100.0% habits=0 doubted=0
+      reviewer=bob rated=1 accuracy=0.0% habits=0 doubted=0
+      """
+    expect send("lead", "ITEM v1 2")
+      == "OK 2\nanswer=spam basis=expert expert=ann\nreviewer=ann chose=fine"
+  })
+}
+
+test "equally uncertain doubts come in the order of their numbers" {
+  with_four_categories(() => {
+    for item in [10, 9, 100] { send_items(item, item, ["ann spam", "bob fine"]) }
+    send_items(1, 8, ["ann fine", "bob fine"])
+    expect send("lead", "DOUBTS v1") == """
+      OK 3
+      item=9 reason=contested answer=fine confidence=98.1% runner_up=spam
+      item=10 reason=contested answer=fine confidence=98.1% runner_up=spam
+      item=100 reason=contested answer=fine confidence=98.1% runner_up=spam
+      """
+  })
+}
+
+test "a line in a stream may have 8,192 bytes, and a longer one ends the stream" {
+  (size, replies, recorded): (Size, Str, List<Int>) =
+    each((8_192, "OK\nOK\nOK", [1, 2, 3]), (8_193, "OK\nERR too_long", [1]))
+  with_four_categories(() => {
+    lines = [1, 2, 3].map(item => "VERDICT v1 {item} ann spam 2020-01-01T09:00:00Z")
+    reply = write_bytes("tool", "{lines[0]}\n{lines[1].pad_end(size)}\n{lines[2]}\n", 10s)
+    expect without_explanations(reply.bytes()) == replies
+    expect reply.is_closed() == (size > 8_192)
+    expect [1, 2, 3].filter(item => verdicts_on(item) == ["ann spam"]) == recorded
+  })
+}
+
+test "the server doesn't start if one token is both a tool's and a lead's" {
+  with_four_categories(() => {
+    send_sigterm()
+    since = checkpoint()
+    start(["TOOL_TOKENS=queue:{lead_token}"])
+    expect since.exit_codes() == [2]
+    expect not since.output().contains("listening")
+  })
+}
+
+test "a second server on the same data doesn't start, and the first goes on answering" {
+  with_four_categories(() => {
+    second = scenarios.run_command("--listen 127.0.0.1:8091")
+    expect second.exit_code == 3 and not second.stdout.contains("listening")
+    expect send("lead", "POLICIES") == "OK 1\nv1 fine hate spam threat"
   })
 }
 
