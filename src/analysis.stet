@@ -1,10 +1,12 @@
 // Weighs the evidence for one policy version, to find each item's answer and the doubtful ones.
-import ./confusions { Cause, Findings, Mixup }
+import ./confusions { Cause, Findings }
 import ./dawid_skene { Case, Counts, Estimate, Vote }
 import ./decision { ItemNumber }
 import ./evidence { Evidence, Item, Opinion }
 import ./misses { Misses }
 import ./names { Name }
+import ./splits
+import ./tallies { Mixup }
 
 const sure_enough = 0.9
 
@@ -46,7 +48,7 @@ pub type Analysis {
 
   // No pair is said to confuse the team on the strength of one reviewer, or of a minority.
   claim every pair in @findings.confusions {
-    pair.team.is_a_majority() and confusions.outlasts_any_one(@evidence, pair.a, pair.b)
+    pair.team.is_a_majority() and splits.outlasts_any_one(@evidence, pair.a, pair.b)
   }
 
   // A person is rated just if they gave a verdict on an item that someone else judged too.

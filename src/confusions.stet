@@ -2,46 +2,24 @@
 // these rules in a team lead's words.
 import ./dawid_skene { Case, Counts, Fit, Vote }
 import ./duels { Duels }
-import ./evidence { Evidence, Item, Opinion }
+import ./evidence { Evidence }
 import ./fraction { Fraction, zero }
 import ./luck { Luck }
-import ./misses { is_rising, Misses }
+import ./misses { Misses }
 import ./names { Name }
-
-// Fewer items than this can't show a pattern.
-const min_items = 5
+import ./splits { outlasts_any_one }
+import ./tallies { is_rounded, min_items, Mixup, Tally, whole }
 
 // Everyone slips, so nobody is measured against a lower rate than this.
 const min_norm = Fraction { numerator: 5, denominator: 100 }
 
-// An error, which is choosing one category where another is right.
-pub data Mixup { truth: Size, chosen: Size }
-
-fn Mixup.reversed(self) -> Mixup { Mixup { truth: @chosen, chosen: @truth } }
-
-// One reviewer's record of one mixup: of `seen` items in the right category, they made it on
-// `made`. Both are estimates, rounded to whole items.
-pub data Tally { made: Size, seen: Size }
-
-pub fn Tally.rate(self) -> F64 { F64(@made) / F64(@seen) }
-
-fn Tally.is_telling(self) -> Bool { @seen >= min_items }
-
-fn Tally.is_frequent(self) -> Bool { @made >= min_items and 10 * @made >= @seen }
-
-fn Tally.telling_rate(self) -> Fraction? {
-  if @is_telling() { Fraction { numerator: @made, denominator: @seen } } else { none }
-}
-
 // Whether it's made at least twice as often as the norm, and on at least five more items.
-fn Tally.stands_out(self, norm: Fraction) -> Bool {
-  claim if result and @telling_rate() is some(own) { own.exceeds(norm) }
+fn stands_out(tally: Tally, norm: Fraction) -> Bool {
+  claim if result and tally.telling_rate() is some(own) { own.exceeds(norm) }
 
-  expected = norm.numerator * @seen
-  @made * norm.denominator >= max(2 * expected, expected + min_items * norm.denominator)
+  expected = norm.numerator * tally.seen
+  tally.made * norm.denominator >= max(2 * expected, expected + min_items * norm.denominator)
 }
-
-spec fn Tally.shows_a_mixup(self) -> Bool { @seen >= 5 and @made > 0 }
 
 // How the reviewers fare on one pair of categories: how many have seen enough to be compared, and
 // how many of those are prone to mix the two up.
@@ -195,12 +173,6 @@ fn tallies_of(counts: Counts, mixup: Mixup, seen: [Size]) -> List<Tally> {
   })
 }
 
-fn whole(count: F64) -> Size {
-  claim is_rounded(result, count)
-
-  count.round().to_int(0, Size.largest()) else panic("a count is a sum of probabilities")
-}
-
 // ## One reviewer
 
 // What a reviewer is measured against. `pair_rate` is the typical rate in both directions together.
@@ -270,7 +242,7 @@ fn is_beyond_luck(
   norm: Fraction,
 ) -> Bool {
   not luck.could_explain(reviewer, mixup.truth, mixup.chosen, other => {
-    not tallies[other].stands_out(norm)
+    not stands_out(tallies[other], norm)
   })
 }
 
@@ -298,8 +270,8 @@ fn cause_of(tally: Tally, other_way: Tally, norm: Norm, is_confirmed: fn() -> Bo
   // What confuses the whole team is never put down to a slip, and nothing else to the guidance.
   claim if norm.is_team_wide { result is :habit | :guidance } else { result is not :guidance }
 
-  stands_out = tally.stands_out(norm.rate_for(other_way))
-  if tally.is_frequent() and stands_out and norm.typical is not none and is_confirmed() {
+  is_excessive = stands_out(tally, norm.rate_for(other_way))
+  if tally.is_frequent() and is_excessive and norm.typical is not none and is_confirmed() {
     return :habit
   }
 
@@ -371,7 +343,7 @@ fn confuses_team(evidence: Evidence, mixup: Mixup, team: TeamRecord, prone: Set<
   claim if result { team.is_a_majority() }
   claim if result { outlasts_any_one(evidence, mixup.truth, mixup.chosen) }
 
-  team.is_mostly_prone() and splits_without_any_one(evidence, mixup, prone) >= min_items
+  team.is_mostly_prone() and splits.count_without_any_one(evidence, mixup, prone) >= min_items
 }
 
 fn TeamRecord.is_mostly_prone(self) -> Bool { @prone >= 2 and 2 * @prone > @compared }
@@ -381,124 +353,6 @@ spec fn Confusion.is_widespread(self, evidence: Evidence) -> Bool {
 }
 
 pub spec fn TeamRecord.is_a_majority(self) -> Bool { @prone >= 2 and @prone > @compared - @prone }
-
-// Whoever's verdicts are left out, five shared items are still split between the two categories.
-pub spec fn outlasts_any_one(evidence: Evidence, a: Size, b: Size) -> Bool {
-  every absent: Name { splits_without(evidence, absent, a, b) >= 5 }
-}
-
-spec fn splits_without(evidence: Evidence, absent: Name, a: Size, b: Size) -> Int {
-  evidence.items.entry_list().count(entry => is_split_without(entry.value, absent, a, b))
-}
-
-spec fn is_split_without(item: Item, absent: Name, a: Size, b: Size) -> Bool {
-  item.has_two_judges_without(absent)
-    and item.is_backed_without(absent, a)
-    and item.is_backed_without(absent, b)
-}
-
-// Counts the shared items on which the mixup's two categories were both chosen, one of them by a
-// prone reviewer, without the verdicts of whichever reviewer matters most to that count.
-//
-// The slips of people whom the model doesn't blame are no evidence.
-fn splits_without_any_one(evidence: Evidence, mixup: Mixup, prone: Set<Name>) -> Int {
-  proved require evidence.has_one_verdict_each()
-  claim every absent: Name {
-    result <= splits_without(evidence, absent, mixup.truth, mixup.chosen)
-  }
-
-  everywhere = List.filled_by(evidence.items.size, position => Size(position))
-  splits_among(evidence, everywhere, mixup, verdict => is_prone_choice(verdict, mixup, prone))
-}
-
-// Counts in the same way among the items at these positions. A split needs a verdict that passes
-// `is_witness`.
-fn splits_among(
-  evidence: Evidence,
-  positions: [Size],
-  mixup: Mixup,
-  is_witness: fn(Opinion) -> Bool,
-) -> Int {
-  proved require evidence.has_one_verdict_each() and is_rising(positions)
-  claim every absent: Name {
-    result <= splits_without(evidence, absent, mixup.truth, mixup.chosen)
-  }
-
-  var splits = 0, made_by = Map<Name, Size>()
-  spec var done = 0
-  spec entries = evidence.items.entry_list()
-  for i, position in positions {
-    invariant done == (if i == 0 { 0 } else { positions[i - 1] + 1 }) and done <= entries.size
-    invariant every absent: Name {
-      splits - (made_by.get(absent) else 0) <= entries[..done].count(
-        entry => is_split_without(entry.value, absent, mixup.truth, mixup.chosen)
-      )
-    }
-
-    item = evidence.items.value_at(position)
-    spec done = position + 1
-    if count_split(item, mixup, is_witness, edit made_by) { splits += 1 }
-  }
-
-  most = made_by.values().max() else 0
-  splits - most
-}
-
-// Returns whether the item is such a split. If so, it adds one to the count of each reviewer
-// without whose verdict it wouldn't be.
-fn count_split(
-  item: Item,
-  mixup: Mixup,
-  is_witness: fn(Opinion) -> Bool,
-  edit made_by: Map<Name, Size>,
-) -> Bool {
-  proved require item.has_one_verdict_each()
-  claim every absent: Name {
-    Int(result) - (made_by.get(absent) else 0)
-      <= Int(is_split_without(item, absent, mixup.truth, mixup.chosen))
-        - ((old made_by).get(absent) else 0)
-  }
-
-  for_truth = item.backing(mixup.truth)
-  for_chosen = item.backing(mixup.chosen)
-  if for_truth == 0 or for_chosen == 0 or not item.is_shared() { return false }
-  witness_count = item.verdicts.count(is_witness)
-  if witness_count == 0 { return false }
-
-  for at, verdict in item.verdicts {
-    invariant every absent: Name {
-      (made_by.get(absent) else 0) >= ((old made_by).get(absent) else 0)
-    }
-
-    invariant every earlier in item.verdicts[..at] {
-      is_split_without(item, earlier.judge, mixup.truth, mixup.chosen)
-        or (made_by.get(earlier.judge) else 0) > ((old made_by).get(earlier.judge) else 0)
-    }
-
-    stands_alone = (verdict.category == mixup.truth and for_truth == 1)
-      or (verdict.category == mixup.chosen and for_chosen == 1)
-      or (witness_count == 1 and is_witness(verdict))
-    proof another_backer(item, at, mixup.truth)
-    proof another_backer(item, at, mixup.chosen)
-    if stands_alone or not item.is_shared_without(verdict.judge) {
-      made_by.get_or_insert(verdict.judge, 0) += 1
-    }
-  }
-
-  true
-}
-
-fn is_prone_choice(verdict: Opinion, mixup: Mixup, prone: Set<Name>) -> Bool {
-  (verdict.category == mixup.truth or verdict.category == mixup.chosen) and prone.has(verdict.judge)
-}
-
-// A category that has more backing than one verdict gives it is backed by someone else.
-proof fn another_backer(item: Item, at: Size, category: Size) {
-  require item.has_one_verdict_each(), at < item.verdicts.size
-  claim if item.backing(category) > Int(item.verdicts[at].category == category) {
-    item.is_backed_without(item.verdicts[at].judge, category)
-  }
-}
 
 // ## A rare category
 
@@ -534,11 +388,12 @@ fn common_miss(evidence: Evidence, misses: Misses, mixup: Mixup) -> CommonMiss? 
   team = TeamRecord { compared: record.compared, prone: record.prone.size }
   if not team.is_mostly_prone() { return none }
 
-  splits = splits_among(evidence, misses.positions(mixup.truth, mixup.chosen), mixup, verdict => {
+  missed = misses.positions(mixup.truth, mixup.chosen)
+  split_count = splits.count_among(evidence, missed, mixup, verdict => {
     verdict.category == mixup.chosen and record.prone.has(verdict.judge)
   })
 
-  if splits >= min_items { CommonMiss { team, rate: record.rate } } else { none }
+  if split_count >= min_items { CommonMiss { team, rate: record.rate } } else { none }
 }
 
 // ## A second fit
@@ -593,15 +448,6 @@ pub spec fn Rating.is_from(self, counts: Counts, reviewer: Size, category_count:
   is_rounded(@rated, seen)
     and identical(@accuracy, right_below(counts, reviewer, category_count) / seen)
     and every tendency in @tendencies { tendency.tally.is_from(counts, reviewer, tendency.mixup) }
-}
-
-spec fn Tally.is_from(self, counts: Counts, reviewer: Size, mixup: Mixup) -> Bool {
-  is_rounded(@made, counts.cell(reviewer, mixup.truth, mixup.chosen))
-    and is_rounded(@seen, counts.row_total(reviewer, mixup.truth))
-}
-
-spec fn is_rounded(items: Int, count: F64) -> Bool {
-  count.round().to_int(0, Size.largest()) == items
 }
 
 // How many items the reviewer has seen of the categories below `end`.
