@@ -1,14 +1,16 @@
 // Tells the categories that confuse the whole team from one person's mistakes. README.md gives
 // these rules in a team lead's words.
-import ./dawid_skene { Case, Counts, Fit, Vote }
+import ./dawid_skene { Case, Counts, Fit }
 import ./duels { Duels }
 import ./evidence { Evidence }
 import ./fraction { Fraction, zero }
 import ./luck { Luck }
 import ./misses { Misses }
 import ./names { Name }
+import ./pairs { Pair, TeamRecord }
+import ./second_fit
 import ./splits { outlasts_any_one }
-import ./tallies { is_rounded, min_items, Mixup, Tally, whole }
+import ./tallies { BothWays, is_rounded, min_items, Mixup, Tally, TallySheet, whole }
 
 // Everyone slips, so nobody is measured against a lower rate than this.
 const min_norm = Fraction { numerator: 5, denominator: 100 }
@@ -20,10 +22,6 @@ fn stands_out(tally: Tally, norm: Fraction) -> Bool {
   expected = norm.numerator * tally.seen
   tally.made * norm.denominator >= max(2 * expected, expected + min_items * norm.denominator)
 }
-
-// How the reviewers fare on one pair of categories: how many have seen enough to be compared, and
-// how many of those are prone to mix the two up.
-pub data TeamRecord { compared: Size, prone: Size }
 
 // A pair of categories that needs clearer guidance, with the typical rate in each direction and in
 // both together. If only its misses list it, `team` and one direction's rate come from those.
@@ -73,56 +71,21 @@ pub fn study(
   counts = fit.counts
   category_count = evidence.policy.categories.size
   var ratings = List.filled_by(reviewers.size, reviewer => rate(counts, reviewer, category_count))
-  seen = List.filled_by(category_count, truth => {
-    List.filled_by(reviewers.size, reviewer => whole(counts.seen(reviewer, truth)))
-  })
-
+  sheet = TallySheet.of(counts, reviewers.size, category_count)
   duels = Duels.of(cases, fit.estimates, reviewers.size, category_count)
   luck = Luck.of(cases, reviewers.size, category_count)
   var confusions = List<Confusion>()
   for a in 0..category_count {
-    invariant every pair in confusions { pair.is_widespread(evidence) }
+    invariant every confusion in confusions { confusion.is_widespread(evidence) }
 
     for b in a + 1..category_count {
-      mixup = Mixup { truth: a, chosen: b }
-      one_way = tallies_of(counts, mixup, seen[a])
-      other_way = tallies_of(counts, mixup.reversed(), seen[b])
-      both_ways = List.filled_by(reviewers.size, i => (one_way[i], other_way[i]))
-      team = team_record(both_ways)
-      (a_as_b, b_as_a) = (typical_rate(one_way), typical_rate(other_way))
-      pair_rate = (a_as_b else zero).plus(b_as_a else zero).at_least(typical_total(both_ways))
-      prone = prone_reviewers(reviewers, one_way, other_way)
-      estimated = Confusion {
-        a,
-        b,
-        team,
-        a_as_b: a_as_b?.to_float(),
-        b_as_a: b_as_a?.to_float(),
-        pair_rate: pair_rate.to_float(),
-      }
-
-      shows_in_estimates =
-        confuses_team(evidence, mixup, team, prone) and outlasts_hub(cases, duels, mixup, both_ways)
-      listed: Confusion? = if shows_in_estimates {
-        estimated
-      } else {
-        listed_by_misses(evidence, misses, estimated)
-      }
-
+      pair = Pair.of(sheet, Mixup { truth: a, chosen: b })
+      listed = listed_by_estimates(pair, evidence, reviewers, cases, duels)
+        else listed_by_misses(pair, evidence, misses)
       if listed is some(confusion) { confusions.push(confusion) }
 
-      // However the pair is listed, a habit is measured against its estimated rate.
-      norm = Norm { typical: a_as_b, pair_rate, is_team_wide: listed is not none }
-      add_tendencies(edit ratings, mixup, one_way, other_way, norm, duels, luck)
-      add_tendencies(
-        edit ratings,
-        mixup.reversed(),
-        other_way,
-        one_way,
-        Norm { ..norm, typical: b_as_a },
-        duels,
-        luck,
-      )
+      add_tendencies(edit ratings, pair, listed is not none, duels, luck)
+      add_tendencies(edit ratings, pair.reversed(), listed is not none, duels, luck)
     }
   }
 
@@ -159,20 +122,6 @@ pub fn Findings.cause(self, reviewer: Name, mixup: Mixup) -> Cause {
   if @confusions.any(confusion => (confusion.a, confusion.b) == pair) { :guidance } else { :slip }
 }
 
-// Returns a tally for each reviewer, given how many items of the right category each has seen.
-fn tallies_of(counts: Counts, mixup: Mixup, seen: [Size]) -> List<Tally> {
-  proved require every reviewer, items in seen {
-    is_rounded(items, counts.row_total(reviewer, mixup.truth))
-  }
-
-  claim result.size == seen.size
-  claim every reviewer, tally in result { tally.is_from(counts, reviewer, mixup) }
-
-  List.filled_by(seen.size, reviewer => {
-    Tally { made: whole(counts.votes(reviewer, mixup.truth, mixup.chosen)), seen: seen[reviewer] }
-  })
-}
-
 // ## One reviewer
 
 // What a reviewer is measured against. `pair_rate` is the typical rate in both directions together.
@@ -185,25 +134,24 @@ fn Norm.rate_for(self, other_way: Tally) -> Fraction {
   unused.at_least(@typical else zero).at_least(min_norm)
 }
 
-fn add_tendencies(
-  edit ratings: [Rating],
-  mixup: Mixup,
-  tallies: [Tally],
-  other_way: [Tally],
-  norm: Norm,
-  duels: Duels,
-  luck: Luck,
-) {
+fn add_tendencies(edit ratings: [Rating], pair: Pair, is_listed: Bool, duels: Duels, luck: Luck) {
   claim every reviewer, rating in ratings {
-    rating.adds_only((old ratings)[reviewer], mixup, tallies.get(reviewer))
+    rating.adds_only((old ratings)[reviewer], pair.mixup, pair.tallies.get(reviewer)?.one_way)
+  }
+
+  mixup = pair.mixup
+  norm = Norm {
+    typical: pair.typical.one_way,
+    pair_rate: pair.typical.pair_rate,
+    is_team_wide: is_listed,
   }
 
   typical = norm.typical?.to_float()
-  for reviewer, tally in tallies {
+  for reviewer, both in pair.tallies {
+    tally = both.one_way
     if tally.made == 0 { continue }
-    cause = cause_of(tally, other_way[reviewer], norm, () => {
-      own_norm = norm.rate_for(other_way[reviewer])
-      is_beyond_luck(luck, reviewer, mixup, tallies, own_norm)
+    cause = cause_of(tally, both.other_way, norm, () => {
+      is_beyond_luck(luck, reviewer, mixup, pair.tallies, norm.rate_for(both.other_way))
         and is_borne_out(duels, reviewer, mixup)
     })
 
@@ -238,11 +186,11 @@ fn is_beyond_luck(
   luck: Luck,
   reviewer: Size,
   mixup: Mixup,
-  tallies: [Tally],
+  tallies: [BothWays],
   norm: Fraction,
 ) -> Bool {
   not luck.could_explain(reviewer, mixup.truth, mixup.chosen, other => {
-    not stands_out(tallies[other], norm)
+    not stands_out(tallies[other].one_way, norm)
   })
 }
 
@@ -281,98 +229,62 @@ fn cause_of(tally: Tally, other_way: Tally, norm: Norm, is_confirmed: fn() -> Bo
 
 // ## The team
 
-// This is the median, so that neither a busy reviewer nor a wild one counts for more than the rest.
-// One reviewer alone says nothing about what's typical.
-fn typical_rate(tallies: [Tally]) -> Fraction? {
-  rates = tallies.filter_map(tally => tally.telling_rate())
-  if rates.size >= 2 { median(rates) } else { none }
-}
-
-// The median of each reviewer's rates in the two directions added up. If half the team leans each
-// way, this is high, though the typical rate in each direction is low.
-fn typical_total(tallies: [(Tally, Tally)]) -> Fraction {
-  totals = tallies
-    .filter(both => both.0.is_telling() or both.1.is_telling())
-    .map(both => (both.0.telling_rate() else zero).plus(both.1.telling_rate() else zero))
-  if totals.is_empty() { zero } else { median(totals) }
-}
-
-// Of two middle rates, this is the lower.
-fn median(take rates: List<Fraction>) -> Fraction {
-  rates.sort_with((one, other) => one.is_under(other))
-  rates[(rates.size - 1) / 2]
-}
-
-// Takes each reviewer's tallies for the two directions of a pair.
-fn team_record(tallies: [(Tally, Tally)]) -> TeamRecord {
-  claim result.compared == tallies.count(both => both.0.seen >= 5 or both.1.seen >= 5)
-
-  // Each reviewer counts once at most, and only if they've seen enough and mixed the two up.
-  claim result.prone <= tallies.count(both => both.0.shows_a_mixup() or both.1.shows_a_mixup())
-
-  TeamRecord {
-    compared: tallies.count(both => both.0.is_telling() or both.1.is_telling()),
-    prone: tallies.count(both => is_prone(both.0, both.1)),
-  }
-}
-
-// Whether the telling rates add up to a tenth. They're added because two verdicts on each item
-// can't show which way a confusion runs, and the model may then put half of it in each direction.
-fn is_prone(one_way: Tally, other_way: Tally) -> Bool {
-  claim if result { one_way.shows_a_mixup() or other_way.shows_a_mixup() }
-
-  never_made = Tally { made: 0, seen: 1 }
-  x = if one_way.is_telling() { one_way } else { never_made }
-  y = if other_way.is_telling() { other_way } else { never_made }
-  10 * (x.made * y.seen + y.made * x.seen) >= x.seen * y.seen
-}
-
-fn prone_reviewers(reviewers: [Name], one_way: [Tally], other_way: [Tally]) -> Set<Name> {
-  var prone = Set<Name>()
-  for i, name in reviewers {
-    if is_prone(one_way[i], other_way[i]) { prone.add(name) }
-  }
-
-  prone
-}
-
-fn confuses_team(evidence: Evidence, mixup: Mixup, team: TeamRecord, prone: Set<Name>) -> Bool {
+// The first way of listing a pair, which goes by the estimates.
+fn listed_by_estimates(
+  pair: Pair,
+  evidence: Evidence,
+  reviewers: [Name],
+  cases: [Case],
+  duels: Duels,
+) -> Confusion? {
   proved require evidence.has_one_verdict_each()
 
   // It never takes just one person, or a minority, however many items they judge.
-  claim if result { team.is_a_majority() }
-  claim if result { outlasts_any_one(evidence, mixup.truth, mixup.chosen) }
+  claim if result is some(listed) { listed.team.is_a_majority() }
+  claim if result is some(listed) { outlasts_any_one(evidence, listed.a, listed.b) }
 
-  team.is_mostly_prone() and splits.count_without_any_one(evidence, mixup, prone) >= min_items
+  comparison = pairs.compare(pair.tallies)
+  if not comparison.team().is_mostly_prone() { return none }
+
+  prone_names = Set.of(comparison.prone.map(reviewer => reviewers[reviewer]))
+  if splits.count_without_any_one(evidence, pair.mixup, prone_names) < min_items { return none }
+  if not second_fit.outlasts_hub(pair, comparison.prone, cases, duels) { return none }
+  Confusion.of(pair, comparison.team())
 }
 
-fn TeamRecord.is_mostly_prone(self) -> Bool { @prone >= 2 and 2 * @prone > @compared }
+fn Confusion.of(pair: Pair, team: TeamRecord) -> Confusion {
+  Confusion {
+    a: pair.mixup.truth,
+    b: pair.mixup.chosen,
+    team,
+    a_as_b: pair.typical.one_way?.to_float(),
+    b_as_a: pair.typical.other_way?.to_float(),
+    pair_rate: pair.typical.pair_rate.to_float(),
+  }
+}
 
 spec fn Confusion.is_widespread(self, evidence: Evidence) -> Bool {
   @team.is_a_majority() and outlasts_any_one(evidence, @a, @b)
 }
 
-pub spec fn TeamRecord.is_a_majority(self) -> Bool { @prone >= 2 and @prone > @compared - @prone }
-
 // ## A rare category
 
 // The estimates compare everyone who has seen five items of either category, so they can overlook a
 // rare one. This lists the pair by the misses in one direction, if either has enough.
-fn listed_by_misses(evidence: Evidence, misses: Misses, estimated: Confusion) -> Confusion? {
+fn listed_by_misses(pair: Pair, evidence: Evidence, misses: Misses) -> Confusion? {
   proved require evidence.has_one_verdict_each()
-  claim if result is some(pair) { pair.is_widespread(evidence) }
+  claim if result is some(listed) { listed.is_widespread(evidence) }
 
-  mixup = Mixup { truth: estimated.a, chosen: estimated.b }
-  one_way = common_miss(evidence, misses, mixup)
-  other_way = common_miss(evidence, misses, mixup.reversed())
-  pair = if other_way is some(miss) and miss.rate > (one_way?.rate else 0.0) {
-    Confusion { ..estimated, team: miss.team, b_as_a: miss.rate }
+  one_way = common_miss(evidence, misses, pair.mixup)
+  other_way = common_miss(evidence, misses, pair.mixup.reversed())
+  shown = if other_way is some(miss) and miss.rate > (one_way?.rate else 0.0) {
+    Confusion { ..Confusion.of(pair, miss.team), b_as_a: miss.rate }
   } else {
     miss = try one_way
-    Confusion { ..estimated, team: miss.team, a_as_b: miss.rate }
+    Confusion { ..Confusion.of(pair, miss.team), a_as_b: miss.rate }
   }
 
-  Confusion { ..pair, pair_rate: (pair.a_as_b else 0.0) + (pair.b_as_a else 0.0) }
+  Confusion { ..shown, pair_rate: (shown.a_as_b else 0.0) + (shown.b_as_a else 0.0) }
 }
 
 data CommonMiss { team: TeamRecord, rate: F64 }
@@ -394,46 +306,6 @@ fn common_miss(evidence: Evidence, misses: Misses, mixup: Mixup) -> CommonMiss? 
   })
 
   if split_count >= min_items { CommonMiss { team, rate: record.rate } } else { none }
-}
-
-// ## A second fit
-
-// If one erratic reviewer, a hub, gives all the second opinions, the model can't tell who is wrong,
-// and spreads the blame over everyone. So it's fitted again without them, and has to find that most
-// of those who are left still mix the pair up. `tallies` are from the first fit.
-fn outlasts_hub(cases: [Case], duels: Duels, mixup: Mixup, tallies: [(Tally, Tally)]) -> Bool {
-  everyone = List.filled_by(tallies.size, reviewer => Size(reviewer))
-  prone = everyone.filter(reviewer => is_prone(tallies[reviewer].0, tallies[reviewer].1))
-  hub = duels.hub(prone, mixup.truth, mixup.chosen) else return true
-  left = cases.filter_map(case => on_pair_without(case, mixup, hub))
-  counts = dawid_skene.fit(left, tallies.size, 2).counts
-  team = team_record(
-    everyone.map(reviewer => (errors_on(counts, reviewer, 0), errors_on(counts, reviewer, 1)))
-  )
-  team.is_mostly_prone()
-}
-
-// Returns the case as if the mixup's categories were the only ones, numbered 0 and 1, which makes a
-// fit cheap. Returns none if that leaves nothing to compare.
-fn on_pair_without(case: Case, mixup: Mixup, absent: Size) -> Case? {
-  pair = [mixup.truth, mixup.chosen]
-  known: Size? = if case.known is some(truth) { try pair.find(truth) } else { none }
-  var votes = List<Vote>()
-  for vote in case.votes {
-    if vote.reviewer != absent and pair.find(vote.category) is some(category) {
-      votes.push(Vote { ..vote, category })
-    }
-  }
-
-  if votes.size + Int(known is not none) >= 2 { Case { votes, known } } else { none }
-}
-
-// The counts are of just two categories.
-fn errors_on(counts: Counts, reviewer: Size, truth: Size) -> Tally {
-  Tally {
-    made: whole(counts.votes(reviewer, truth, 1 - truth)),
-    seen: whole(counts.seen(reviewer, truth)),
-  }
 }
 
 // ## Whose counts a rating is made from

@@ -160,25 +160,6 @@ test "experts can show a mixup that the reviewers all agree on" {
   expect confused(List.filled(5, overruled)) == [(0, 1)]
 }
 
-test "the typical rate is the median of the reviewers who have seen enough" {
-  tallies: List<Tally> = [
-    Tally { made: 900, seen: 1_000 },
-    Tally { made: 4, seen: 4 },
-    Tally { made: 1, seen: 10 },
-    Tally { made: 1, seen: 11 },
-  ]
-
-  expect typical_rate(tallies)?.to_float() == 0.1 and typical_rate(tallies[..2]) is none
-  expect team_record(tallies.map(tally => (tally, Tally { made: 0, seen: 0 })))
-    == TeamRecord { compared: 3, prone: 2 }
-}
-
-test "a reviewer is prone to a pair if their rates in its two directions add up to a tenth" {
-  expect is_prone(Tally { made: 3, seen: 100 }, Tally { made: 14, seen: 200 })
-  expect not is_prone(Tally { made: 3, seen: 100 }, Tally { made: 13, seen: 200 })
-  expect not is_prone(Tally { made: 3, seen: 100 }, Tally { made: 4, seen: 4 })
-}
-
 test "one reviewer can't make a pair look unclear by joining items that nobody else shares" {
   alone = List.filled_by(10, i => {
     judge: Name = if i < 5 { "ann" } else { "bob" }
