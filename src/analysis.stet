@@ -1,8 +1,9 @@
 // Weighs the evidence for one policy version, to find each item's answer and the doubtful ones.
-import ./confusions { Cause, Findings }
 import ./dawid_skene { Case, Counts, Estimate, Vote }
 import ./decision { ItemNumber }
 import ./evidence { Evidence, Item, Opinion }
+import ./findings { Findings }
+import ./habits { Cause }
 import ./misses { Misses }
 import ./names { Name }
 import ./splits
@@ -91,7 +92,7 @@ pub fn analyze(take evidence: Frozen<Evidence>) -> Analysis {
   Analysis {
     doubt_counts: count_doubts(evidence, doubts),
     doubts,
-    findings: confusions.study(evidence, sample.cases, fit, sample.reviewers.keys(), misses),
+    findings: findings.study(evidence, sample.cases, fit, sample.reviewers.keys(), misses),
     evidence,
     estimates,
     rounds: fit.rounds,

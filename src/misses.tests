@@ -1,9 +1,10 @@
 // These tests check the second way of listing a pair against a slow model of README.md's words.
 import random
 import ./analysis { Analysis }
-import ./confusions { Confusion, Findings }
+import ./confusions { Confusion }
 import ./dawid_skene { Case, Vote }
 import ./evidence { Opinion }
+import ./findings { Findings, study }
 import ./policy { Category }
 import ./reports
 import ./teams { audited, evidence_of, fine, hate, insult, opinion, spam }
@@ -107,7 +108,7 @@ fn without_misses(found: Analysis) -> Findings {
 
   fit = dawid_skene.fit(cases, reviewers.size, 4)
   no_misses = Misses.of(found.evidence, Map(), Set())
-  confusions.study(found.evidence, cases, fit, reviewers.keys(), no_misses)
+  study(found.evidence, cases, fit, reviewers.keys(), no_misses)
 }
 
 fn line_for(findings: Findings, one: Size, other: Size) -> Confusion? {

@@ -1,13 +1,14 @@
 // The text of the replies that team leads read.
 import time
 import ./analysis { Analysis }
-import ./confusions { Confusion, Rating }
+import ./confusions { Confusion }
 import ./dawid_skene { Estimate }
 import ./decision { ItemNumber }
 import ./dissents { Filter }
 import ./names { Name }
 import ./periods { Periods }
 import ./protocol { Page, Report }
+import ./ratings { Rating }
 import ./refusal { Refusal }
 import ./state { State }
 
