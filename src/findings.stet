@@ -4,7 +4,7 @@ import ./confusions { Confusion, listed_by_estimates, listed_by_misses }
 import ./dawid_skene { Case, Fit }
 import ./duels { Duels }
 import ./evidence { Evidence }
-import ./habits { Cause }
+import ./habits { Cause, PlainCounts }
 import ./luck { Luck }
 import ./misses { Misses }
 import ./names { Name }
@@ -39,19 +39,22 @@ pub fn study(
   var ratings =
     List.filled_by(reviewers.size, reviewer => Rating.of(counts, reviewer, category_count))
   sheet = TallySheet.of(counts, reviewers.size, category_count)
-  duels = Duels.of(cases, fit.estimates, reviewers.size, category_count)
-  luck = Luck.of(cases, reviewers.size, category_count)
+  plain = PlainCounts {
+    duels: Duels.of(cases, fit.estimates, reviewers.size, category_count),
+    luck: Luck.of(cases, reviewers.size, category_count),
+  }
+
   var confusions = List<Confusion>()
   for mixup in one_way_of_each_pair(category_count) {
     invariant every confusion in confusions { confusion.is_widespread(evidence) }
 
     pair = Pair.of(sheet, mixup)
-    listed = listed_by_estimates(pair, evidence, reviewers, cases, duels)
+    listed = listed_by_estimates(pair, evidence, reviewers, cases, plain.duels)
       else listed_by_misses(pair, evidence, misses)
     if listed is some(confusion) { confusions.push(confusion) }
 
-    add_tendencies(edit ratings, pair, listed is not none, duels, luck)
-    add_tendencies(edit ratings, pair.reversed(), listed is not none, duels, luck)
+    add_tendencies(edit ratings, pair, listed is not none, plain)
+    add_tendencies(edit ratings, pair.reversed(), listed is not none, plain)
   }
 
   confusions.sort_by(confusion => -confusion.pair_rate)

@@ -1,27 +1,55 @@
+import ./dawid_skene { Case, Vote }
+import ./tallies { BothWays }
+
 fn percent(numerator: Int) -> Fraction { Fraction { numerator, denominator: 100 } }
+
+// The team's rates, as they bear on one mixup.
+fn typical_of(one_way: Fraction, pair_rate: Fraction) -> TypicalRates {
+  TypicalRates { one_way, other_way: none, pair_rate }
+}
 
 const unseen = Tally { made: 0, seen: 0 }
 
-test "a habit takes twice the typical rate, and five more items than that rate would give" {
-  unclear = Norm { typical: percent(25), pair_rate: percent(25), is_team_wide: true }
-  unexplained = Norm { typical: percent(25), pair_rate: percent(25), is_team_wide: false }
-  clear = Norm { typical: zero, pair_rate: zero, is_team_wide: false }
-  expect cause_of(Tally { made: 50, seen: 100 }, unseen, unclear, () => true) == :habit
-  expect cause_of(Tally { made: 49, seen: 100 }, unseen, unclear, () => true) == :guidance
-  expect cause_of(Tally { made: 49, seen: 100 }, unseen, unexplained, () => true) == :open
-  expect cause_of(Tally { made: 7, seen: 8 }, unseen, unexplained, () => true) == :habit
-  expect cause_of(Tally { made: 6, seen: 8 }, unseen, unexplained, () => true) == :open
-  expect cause_of(Tally { made: 4, seen: 5 }, unseen, clear, () => true) == :slip
-  expect cause_of(Tally { made: 9, seen: 100 }, unseen, clear, () => true) == :slip
-  expect cause_of(Tally { made: 10, seen: 100 }, unseen, clear, () => true) == :habit
-  expect cause_of(Tally { made: 8, seen: 73 }, unseen, clear, () => true) == :open
+// Gives the cause for a reviewer with this tally, where the plain counts leave no doubt: on twenty
+// items that an expert answered, they were always wrong and a colleague was always right.
+fn cause_for(
+  made: Size,
+  seen: Size,
+  typical: TypicalRates,
+  is_listed: Bool = false,
+  other_way: Tally = unseen,
+) -> Cause {
+  votes: List<Vote> = [Vote { reviewer: 0, category: 1 }, Vote { reviewer: 1, category: 0 }]
+  cases = List.filled(20, Case { votes, known: 0 })
+  plain = PlainCounts {
+    duels: Duels.of(cases, dawid_skene.fit(cases, 2, 2).estimates, 2, 2),
+    luck: Luck.of(cases, 2, 2),
+  }
+
+  own = BothWays { one_way: Tally { made, seen }, other_way }
+  colleagues = BothWays { one_way: Tally { made: 0, seen: 20 }, other_way: unseen }
+  pair = Pair { mixup: Mixup { truth: 0, chosen: 1 }, tallies: [own, colleagues], typical }
+  cause_of(pair, 0, is_listed, plain)
+}
+
+test "a habit takes twice the norm, and five more items than the norm would give" {
+  (common, rare) = (typical_of(percent(25), percent(25)), typical_of(zero, zero))
+  expect cause_for(made: 50, seen: 100, common, is_listed: true) == :habit
+  expect cause_for(made: 49, seen: 100, common, is_listed: true) == :guidance
+  expect cause_for(made: 49, seen: 100, common) == :open
+  expect cause_for(made: 7, seen: 8, common) == :habit
+  expect cause_for(made: 6, seen: 8, common) == :open
+  expect cause_for(made: 4, seen: 5, rare) == :slip
+  expect cause_for(made: 9, seen: 100, rare) == :slip
+  expect cause_for(made: 10, seen: 100, rare) == :habit
+  expect cause_for(made: 8, seen: 73, rare) == :open
 }
 
 test "exactly five more items are enough, whichever rates the norm is made of" {
-  (typical, reverse_count) = (each(0..=15), each(0..=16))
+  (this_way, reverse_count) = (each(0..=15), each(0..=16))
   other_way = Tally { made: reverse_count, seen: 20 }
-  pair_rate = percent(typical).plus(percent(15 - typical + 5 * reverse_count))
-  norm = Norm { typical: percent(typical), pair_rate, is_team_wide: true }
-  expect cause_of(Tally { made: 8, seen: 20 }, other_way, norm, () => true) == :habit
-  expect cause_of(Tally { made: 7, seen: 20 }, other_way, norm, () => true) == :guidance
+  pair_rate = percent(this_way).plus(percent(15 - this_way + 5 * reverse_count))
+  typical = typical_of(percent(this_way), pair_rate)
+  expect cause_for(made: 8, seen: 20, typical, is_listed: true, other_way) == :habit
+  expect cause_for(made: 7, seen: 20, typical, is_listed: true, other_way) == :guidance
 }

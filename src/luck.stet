@@ -4,6 +4,7 @@
 // It counts verdicts against each item's leading categories, and not against its estimate. The
 // model sides with whoever it has come to trust, so its counts differ by more than luck would.
 import ./dawid_skene { Case }
+import ./tallies { Mixup }
 
 // The chance that we allow for luck to single out anyone in a whole team. README.md promises one in
 // twenty, and this leaves a margin, since verdicts on one item aren't quite independent.
@@ -28,28 +29,27 @@ pub fn Luck.of(cases: [Case], reviewer_count: Size, category_count: Size) -> Luc
   Luck { views }
 }
 
-// Whether luck could explain how much more often the reviewer chooses `chosen` where `truth` leads
-// than their peers do. Each flawed record in the team was a chance to be unlucky.
-pub fn Luck.could_explain(
+// Whether the reviewer makes the mixup so much more often than their colleagues do that it can't be
+// luck. Each flawed record in the team was a chance to be unlucky.
+pub fn Luck.is_ruled_out(
   self,
   reviewer: Size,
-  truth: Size,
-  chosen: Size,
-  is_peer: fn(Size) -> Bool,
+  mixup: Mixup,
+  is_left_out: fn(Size) -> Bool,
 ) -> Bool {
   flawed_count = @views.sum(records => records.flawed_count)
-  flawed_count == 0 or @views.all(records => {
-    made = records.made[truth][chosen]
-    seen = records.seen[truth]
+  flawed_count > 0 and @views.any(records => {
+    made = records.made[mixup.truth][mixup.chosen]
+    seen = records.seen[mixup.truth]
     var all_made = 0, all_seen = 0
     for other in 0..seen.size {
-      if other != reviewer and not is_peer(other) { continue }
+      if other != reviewer and is_left_out(other) { continue }
       all_made += made[other]
       all_seen += seen[other]
     }
 
     chance = chance_of_at_least(made[reviewer], seen[reviewer], all_made, all_seen)
-    chance > max_team_chance / F64(flawed_count)
+    chance <= max_team_chance / F64(flawed_count)
   })
 }
 

@@ -1,8 +1,6 @@
 // What's found of each reviewer: their accuracy, and the mixups that they make.
 import ./dawid_skene { Counts }
-import ./duels { Duels }
-import ./habits { Cause, cause_of, is_beyond_luck, is_borne_out, Norm }
-import ./luck { Luck }
+import ./habits { Cause, PlainCounts }
 import ./pairs { Pair }
 import ./tallies { is_rounded, Mixup, Tally, whole }
 
@@ -25,34 +23,17 @@ pub fn Rating.of(counts: Counts, reviewer: Size, category_count: Size) -> Rating
 }
 
 // Gives a tendency to each reviewer who has made the pair's mixup.
-pub fn add_tendencies(
-  edit ratings: [Rating],
-  pair: Pair,
-  is_listed: Bool,
-  duels: Duels,
-  luck: Luck,
-) {
+pub fn add_tendencies(edit ratings: [Rating], pair: Pair, is_listed: Bool, plain: PlainCounts) {
   claim every reviewer, rating in ratings {
     rating.adds_only((old ratings)[reviewer], pair.mixup, pair.tallies.get(reviewer)?.one_way)
   }
 
-  mixup = pair.mixup
-  norm = Norm {
-    typical: pair.typical.one_way,
-    pair_rate: pair.typical.pair_rate,
-    is_team_wide: is_listed,
-  }
-
-  typical = norm.typical?.to_float()
+  typical = pair.typical.one_way?.to_float()
   for reviewer, both in pair.tallies {
     tally = both.one_way
     if tally.made == 0 { continue }
-    cause = cause_of(tally, both.other_way, norm, () => {
-      is_beyond_luck(luck, reviewer, mixup, pair.tallies, norm.rate_for(both.other_way))
-        and is_borne_out(duels, reviewer, mixup)
-    })
-
-    ratings[reviewer].tendencies.push(Tendency { mixup, tally, typical, cause })
+    cause = habits.cause_of(pair, reviewer, is_listed, plain)
+    ratings[reviewer].tendencies.push(Tendency { mixup: pair.mixup, tally, typical, cause })
   }
 }
 
