@@ -30,6 +30,20 @@ pub data Vote { reviewer: Size, category: Size }
 // One item. If its right answer is `known`, that's used in place of an estimate.
 pub data Case { votes: List<Vote>, known: Size? = none } where votes.size > 0
 
+// The known answer, or else each category that no other has more votes than.
+pub fn Case.leaders(self, category_count: Size) -> List<Size> {
+  if @known is some(truth) { return [truth] }
+
+  var support = List.filled(category_count, 0), found = List<Size>()
+  for vote in @votes { support[vote.category] += 1 }
+  most = support.max()
+  for category, count in support {
+    if count == most { found.push(category) }
+  }
+
+  found
+}
+
 // An item's two likeliest categories. `confidence` is the probability of the first.
 pub data Estimate { best: Size, confidence: F64, runner_up: Size }
 
@@ -128,24 +142,17 @@ fn Grid.start_of(self, vote: Vote) -> Int {
 fn follow_majority(case: Case, edit chances: [F64]) {
   claim goes_by_known_answer(case, chances)
 
-  chances.fill(0.0)
-  if case.known is some(truth) {
-    chances[truth] = 1.0
-  } else {
-    for vote in case.votes { chances[vote.category] += 1.0 }
-    most = chances.max() else panic("there are at least two categories")
-    for edit chance in chances {
-      chance = if chance == most { 1.0 } else { 0.0 }
-    }
+  if case.known is some(truth) { return make_certain(truth, edit chances) }
 
-    normalize(edit chances)
-  }
+  leaders = case.leaders(chances.size)
+  chances.fill(0.0)
+  for leader in leaders { chances[leader] = 1.0 / F64(leaders.size) }
 }
 
 fn Model.weigh_votes(self, case: Case, priors: [F64], edit chances: [F64]) {
   claim goes_by_known_answer(case, chances)
 
-  if case.known is not none { return follow_majority(case, edit chances) }
+  if case.known is some(truth) { return make_certain(truth, edit chances) }
 
   if case.votes.size <= max_factors {
     @multiply_rates(case.votes, edit chances)
@@ -155,6 +162,11 @@ fn Model.weigh_votes(self, case: Case, priors: [F64], edit chances: [F64]) {
 
   multiply_by(edit chances, priors)
   normalize(edit chances)
+}
+
+fn make_certain(truth: Size, edit chances: [F64]) {
+  chances.fill(0.0)
+  chances[truth] = 1.0
 }
 
 fn Model.multiply_rates(self, votes: [Vote], edit products: [F64]) {

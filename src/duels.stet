@@ -7,6 +7,8 @@ import ./dawid_skene { Case, Estimate, Vote }
 // and many mixups.
 const min_deviations = 3.5
 
+pub fn is_duel(case: Case) -> Bool { case.known is none and case.votes.size == 2 }
+
 // Both have a list for each reviewer and category.
 pub type Duels {
   replies: List<List<List<Vote>>>,    // their partners' votes on the duels in which they chose it
@@ -22,7 +24,8 @@ pub fn Duels.of(
   var replies = List.filled(reviewer_count, List.filled(category_count, List<Vote>()))
   var elsewhere = List.filled(reviewer_count, List.filled(category_count, List<Size>()))
   for i, case in cases {
-    if case.known is none and case.votes is [one, other] {
+    if is_duel(case) {
+      (one, other) = (case.votes[0], case.votes[1])
       replies[one.reviewer][one.category].push(other)
       replies[other.reviewer][other.category].push(one)
     } else {

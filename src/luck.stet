@@ -4,6 +4,7 @@
 // It counts verdicts against each item's leading categories, and not against its estimate. The
 // model sides with whoever it has come to trust, so its counts differ by more than luck would.
 import ./dawid_skene { Case }
+import ./duels { is_duel }
 import ./tallies { Mixup }
 
 // The chance that we allow for luck to single out anyone in a whole team. README.md promises one in
@@ -53,8 +54,6 @@ pub fn Luck.is_ruled_out(
   })
 }
 
-fn is_duel(case: Case) -> Bool { case.known is none and case.votes.size == 2 }
-
 fn Records.of(
   cases: [Case],
   reviewer_count: Size,
@@ -65,7 +64,7 @@ fn Records.of(
   var made = List.filled(category_count, seen), flawed_count = 0
   for case in cases {
     if not is_counted(case) { continue }
-    for leader in leaders(case, category_count) {
+    for leader in case.leaders(category_count) {
       for vote in case.votes {
         seen[leader][vote.reviewer] += 1
         if vote.category == leader { continue }
@@ -78,20 +77,6 @@ fn Records.of(
   }
 
   Records { seen, made, flawed_count }
-}
-
-// The expert's answer, or else each category that no other has more votes than.
-fn leaders(case: Case, category_count: Size) -> List<Size> {
-  if case.known is some(truth) { return [truth] }
-
-  var support = List.filled(category_count, 0), found = List<Size>()
-  for vote in case.votes { support[vote.category] += 1 }
-  most = support.max()
-  for category, count in support {
-    if count == most { found.push(category) }
-  }
-
-  found
 }
 
 // If `all_made` of `all_seen` verdicts are mistakes, this is the chance that `seen` of them, drawn
