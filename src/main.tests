@@ -10,6 +10,10 @@ with scenarios
 const tool_token = "tool-0123456789abcdef"
 const lead_token = "lead-0123456789abcdef"
 
+// These are for decisions whose dates don't matter.
+const any_time = "2020-01-01T09:00:00Z"
+const later_time = "2020-01-01T10:00:00Z"
+
 // Starts the server, and signs in the connections "tool" and "lead".
 fn with_server(scenario: fn()) {
   settings: List<Text> = [
@@ -22,6 +26,15 @@ fn with_server(scenario: fn()) {
   scenarios.run(main, settings: settings.map(setting => setting[..]), () => {
     sign_in_tool("tool")
     sign_in_lead("lead")
+    scenario()
+  })
+}
+
+// The same, with the version `v` declared. Every helper works on that one, unless it's given
+// another.
+fn with_policy(categories: Str, scenario: fn()) {
+  with_server(() => {
+    expect send("lead", "POLICY v {categories}") == "OK"
     scenario()
   })
 }
@@ -46,7 +59,7 @@ fn without_explanation(line: Str) -> Text {
 // Returns the reviewer and the category of each verdict on an item, read on a new connection.
 fn verdicts_on(item: Int) -> List<Text> {
   sign_in_lead("reader")
-  reply = send("reader", "ITEM v1 {item}")
+  reply = send("reader", "ITEM v {item}")
   close("reader")
   reply.lines().filter_map(line => {
     [reviewer, chose, ..] = line.words().list() else return none
@@ -56,105 +69,101 @@ fn verdicts_on(item: Int) -> List<Text> {
 
 test "a policy version's categories are declared once, and survive a power failure" {
   with_server(() => {
-    expect send("lead", "POLICY v1 spam fine") == "OK"
+    expect send("lead", "POLICY v spam fine") == "OK"
     power_loss()
     start([])
     sign_in_lead("again")
-    expect send("again", "POLICY v1 fine spam") == "OK"
-    expect send("again", "POLICY v1 fine spam hate") == "ERR policy_exists"
-    expect send("again", "POLICY v2 fine spam hate") == "OK"
-    expect send("again", "POLICIES") == "OK 2\nv1 fine spam\nv2 fine hate spam"
+    expect send("again", "POLICY v fine spam") == "OK"
+    expect send("again", "POLICY v fine spam hate") == "ERR policy_exists"
+    expect send("again", "POLICY w fine spam hate") == "OK"
+    expect send("again", "POLICIES") == "OK 2\nv fine spam\nw fine hate spam"
   })
 }
 
 test "when two leads declare one version differently at once, only one succeeds" {
   with_server(() => {
     for i in 0..2 { sign_in_lead("lead-{i}") }
-    replies =
-      simulate(only: [], () => tasks.map_index(2, i => send("lead-{i}", "POLICY v1 a b{i}")))
+    replies = simulate(only: [], () => tasks.map_index(2, i => send("lead-{i}", "POLICY v a b{i}")))
     expect replies.sorted() == ["ERR policy_exists", "OK"]
   })
 }
 
 test "a replayed verdict doesn't undo its correction, even after a power failure" {
-  with_server(() => {
-    expect send("lead", "POLICY v1 fine spam") == "OK"
-    expect send("tool", "VERDICT v1 7 ann spam 2020-01-01T09:05:00Z") == "OK"
+  with_policy("fine spam", () => {
+    expect send("tool", "VERDICT v 7 ann spam 2020-01-01T09:05:00Z") == "OK"
     power_loss()
     start([])
     sign_in_tool("again")
-    expect send("again", "VERDICT v1 7 ANN fine 2020-01-01T09:00:00Z") == "OK outdated"
-    expect send("again", "VERDICT v1 7 ann fine 9999-01-01T00:00:00Z") == "ERR future_time"
+    expect send("again", "VERDICT v 7 ANN fine 2020-01-01T09:00:00Z") == "OK outdated"
+    expect send("again", "VERDICT v 7 ann fine 9999-01-01T00:00:00Z") == "ERR future_time"
   })
 }
 
 test "an item shows its expert answer and its latest verdicts, under one policy version" {
   with_server(() => {
-    expect send("lead", "POLICY v1 fine spam\nPOLICY v10 fine spam") == "OK\nOK"
+    expect send("lead", "POLICY v fine spam\nPOLICY v0 fine spam") == "OK\nOK"
     for line in [
-      "VERDICT v1 7 bob fine 2020-01-01T09:00:00Z",
-      "EXPERT v1 7 eve spam 2020-01-01T09:01:00Z",
-      "VERDICT v1 7 ann spam 2020-01-01T09:02:00Z",
-      "VERDICT v1 7 ann fine 2020-01-01T09:03:00Z",
-      "VERDICT v10 7 cy fine 2020-01-01T09:04:00Z",
-      "VERDICT v10 8 cy fine 2020-01-01T09:04:00Z",
+      "VERDICT v 7 bob fine 2020-01-01T09:00:00Z",
+      "EXPERT v 7 eve spam 2020-01-01T09:01:00Z",
+      "VERDICT v 7 ann spam 2020-01-01T09:02:00Z",
+      "VERDICT v 7 ann fine 2020-01-01T09:03:00Z",
+      "VERDICT v0 7 cy fine 2020-01-01T09:04:00Z",
+      "VERDICT v0 8 cy fine 2020-01-01T09:04:00Z",
     ] {
       expect send("tool", line) == "OK"
     }
 
-    expect send("lead", "ITEM v1 7") == """
+    expect send("lead", "ITEM v 7") == """
       OK 3
       answer=spam basis=expert expert=eve
       reviewer=ann chose=fine cause=slip
       reviewer=bob chose=fine cause=slip
       """
-    expect send("lead", "ITEM v1 8\nITEM v2 7") == "ERR no_item\nERR no_policy"
+    expect send("lead", "ITEM v 8\nITEM w 7") == "ERR no_item\nERR no_policy"
   })
 }
 
-// Sends a verdict under v1 for each line of the form "item reviewer category".
+// Sends a verdict under v for each line of the form "item reviewer category".
 fn send_verdicts(lines: [Str]) {
-  for line in lines {
-    expect send("tool", "VERDICT v1 {line} 2020-01-01T09:00:00Z") == "OK"
-  }
+  for line in lines { expect send("tool", "VERDICT v {line} {any_time}") == "OK" }
 }
 
 test "leads read the doubtful items, until an expert or a correction settles them" {
   with_server(() => {
-    expect send("lead", "POLICY v1 fine hate spam\nDOUBTS v1") == "OK\nOK 0"
+    expect send("lead", "POLICY v fine hate spam\nDOUBTS v") == "OK\nOK 0"
     send_verdicts(["1 ann spam", "1 bob spam", "2 ann fine", "2 bob hate"])
     send_verdicts(["3 cy fine", "3 di spam", "4 ann hate"])
 
     first = "item=3 reason=uncertain answer=spam confidence=64.9% runner_up=fine"
     second = "item=2 reason=uncertain answer=fine confidence=66.9% runner_up=hate"
-    expect send("lead", "DOUBTS v1") == "OK 2\n{first}\n{second}"
-    expect send("lead", "DOUBTS v1 1") == "OK 1\n{first}"
-    expect send("lead", "DOUBTS v1 5 1") == "OK 1\n{second}"
-    expect send("lead", "DOUBTS v1 5 9") == "OK 0"
-    expect send("lead", "ITEM v1 1")
+    expect send("lead", "DOUBTS v") == "OK 2\n{first}\n{second}"
+    expect send("lead", "DOUBTS v 1") == "OK 1\n{first}"
+    expect send("lead", "DOUBTS v 5 1") == "OK 1\n{second}"
+    expect send("lead", "DOUBTS v 5 9") == "OK 0"
+    expect send("lead", "ITEM v 1")
       .starts_with("OK 3\nanswer=spam basis=estimate confidence=98.6% runner_up=fine\n")
-    expect send("lead", "ITEM v1 2").ends_with("reviewer=bob chose=hate cause=open")
-    expect send("lead", "ITEM v1 4") == "OK 2\nanswer=hate basis=unchecked\nreviewer=ann chose=hate"
-    expect send("lead", "SUMMARY v1")
+    expect send("lead", "ITEM v 2").ends_with("reviewer=bob chose=hate cause=open")
+    expect send("lead", "ITEM v 4") == "OK 2\nanswer=hate basis=unchecked\nreviewer=ann chose=hate"
+    expect send("lead", "SUMMARY v")
       == "OK 1\nitems=4 shared=3 verdicts=7 expert_answers=0 doubts=2 rounds=17 settled=yes"
 
-    expect send("tool", "EXPERT v1 2 eve spam 2020-01-01T10:00:00Z") == "OK"
-    expect send("tool", "VERDICT v1 3 cy spam 2020-01-01T10:00:00Z") == "OK"
-    expect send("lead", "DOUBTS v1") == "OK 0"
+    expect send("tool", "EXPERT v 2 eve spam {later_time}") == "OK"
+    expect send("tool", "VERDICT v 3 cy spam {later_time}") == "OK"
+    expect send("lead", "DOUBTS v") == "OK 0"
   })
 }
 
 // Eve answers 20 insults and 20 spam posts. Each of three reviewers calls a different five of the
 // insults hate. Cy also passes eight of the spam posts as fine, and Bob passes one.
 fn send_audit() {
-  expect send("lead", "POLICY v1 fine hate insult spam") == "OK"
+  expect send("lead", "POLICY v fine hate insult spam") == "OK"
   for item in 0..40 {
     truth = if item < 20 { "insult" } else { "spam" }
-    var stream = "EXPERT v1 {item} eve {truth} 2020-01-01T09:00:00Z"
+    var stream = "EXPERT v {item} eve {truth} {any_time}"
     for i, name in ["ann", "bob", "cy"] {
       is_lax = (name == "cy" and 20 <= item < 28) or (name == "bob" and item == 39)
       choice = if item / 5 == i { "hate" } else if is_lax { "fine" } else { truth }
-      stream.add("\nVERDICT v1 {item} {name} {choice} 2020-01-01T09:00:00Z")
+      stream.add("\nVERDICT v {item} {name} {choice} {any_time}")
     }
 
     expect send("tool", stream) == "OK\nOK\nOK\nOK"
@@ -164,7 +173,7 @@ fn send_audit() {
 test "leads read the pair that confuses everyone, and not one reviewer's habit" {
   with_server(() => {
     send_audit()
-    expect send("lead", "PAIRS v1")
+    expect send("lead", "PAIRS v")
       == "OK 1\na=hate b=insult reviewers=3/3 a_as_b=unknown b_as_a=25.0%"
   })
 }
@@ -173,25 +182,25 @@ test "leads read each reviewer's mistakes, and what's behind them" {
   with_server(() => {
     send_audit()
     send_verdicts(["100 ann fine", "101 di fine"])  // Nobody else judges these.
-    expect send("lead", "REVIEWERS v1") == """
+    expect send("lead", "REVIEWERS v") == """
       OK 3
       reviewer=ann rated=40 accuracy=87.5% habits=0 doubted=0
       reviewer=bob rated=40 accuracy=85.0% habits=0 doubted=0
       reviewer=cy rated=40 accuracy=67.5% habits=1 doubted=0
       """
-    expect send("lead", "REVIEWER v1 cy") == """
+    expect send("lead", "REVIEWER v cy") == """
       OK 3
       reviewer=cy rated=40 accuracy=67.5% habits=1 doubted=0
       right=spam chose=fine items=8/20 rate=40.0% typical=5.0% cause=habit
       right=insult chose=hate items=5/20 rate=25.0% typical=25.0% cause=guidance
       """
-    expect send("lead", "REVIEWER v1 di\nREVIEWER v1 eve") == "ERR unrated\nERR unrated"
+    expect send("lead", "REVIEWER v di\nREVIEWER v eve") == "ERR unrated\nERR unrated"
     for (item, dissent) in [
       (0, "reviewer=ann chose=hate cause=guidance"),
       (20, "reviewer=cy chose=fine cause=habit"),
       (39, "reviewer=bob chose=fine cause=slip"),
     ] {
-      reply = send("lead", "ITEM v1 {item}")
+      reply = send("lead", "ITEM v {item}")
       expect reply.lines().filter(line => line.contains("cause=")) == [dissent]
     }
   })
@@ -200,8 +209,7 @@ test "leads read each reviewer's mistakes, and what's behind them" {
 // Hate is rare, so only Ann has seen much of it. She passes half of it as fine, and her colleagues
 // pass three quarters.
 test "the only reviewer who has seen much of a category isn't blamed for finding it hard" {
-  with_server(() => {
-    expect send("lead", "POLICY v1 fine hate") == "OK"
+  with_policy("fine hate", () => {
     var item = 0
     for (name, caught, missed) in [("ann", 6, 6), ("bob", 1, 3), ("cy", 1, 3)] {
       for (truth, choice, count) in [
@@ -212,12 +220,12 @@ test "the only reviewer who has seen much of a category isn't blamed for finding
         for _ in 0..count {
           item += 1
           send_verdicts(["{item} {name} {choice}"])
-          expect send("tool", "EXPERT v1 {item} eve {truth} 2020-01-01T09:00:00Z") == "OK"
+          expect send("tool", "EXPERT v {item} eve {truth} {any_time}") == "OK"
         }
       }
     }
 
-    expect send("lead", "REVIEWER v1 ann") == """
+    expect send("lead", "REVIEWER v ann") == """
       OK 2
       reviewer=ann rated=17 accuracy=64.7% habits=0 doubted=0
       right=hate chose=fine items=6/12 rate=50.0% typical=unknown cause=guidance
@@ -226,11 +234,10 @@ test "the only reviewer who has seen much of a category isn't blamed for finding
 }
 
 test "each lead sees their own expert answer at once, while others write and read too" {
-  with_server(() => {
-    expect send("lead", "POLICY v1 fine spam") == "OK"
+  with_policy("fine spam", () => {
     for i in 0..3 { sign_in_lead("lead-{i}") }
     replies = simulate(only: [], () => tasks.map_index(3, i => {
-      send("lead-{i}", "DOUBTS v1\nEXPERT v1 {i} eve spam 2020-01-01T09:00:00Z\nITEM v1 {i}")
+      send("lead-{i}", "DOUBTS v\nEXPERT v {i} eve spam {any_time}\nITEM v {i}")
     }))
 
     expect replies.all(reply => reply == "OK 0\nOK\nOK 1\nanswer=spam basis=expert expert=eve")
@@ -240,8 +247,7 @@ test "each lead sees their own expert answer at once, while others write and rea
 test "versions with equally many decisions don't share an analysis" {
   with_server(() => {
     for i in 0..6 {
-      expect send("lead", "POLICY v{i} a c{i}\nVERDICT v{i} 7 ann c{i} 2020-01-01T09:00:00Z")
-        == "OK\nOK"
+      expect send("lead", "POLICY v{i} a c{i}\nVERDICT v{i} 7 ann c{i} {any_time}") == "OK\nOK"
     }
 
     for i in [0, 1, 0, 2, 3, 4, 5, 0, 1] {
@@ -254,26 +260,25 @@ test "versions with equally many decisions don't share an analysis" {
 test "a stream gets a reply for each line, in order, and a bad line doesn't spoil the rest" {
   with_server(() => {
     stream = """
-      POLICY v1 fine spam
-      VERDICT v1 7 ann spam 2020-01-01T09:05:00Z
-      VERDICT v1 7 bob hate 2020-01-01T09:05:00Z
-      VERDICT v1 7 ann fine 2020-01-01T09:00:00Z\r
-      VERDICT v1 7 bob fine yesterday
-      EXPERT v1 7 eve spam 2020-01-01T09:06:00Z
+      POLICY v fine spam
+      VERDICT v 7 ann spam 2020-01-01T09:05:00Z
+      VERDICT v 7 bob hate 2020-01-01T09:05:00Z
+      VERDICT v 7 ann fine 2020-01-01T09:00:00Z\r
+      VERDICT v 7 bob fine yesterday
+      EXPERT v 7 eve spam 2020-01-01T09:06:00Z
       POLICIES
-      VERDICT v1 7 bob spam 2020-01-01T09:05:00Z
+      VERDICT v 7 bob spam 2020-01-01T09:05:00Z
       """
     expect send("lead", stream)
-      == "OK\nOK\nERR no_category\nOK outdated\nERR bad_time\nOK\nOK 1\nv1 fine spam\nOK"
+      == "OK\nOK\nERR no_category\nOK outdated\nERR bad_time\nOK\nOK 1\nv fine spam\nOK"
     expect verdicts_on(7) == ["ann spam", "bob spam"]
   })
 }
 
 test "a stream doesn't wait for the disk once for each line" {
-  with_server(() => {
-    expect send("lead", "POLICY v1 fine spam") == "OK"
+  with_policy("fine spam", () => {
     set_disk_fault(:slow(1s))
-    stream = List.filled_by(100, i => "VERDICT v1 {i} ann spam 2020-01-01T09:00:00Z\n").join("")
+    stream = List.filled_by(100, i => "VERDICT v {i} ann spam {any_time}\n").join("")
     expected = "OK\n".repeat(100)
     reply = write_bytes_until("tool", stream, 5s, so_far => so_far.bytes() == expected)
     expect reply.bytes() == expected
@@ -281,11 +286,10 @@ test "a stream doesn't wait for the disk once for each line" {
 }
 
 test "when several tools send one reviewer's verdicts at once, the latest counts" {
-  with_server(() => {
-    expect send("lead", "POLICY v1 c0 c1 c2") == "OK"
+  with_policy("c0 c1 c2", () => {
     for i in 0..3 { sign_in_tool("tool-{i}") }
     replies = simulate(only: [], () => {
-      tasks.map_index(3, i => send("tool-{i}", "VERDICT v1 7 ann c{i} 2020-01-01T09:00:0{i}Z"))
+      tasks.map_index(3, i => send("tool-{i}", "VERDICT v 7 ann c{i} 2020-01-01T09:00:0{i}Z"))
     })
 
     expect replies[2] == "OK" and verdicts_on(7) == ["ann c2"]
@@ -293,11 +297,10 @@ test "when several tools send one reviewer's verdicts at once, the latest counts
 }
 
 test "a decision that can't be saved isn't confirmed or shown" {
-  with_server(() => {
-    expect send("lead", "POLICY v1 fine spam") == "OK"
+  with_policy("fine spam", () => {
     set_disk_fault(:full)
-    expect send("tool", "VERDICT v1 7 ann spam 2020-01-01T09:00:00Z") == "ERR down"
-    expect send("lead", "ITEM v1 7") == "ERR no_item"
+    expect send("tool", "VERDICT v 7 ann spam {any_time}") == "ERR down"
+    expect send("lead", "ITEM v 7") == "ERR no_item"
   })
 }
 
@@ -306,10 +309,8 @@ fn confirmed_count(replies: Str) -> Size { replies.lines().count(line => line ==
 
 // This runs many times, with a crash, a power loss, a full disk or a failed sync at each step.
 test "whatever fails, a confirmed decision is kept, and sending it again counts it once" {
-  with_server(() => {
-    expect send("lead", "POLICY v1 fine spam") == "OK"
-    stream =
-      "VERDICT v1 7 ann spam 2020-01-01T09:00:00Z\nVERDICT v1 7 bob fine 2020-01-01T09:00:00Z"
+  with_policy("fine spam", () => {
+    stream = "VERDICT v 7 ann spam {any_time}\nVERDICT v 7 bob fine {any_time}"
     replies = simulate(() => send("tool", stream))
     sent: List<Text> = ["ann spam", "bob fine"]
     confirmed = confirmed_count(replies)
@@ -322,16 +323,15 @@ test "whatever fails, a confirmed decision is kept, and sending it again counts 
 }
 
 test "whatever fails, a confirmed expert answer and correction replace what a lead read before" {
-  with_server(() => {
-    expect send("lead", "POLICY v1 fine spam") == "OK"
+  with_policy("fine spam", () => {
     send_verdicts(["7 ann fine"])
     expect verdicts_on(7) == ["ann fine"]  // This leaves an analysis in the cache.
-    stream = "EXPERT v1 7 eve spam 2020-01-01T10:00:00Z\nVERDICT v1 7 ann spam 2020-01-01T10:00:00Z"
+    stream = "EXPERT v 7 eve spam {later_time}\nVERDICT v 7 ann spam {later_time}"
     replies = simulate(() => send("tool", stream))
 
     sign_in_lead("again")
     for line in stream.lines()[confirmed_count(replies)..] { expect send("again", line) == "OK" }
-    expect send("again", "ITEM v1 7")
+    expect send("again", "ITEM v 7")
       == "OK 2\nanswer=spam basis=expert expert=eve\nreviewer=ann chose=spam"
   })
 }
@@ -344,7 +344,7 @@ test "a stranger is turned away before any command is run" {
       ("AUTH lead guess-0123456789abcdef", "ERR bad_token"),
       ("AUTH lead {tool_token}", "ERR bad_token"),
     ] {
-      expect send(first_line, "{first_line}\nAUTH lead {lead_token}\nPOLICY v1 a b") == refusal
+      expect send(first_line, "{first_line}\nAUTH lead {lead_token}\nPOLICY v a b") == refusal
     }
 
     expect send("lead", "POLICIES") == "OK 0"
@@ -353,17 +353,17 @@ test "a stranger is turned away before any command is run" {
 
 test "a tool can't do what only leads may" {
   with_server(() => {
-    expect send("tool", "POLICY v1 a b") == "ERR forbidden"
+    expect send("tool", "POLICY v a b") == "ERR forbidden"
     for line in [
-      "ITEM v1 7",
-      "SUMMARY v1",
-      "DOUBTS v1",
-      "PAIRS v1",
-      "REVIEWERS v1",
-      "REVIEWER v1 ann",
-      "EXAMPLES v1 * * *",
-      "TREND v1 * * * 2020-01-01T00:00:00Z 7 3",
-      "RENAME v1 ann zoe",
+      "ITEM v 7",
+      "SUMMARY v",
+      "DOUBTS v",
+      "PAIRS v",
+      "REVIEWERS v",
+      "REVIEWER v ann",
+      "EXAMPLES v * * *",
+      "TREND v * * * 2020-01-01T00:00:00Z 7 3",
+      "RENAME v ann zoe",
     ] {
       expect send("tool", line) == "ERR forbidden"
     }
@@ -377,21 +377,21 @@ test "a tool can't do what only leads may" {
 fn told_to_outsiders(verdict: Str, answer: Str) -> List<List<u8>> {
   var told = List<List<u8>>()
   with_server(() => {
-    var stream = "POLICY v1 fine hate spam"
+    var stream = "POLICY v fine hate spam"
     for item in 0..5 {
-      stream.add("\nVERDICT v1 {item} ann {verdict} 2020-01-01T09:00:00Z")
-      stream.add("\nEXPERT v1 {item} eve {answer} 2020-01-01T09:00:00Z")
+      stream.add("\nVERDICT v {item} ann {verdict} {any_time}")
+      stream.add("\nEXPERT v {item} eve {answer} {any_time}")
     }
 
     expect send("lead", stream) == "OK" + "\nOK".repeat(10)
     accuracy = if verdict == answer { "100.0%" } else { "0.0%" }
-    expect send("lead", "REVIEWERS v1").contains("reviewer=ann rated=5 accuracy={accuracy}")
+    expect send("lead", "REVIEWERS v").contains("reviewer=ann rated=5 accuracy={accuracy}")
 
     probes = probing_requests()
     told.push(write_bytes("tool", probes.join(""), 10s).bytes())
     expect told[0].count(byte => byte == '\n') == probes.size + 1  // POLICIES gets two lines.
     for probe in probes + ["AUTH lead {tool_token}\n", "AUTH tool guess-0123456789abcdef\n"] {
-      told.push(write_bytes("stranger", "{probe}REVIEWERS v1\n", 10s).bytes())
+      told.push(write_bytes("stranger", "{probe}REVIEWERS v\n", 10s).bytes())
       close("stranger")
     }
   })
@@ -403,25 +403,25 @@ fn told_to_outsiders(verdict: Str, answer: Str) -> List<List<u8>> {
 fn probing_requests() -> List<Text> {
   var lines: List<Text> = [
     "POLICIES",
-    "POLICY v1 a b",
-    "ITEM v1 0",
-    "ITEM v1 9",
-    "SUMMARY v1",
-    "DOUBTS v1",
-    "PAIRS v1",
-    "REVIEWERS v1",
-    "REVIEWER v1 ann",
-    "REVIEWER v1 bob",
-    "EXAMPLES v1 * * *",
-    "EXAMPLES v1 bob gore *",
-    "TREND v1 ann * * 2020-01-01T00:00:00Z 7 3",
-    "RENAME v1 ann zoe",
-    "RENAME v1 zed zoe",
+    "POLICY v a b",
+    "ITEM v 0",
+    "ITEM v 9",
+    "SUMMARY v",
+    "DOUBTS v",
+    "PAIRS v",
+    "REVIEWERS v",
+    "REVIEWER v ann",
+    "REVIEWER v bob",
+    "EXAMPLES v * * *",
+    "EXAMPLES v bob gore *",
+    "TREND v ann * * 2020-01-01T00:00:00Z 7 3",
+    "RENAME v ann zoe",
+    "RENAME v zed zoe",
   ]
 
-  for item, hour in ["08", "09", "10"] {
+  for item, at in ["2020-01-01T08:00:00Z", any_time, later_time] {
     for (command, judge) in [("VERDICT", "bob"), ("VERDICT", "ann"), ("EXPERT", "eve")] {
-      lines.push("{command} v1 {item} {judge} fine 2020-01-01T{hour}:00:00Z")
+      lines.push("{command} v {item} {judge} fine {at}")
     }
   }
 
@@ -435,7 +435,7 @@ test "neither a tool nor a stranger can tell what others chose, or how they're r
 
 test "a line that isn't a command closes the connection, and the lines after it aren't run" {
   with_server(() => {
-    reply = write_bytes("lead", "HELLO\nPOLICY v1 a b\n", 1s)
+    reply = write_bytes("lead", "HELLO\nPOLICY v a b\n", 1s)
     expect reply.bytes() == "ERR unknown_command there's no such command\n"
     expect reply.is_closed()
     expect send("tool", "POLICIES") == "OK 0"
@@ -465,13 +465,9 @@ test "a shutdown doesn't wait for an idle client" {
 fn send_items(first: Int, last: Int, verdicts: [Str], answer: Str? = none) {
   var lines = List<Text>()
   for item in first..=last {
-    for verdict in verdicts {
-      lines.push("VERDICT v1 {item} {verdict} 2020-01-01T09:00:00Z")
-    }
+    for verdict in verdicts { lines.push("VERDICT v {item} {verdict} {any_time}") }
 
-    if answer is some(category) {
-      lines.push("EXPERT v1 {item} eve {category} 2020-01-01T09:00:00Z")
-    }
+    if answer is some(category) { lines.push("EXPERT v {item} eve {category} {any_time}") }
   }
 
   expect send("tool", lines.join("\n")) == lines.map(_ => "OK").join("\n")
@@ -479,8 +475,7 @@ fn send_items(first: Int, last: Int, verdicts: [Str], answer: Str? = none) {
 
 // Starts with 20 items that r1 to r8 and eve all call fine.
 fn with_team_of_eight(scenario: fn()) {
-  with_server(() => {
-    expect send("lead", "POLICY v1 fine hate") == "OK"
+  with_policy("fine hate", () => {
     send_items(1, 20, [], answer: "fine")
     for i in 1..=8 { send_items(1, 20, ["r{i} fine"]) }
     scenario()
@@ -488,17 +483,17 @@ fn with_team_of_eight(scenario: fn()) {
 }
 
 fn mixups_of(reviewer: Str) -> Text {
-  send("lead", "REVIEWER v1 {reviewer}").lines()[2..].join("\n")
+  send("lead", "REVIEWER v {reviewer}").lines()[2..].join("\n")
 }
 
 test "a category that only three of eight get is listed if they all miss half of it" {
   with_team_of_eight(() => {
     send_items(21, 26, ["r1 fine", "r2 fine", "r3 fine"], answer: "hate")
     send_items(27, 32, ["r1 hate", "r2 hate", "r3 hate"], answer: "hate")
-    expect send("lead", "PAIRS v1") == "OK 1\na=fine b=hate reviewers=3/3 a_as_b=0.0% b_as_a=50.0%"
+    expect send("lead", "PAIRS v") == "OK 1\na=fine b=hate reviewers=3/3 a_as_b=0.0% b_as_a=50.0%"
     expect mixups_of("r1")
       == "right=hate chose=fine items=6/12 rate=50.0% typical=50.0% cause=guidance"
-    expect send("lead", "ITEM v1 21").count("chose=fine cause=guidance") == 3
+    expect send("lead", "ITEM v 21").count("chose=fine cause=guidance") == 3
   })
 }
 
@@ -515,11 +510,11 @@ test "a category that nobody has seen five of is listed while five misses outlas
   with_team_of_eight(() => {
     send_three_each([1, 1, 1, 1, 1, 1, 0, 0])
     mixup = "right=hate chose=fine items=1/3 rate=33.3% typical=unknown"
-    expect send("lead", "PAIRS v1") == "OK 1\na=fine b=hate reviewers=6/8 a_as_b=0.0% b_as_a=25.0%"
+    expect send("lead", "PAIRS v") == "OK 1\na=fine b=hate reviewers=6/8 a_as_b=0.0% b_as_a=25.0%"
     expect mixups_of("r1") == "{mixup} cause=guidance"
 
-    expect send("tool", "VERDICT v1 36 r6 hate 2020-01-01T10:00:00Z") == "OK"
-    expect send("lead", "PAIRS v1") == "OK 0"
+    expect send("tool", "VERDICT v 36 r6 hate {later_time}") == "OK"
+    expect send("lead", "PAIRS v") == "OK 0"
     expect mixups_of("r1") == "{mixup} cause=slip"
   })
 }
@@ -527,7 +522,7 @@ test "a category that nobody has seen five of is listed while five misses outlas
 test "a rare category that just half of the team misses isn't listed" {
   with_team_of_eight(() => {
     send_three_each([3, 3, 3, 3, 0, 0, 0, 0])
-    expect send("lead", "PAIRS v1") == "OK 0"
+    expect send("lead", "PAIRS v") == "OK 0"
   })
 }
 
@@ -539,7 +534,7 @@ test "duels count among the items of which a reviewer has to miss a tenth" {
     send_items(101, 100 + duel_count, ["r1 hate", "r2 hate"])
     send_items(201, 200 + duel_count, ["r2 hate", "r3 hate"])
     send_items(301, 300 + duel_count, ["r3 hate", "r1 hate"])
-    expect send("lead", "PAIRS v1") == pairs
+    expect send("lead", "PAIRS v") == pairs
   })
 }
 
@@ -549,8 +544,8 @@ test "third verdicts can get a rare category listed without an expert" {
     send_items(51, 55, ["r1 fine", "r2 hate", "r3 hate"])
     send_items(56, 60, ["r1 hate", "r2 fine", "r3 hate"])
     send_items(61, 65, ["r1 hate", "r2 hate", "r3 fine"])
-    expect send("lead", "DOUBTS v1") == "OK 0"
-    expect send("lead", "PAIRS v1") == "OK 1\na=fine b=hate reviewers=3/3 a_as_b=0.0% b_as_a=11.1%"
+    expect send("lead", "DOUBTS v") == "OK 0"
+    expect send("lead", "PAIRS v") == "OK 1\na=fine b=hate reviewers=3/3 a_as_b=0.0% b_as_a=11.1%"
   })
 }
 
@@ -560,7 +555,7 @@ test "duels don't get a category listed that only three of eight get" {
     send_items(51, 55, ["r1 fine", "r2 hate"])
     send_items(56, 60, ["r2 fine", "r3 hate"])
     send_items(61, 65, ["r3 fine", "r1 hate"])
-    expect send("lead", "PAIRS v1") == "OK 0"
+    expect send("lead", "PAIRS v") == "OK 0"
   })
 }
 
@@ -781,9 +776,11 @@ fn send_split_record(version: Str) {
     }
   }
 
-  lines.push("EXPERT {version} 21 eve spam {january_19}")
+  lines.push("EXPERT {version} 21 eve spam 2026-01-19T09:00:00Z")
   send_accepted("lead", lines)
 }
+
+const join = "RENAME v anne ann"
 
 fn with_split_record(scenario: fn()) {
   with_server(() => {
@@ -792,16 +789,13 @@ fn with_split_record(scenario: fn()) {
   })
 }
 
-const january_19 = "2026-01-19T09:00:00Z"
-const join = "RENAME v anne ann"
-
 fn rated_names(connection: Str) -> List<Text> {
   send(connection, "REVIEWERS v").lines()[1..].map(line => line.cut(' ').0.trim_prefix("reviewer="))
 }
 
 fn expect_joined_record(connection: Str) {
   expect rated_names(connection) == ["ann", "bob", "cy"]
-  for request in ["REVIEWER v anne", "EXAMPLES v anne * *", "TREND v anne * * {january_19} 7 3"] {
+  for request in ["REVIEWER v anne", "EXAMPLES v anne * *", "TREND v anne * * {any_time} 7 3"] {
     expect send(connection, request) == "ERR unrated"
   }
 
@@ -843,7 +837,7 @@ test "an item shows its reviewers and its expert by their new names, in that ver
       reviewer=ann chose=fine cause=slip
       reviewer=bob chose=spam
       """
-    expect send("tool", "VERDICT w 41 cy fine {january_19}") == "OK"  // So w is analyzed again.
+    expect send("tool", "VERDICT w 41 cy fine {any_time}") == "OK"  // So w is analyzed again.
     expect send("lead", "ITEM w 21") == before
   })
 }
@@ -855,7 +849,7 @@ test "after a restart, an earlier name still corrects a verdict, and a replay do
     start([])
     sign_in_tool("queue")
     sign_in_lead("again")
-    expect send("queue", "VERDICT v 31 anne spam {january_19}") == "OK"
+    expect send("queue", "VERDICT v 31 anne spam 2026-01-19T09:00:00Z") == "OK"
     expect send("queue", "VERDICT v 31 anne fine 2026-01-12T09:00:00Z") == "OK outdated"
     expect send("again", "TREND v ann spam fine 2026-01-05T00:00:00Z 7 3") == """
       OK 3
@@ -869,10 +863,7 @@ test "after a restart, an earlier name still corrects a verdict, and a replay do
 test "a decision under any earlier name is recorded under the current one" {
   with_split_record(() => {
     send_accepted("lead", [join, "RENAME v ann zoe"])
-    send_accepted("tool", [
-      "VERDICT v 41 anne hate {january_19}",
-      "EXPERT v 42 ann hate {january_19}",
-    ])
+    send_accepted("tool", ["VERDICT v 41 anne hate {any_time}", "EXPERT v 42 ann hate {any_time}"])
     expect send("lead", "ITEM v 41") == "OK 2\nanswer=hate basis=unchecked\nreviewer=zoe chose=hate"
     expect send("lead", "ITEM v 42") == "OK 1\nanswer=hate basis=expert expert=zoe"
   })
@@ -884,14 +875,13 @@ test "a person who is renamed back keeps both records" {
     expect send("lead", "REVIEWER v anne").lines()[1]
       == "reviewer=anne rated=40 accuracy=80.0% habits=1 doubted=0"
     expect send("lead", "REVIEWER v ann") == "ERR unrated"
-    expect send("tool", "VERDICT v 41 ann hate {january_19}") == "OK"
+    expect send("tool", "VERDICT v 41 ann hate {any_time}") == "OK"
     expect send("lead", "ITEM v 41").lines()[2] == "reviewer=anne chose=hate"
   })
 }
 
 test "a rename to an unused name changes no pair or cause, also after a restart" {
-  with_server(() => {
-    expect send("lead", "POLICY v1 fine spam") == "OK"
+  with_policy("fine spam", () => {
     var sent = 0
     for (first, second, split_count) in [("ann", "bob", 8), ("bob", "cy", 2), ("cy", "dee", 3)] {
       for (one, other) in [("fine", "fine"), ("spam", "spam"), ("spam", "fine"), ("fine", "spam")] {
@@ -901,10 +891,10 @@ test "a rename to an unused name changes no pair or cause, also after a restart"
       }
     }
 
-    requests = "PAIRS v1\nREVIEWER v1 cy"
+    requests = "PAIRS v\nREVIEWER v cy"
     before = send("lead", requests)
     expect before.contains("reviewer=cy rated=90 ")
-    expect send("lead", "RENAME v1 ann zoe") == "OK"
+    expect send("lead", "RENAME v ann zoe") == "OK"
     expect send("lead", requests) == before
 
     power_loss()
@@ -915,17 +905,16 @@ test "a rename to an unused name changes no pair or cause, also after a restart"
 }
 
 test "a rename needs no room, and a join frees a reviewer's place" {
-  with_server(() => {
-    expect send("lead", "POLICY w fine spam") == "OK"
-    send_accepted("tool", List.filled_by(2_000, i => "VERDICT w {i} r{i} fine {january_19}"))
-    dees = "VERDICT w 2000 dee fine {january_19}"
+  with_policy("fine spam", () => {
+    send_accepted("tool", List.filled_by(2_000, i => "VERDICT v {i} r{i} fine {any_time}"))
+    dees = "VERDICT v 2000 dee fine {any_time}"
     expect send("tool", dees) == "ERR full"
-    expect send("lead", "RENAME w r0 al") == "OK"
+    expect send("lead", "RENAME v r0 al") == "OK"
     expect send("tool", dees) == "ERR full"
-    expect send("tool", "VERDICT w 2001 r0 fine {january_19}") == "OK"
-    expect send("lead", "RENAME w r1 r2") == "OK"
+    expect send("tool", "VERDICT v 2001 r0 fine {any_time}") == "OK"
+    expect send("lead", "RENAME v r1 r2") == "OK"
     expect send("tool", dees) == "OK"
-    expect send("tool", "VERDICT w 2002 fay fine {january_19}") == "ERR full"
+    expect send("tool", "VERDICT v 2002 fay fine {any_time}") == "ERR full"
   })
 }
 
@@ -952,10 +941,9 @@ test "a rename is refused with its reason, changes nothing, and leaves the conne
 
 // Anne has a verdict of her own, an expert answer, and a later verdict than Ann's on item 7.
 fn with_two_names(scenario: fn()) {
-  with_server(() => {
-    expect send("lead", "POLICY v1 fine spam") == "OK"
+  with_policy("fine spam", () => {
     send_verdicts(["7 ann fine", "7 anne spam", "8 anne fine"])
-    expect send("tool", "EXPERT v1 9 anne spam {january_19}") == "OK"
+    expect send("tool", "EXPERT v 9 anne spam {any_time}") == "OK"
     expect names_shown() == names_apart  // This leaves an analysis in the cache.
     scenario()
   })
@@ -966,19 +954,19 @@ const names_joined: List<Text> = ["ann spam", "ann fine", "expert=ann"]
 
 fn names_shown() -> List<Text> {
   sign_in_lead("expert-reader")
-  expert = send("expert-reader", "ITEM v1 9").cut_last(' ').1 else ""
+  expert = send("expert-reader", "ITEM v 9").cut_last(' ').1 else ""
   close("expert-reader")
   verdicts_on(7) + verdicts_on(8) + ["{expert}"]
 }
 
 test "whatever fails, a rename is whole or not done, and a confirmed one is kept" {
   with_two_names(() => {
-    reply = simulate(() => send("lead", "RENAME v1 anne ann"))
+    reply = simulate(() => send("lead", "RENAME v anne ann"))
     shown = names_shown()
     expect shown == names_joined or (reply != "OK" and shown == names_apart)
 
     sign_in_lead("again")
-    expect send("again", "RENAME v1 anne ann") == "OK"
+    expect send("again", "RENAME v anne ann") == "OK"
     power_loss()
     start([])
     expect names_shown() == names_joined
@@ -988,7 +976,7 @@ test "whatever fails, a rename is whole or not done, and a confirmed one is kept
 test "a rename that can't be saved isn't confirmed or shown" {
   with_two_names(() => {
     set_disk_fault(:full)
-    expect send("lead", "RENAME v1 anne ann") == "ERR down"
+    expect send("lead", "RENAME v anne ann") == "ERR down"
     expect names_shown() == names_apart
   })
 }
@@ -997,9 +985,9 @@ test "a lead sees their rename at once, while a tool sends the old name and anot
   with_two_names(() => {
     sign_in_lead("other")
     requests = [
-      ("lead", "RENAME v1 anne ann\nITEM v1 8"),
-      ("tool", "VERDICT v1 10 anne fine {january_19}"),
-      ("other", "ITEM v1 8"),
+      ("lead", "RENAME v anne ann\nITEM v 8"),
+      ("tool", "VERDICT v 10 anne fine {any_time}"),
+      ("other", "ITEM v 8"),
     ]
 
     replies = simulate(only: [], () => tasks.map(requests, it => send(it.0, it.1)))
@@ -1013,7 +1001,7 @@ test "when two leads rename one person differently at once, only one succeeds" {
   with_two_names(() => {
     for i in 0..2 { sign_in_lead("lead-{i}") }
     replies =
-      simulate(only: [], () => tasks.map_index(2, i => send("lead-{i}", "RENAME v1 anne new{i}")))
+      simulate(only: [], () => tasks.map_index(2, i => send("lead-{i}", "RENAME v anne new{i}")))
     expect replies.sorted() == ["ERR no_person", "OK"]
     expect verdicts_on(8) == ["new{Int(replies[1] == "OK")} fine"]
   })
@@ -1024,21 +1012,21 @@ test "when two leads rename one person differently at once, only one succeeds" {
 // Ann and Bob work a queue that's mostly spam, and Cy and Dee one that's mostly fine. They never
 // err. Zed works in both, and passes 30% of the posts unread.
 fn send_two_queues(usual_count: Int) {
-  var lines: List<Text> = ["POLICY v1 fine spam"]
+  var lines: List<Text> = ["POLICY v fine spam"]
   for item in 0..2_000 {
     is_in_spam_queue = item < 1_000
     truth = if is_in_spam_queue == (item % 1_000 < usual_count) { "spam" } else { "fine" }
     team = if is_in_spam_queue { ["ann", "bob", "zed"] } else { ["cy", "dee", "zed"] }
     for name in team {
       choice = if name == "zed" and item % 10 < 3 { "fine" } else { truth }
-      lines.push("VERDICT v1 {item} {name} {choice} {january_19}")
+      lines.push("VERDICT v {item} {name} {choice} {any_time}")
     }
   }
 
   send_accepted("lead", lines)
 }
 
-fn rating_of(reviewer: Str) -> Text { send("lead", "REVIEWER v1 {reviewer}").lines()[1] }
+fn rating_of(reviewer: Str) -> Text { send("lead", "REVIEWER v {reviewer}").lines()[1] }
 
 fn accuracy_of(reviewer: Str) -> F64? {
   (try rating_of(reviewer).cut_text("accuracy=").1).cut('%').0.to_float()
@@ -1062,23 +1050,23 @@ test "a careless reviewer in two lopsided queues has the habit, and those who ou
       expect habits_of(name) == []
     }
 
-    expect send("lead", "ITEM v1 1").contains("answer=spam ")
+    expect send("lead", "ITEM v 1").contains("answer=spam ")
   })
 }
 
 test "a rating that rests on duels says how many are doubts, until an expert answers them" {
-  var lines: List<Text> = ["POLICY v1 fine spam"]
+  var lines: List<Text> = ["POLICY v fine spam"]
   names = ["ann", "bob", "cy", "dee", "zed"]
   for item in 0..1_000 {
     truth = if item < 200 { "spam" } else { "fine" }
-    lines.push("VERDICT v1 {item} {names[item % 4]} {truth} {january_19}")
-    lines.push("VERDICT v1 {item} zed fine {january_19}")
+    lines.push("VERDICT v {item} {names[item % 4]} {truth} {any_time}")
+    lines.push("VERDICT v {item} zed fine {any_time}")
   }
 
   with_server(() => {
     send_accepted("lead", lines)
     for (his, theirs) in [(200, 50), (180, 45)] {
-      listing = send("lead", "REVIEWERS v1")
+      listing = send("lead", "REVIEWERS v")
       for i, name in names {
         expect rating_of(name).ends_with(" doubted={if name == "zed" { his } else { theirs }}")
         expect rating_of(name) == listing.lines()[1 + i]
@@ -1100,14 +1088,13 @@ fn send_answered(first: Int, last: Int, truth: Str, chosen: Str, wrong_counts: [
 }
 
 test "one reviewer's gross error is a habit, though the whole team errs the other way" {
-  with_server(() => {
-    expect send("lead", "POLICY v1 fine hate") == "OK"
+  with_policy("fine hate", () => {
     team = ["ann", "bob", "cy", "dan", "dee"]
     send_answered(1, 100, "hate", "fine", team.map(name => (name, 25)))
     send_answered(101, 1_100, "fine", "hate", team.map(name => (name, 400 * Int(name == "dan"))))
-    expect send("lead", "PAIRS v1") == "OK 1\na=fine b=hate reviewers=5/5 a_as_b=0.0% b_as_a=25.0%"
+    expect send("lead", "PAIRS v") == "OK 1\na=fine b=hate reviewers=5/5 a_as_b=0.0% b_as_a=25.0%"
     expect team.filter(name => habits_of(name) != []) == ["dan"]
-    expect send("lead", "REVIEWER v1 dan") == """
+    expect send("lead", "REVIEWER v dan") == """
       OK 3
       reviewer=dan rated=1100 accuracy=61.4% habits=1 doubted=0
       right=fine chose=hate items=400/1000 rate=40.0% typical=0.0% cause=habit
@@ -1117,11 +1104,10 @@ test "one reviewer's gross error is a habit, though the whole team errs the othe
 }
 
 test "exactly twice the norm is a habit, and one item fewer isn't" {
-  with_server(() => {
-    expect send("lead", "POLICY v1 fine spam") == "OK"
+  with_policy("fine spam", () => {
     send_answered(1, 200, "spam", "fine", [("ann", 80), ("bob", 40), ("cy", 40)])
     send_answered(201, 400, "fine", "spam", [("ann", 20), ("bob", 20), ("cy", 20)])
-    expect send("lead", "REVIEWER v1 ann") == """
+    expect send("lead", "REVIEWER v ann") == """
       OK 3
       reviewer=ann rated=400 accuracy=75.0% habits=1 doubted=0
       right=spam chose=fine items=80/200 rate=40.0% typical=20.0% cause=habit
@@ -1137,23 +1123,18 @@ test "exactly twice the norm is a habit, and one item fewer isn't" {
 
 // ## Ties and edges
 
-fn with_four_categories(scenario: fn()) {
-  with_server(() => {
-    expect send("lead", "POLICY v1 fine hate spam threat") == "OK"
-    scenario()
-  })
-}
+const four_categories = "fine hate spam threat"
 
 test "a version with no decision has empty reports" {
-  with_four_categories(() => {
-    expect send("lead", "PAIRS v1\nDOUBTS v1\nREVIEWERS v1") == "OK 0\nOK 0\nOK 0"
-    expect send("lead", "SUMMARY v1")
+  with_policy(four_categories, () => {
+    expect send("lead", "PAIRS v\nDOUBTS v\nREVIEWERS v") == "OK 0\nOK 0\nOK 0"
+    expect send("lead", "SUMMARY v")
       == "OK 1\nitems=0 shared=0 verdicts=0 expert_answers=0 doubts=0 rounds=1 settled=yes"
   })
 }
 
 test "pairs and mixups that tie keep the order of their categories" {
-  with_four_categories(() => {
+  with_policy(four_categories, () => {
     var sent = 0
     for name in ["ann", "bob"] {
       for (one, other) in [("hate", "spam"), ("fine", "threat")] {
@@ -1163,12 +1144,12 @@ test "pairs and mixups that tie keep the order of their categories" {
       }
     }
 
-    expect send("lead", "PAIRS v1") == """
+    expect send("lead", "PAIRS v") == """
       OK 2
       a=fine b=threat reviewers=2/2 a_as_b=25.0% b_as_a=25.0%
       a=hate b=spam reviewers=2/2 a_as_b=25.0% b_as_a=25.0%
       """
-    expect send("lead", "REVIEWER v1 ann") == """
+    expect send("lead", "REVIEWER v ann") == """
       OK 5
       reviewer=ann rated=80 accuracy=75.0% habits=0 doubted=0
       right=fine chose=threat items=5/20 rate=25.0% typical=25.0% cause=guidance
@@ -1188,7 +1169,7 @@ test "a habit's chance is at most 2%, shared among the records with a mistake" {
     (21, true, "habit"),  // 0.86%
   )
 
-  with_four_categories(() => {
+  with_policy(four_categories, () => {
     send_answered(1, 20, "spam", "fine", [("ann", 6)])
     send_items(21, 20 + bobs_count, ["bob spam"], answer: "spam")
     if does_bob_err { send_items(100, 100, ["bob spam"], answer: "fine") }
@@ -1198,27 +1179,27 @@ test "a habit's chance is at most 2%, shared among the records with a mistake" {
 }
 
 test "a reviewer is rated against their own expert answer only if someone else judged the item" {
-  with_four_categories(() => {
+  with_policy(four_categories, () => {
     send_verdicts(["1 ann spam", "1 bob fine", "2 ann fine"])
     for item in 1..=2 {
-      expect send("tool", "EXPERT v1 {item} ann spam 2020-01-01T09:00:00Z") == "OK"
+      expect send("tool", "EXPERT v {item} ann spam {any_time}") == "OK"
     }
 
-    expect send("lead", "REVIEWERS v1") == """
+    expect send("lead", "REVIEWERS v") == """
       OK 2
       reviewer=ann rated=1 accuracy=100.0% habits=0 doubted=0
       reviewer=bob rated=1 accuracy=0.0% habits=0 doubted=0
       """
-    expect send("lead", "ITEM v1 2")
+    expect send("lead", "ITEM v 2")
       == "OK 2\nanswer=spam basis=expert expert=ann\nreviewer=ann chose=fine"
   })
 }
 
 test "equally uncertain doubts come in the order of their numbers" {
-  with_four_categories(() => {
+  with_policy(four_categories, () => {
     for item in [10, 9, 100] { send_items(item, item, ["ann spam", "bob fine"]) }
     send_items(1, 8, ["ann fine", "bob fine"])
-    expect send("lead", "DOUBTS v1") == """
+    expect send("lead", "DOUBTS v") == """
       OK 3
       item=9 reason=contested answer=fine confidence=98.1% runner_up=spam
       item=10 reason=contested answer=fine confidence=98.1% runner_up=spam
@@ -1230,8 +1211,8 @@ test "equally uncertain doubts come in the order of their numbers" {
 test "a line in a stream may have 8,192 bytes, and a longer one ends the stream" {
   (size, replies, recorded): (Size, Str, List<Int>) =
     each((8_192, "OK\nOK\nOK", [1, 2, 3]), (8_193, "OK\nERR too_long", [1]))
-  with_four_categories(() => {
-    lines = [1, 2, 3].map(item => "VERDICT v1 {item} ann spam 2020-01-01T09:00:00Z")
+  with_policy(four_categories, () => {
+    lines = [1, 2, 3].map(item => "VERDICT v {item} ann spam {any_time}")
     reply = write_bytes("tool", "{lines[0]}\n{lines[1].pad_end(size)}\n{lines[2]}\n", 10s)
     expect without_explanations(reply.bytes()) == replies
     expect reply.is_closed() == (size > 8_192)
@@ -1240,7 +1221,7 @@ test "a line in a stream may have 8,192 bytes, and a longer one ends the stream"
 }
 
 test "the server doesn't start if one token is both a tool's and a lead's" {
-  with_four_categories(() => {
+  with_policy(four_categories, () => {
     send_sigterm()
     since = checkpoint()
     start(["TOOL_TOKENS=queue:{lead_token}"])
@@ -1250,10 +1231,10 @@ test "the server doesn't start if one token is both a tool's and a lead's" {
 }
 
 test "a second server on the same data doesn't start, and the first goes on answering" {
-  with_four_categories(() => {
+  with_policy(four_categories, () => {
     second = scenarios.run_command("--listen 127.0.0.1:8091")
     expect second.exit_code == 3 and not second.stdout.contains("listening")
-    expect send("lead", "POLICIES") == "OK 1\nv1 fine hate spam threat"
+    expect send("lead", "POLICIES") == "OK 1\nv fine hate spam threat"
   })
 }
 
