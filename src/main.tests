@@ -24,8 +24,7 @@ fn with_server(scenario: fn()) {
   ]
 
   scenarios.run(main, settings: settings.map(setting => setting[..]), () => {
-    sign_in_tool("tool")
-    sign_in_lead("lead")
+    sign_in_both()
     scenario()
   })
 }
@@ -37,6 +36,23 @@ fn with_policy(categories: Str, scenario: fn()) {
     expect send("lead", "POLICY v {categories}") == "OK"
     scenario()
   })
+}
+
+fn sign_in_both() {
+  sign_in_tool("tool")
+  sign_in_lead("lead")
+}
+
+// Replaces "tool" and "lead", which a failure may have closed, with new connections.
+fn reconnect() {
+  for connection in ["tool", "lead"] { close(connection) }
+  sign_in_both()
+}
+
+fn restart_after_power_loss() {
+  power_loss()
+  start([])
+  reconnect()
 }
 
 fn sign_in_tool(connection: Str) { expect send(connection, "AUTH tool {tool_token}") == "OK" }
@@ -56,12 +72,40 @@ fn without_explanation(line: Str) -> Text {
   if line.words().list() is ["ERR", code, ..] { "ERR {code}" } else { line }
 }
 
-// Returns the reviewer and the category of each verdict on an item, read on a new connection.
-fn verdicts_on(item: Int) -> List<Text> {
+fn send_accepted(connection: Str, lines: [Text]) {
+  expect send(connection, lines.join("\n")) == lines.map(_ => "OK").join("\n")
+}
+
+// Each of `verdicts` is a reviewer and a category, and is given on every item from `first` to
+// `last`. So is eve's expert answer, if there is one.
+fn send_items(
+  first: Int,
+  last: Int,
+  verdicts: [Str],
+  answer: Str? = none,
+  at: Str = any_time,
+  version: Str = "v",
+) {
+  var lines = List<Text>()
+  for item in first..=last {
+    for verdict in verdicts { lines.push("VERDICT {version} {item} {verdict} {at}") }
+    if answer is some(category) { lines.push("EXPERT {version} {item} eve {category} {at}") }
+  }
+
+  send_accepted("tool", lines)
+}
+
+// Sends a lead's request on a new connection, which no earlier failure can have closed.
+fn ask_afresh(request: Str) -> Text {
   sign_in_lead("reader")
-  reply = send("reader", "ITEM v {item}")
+  reply = send("reader", request)
   close("reader")
-  reply.lines().filter_map(line => {
+  reply
+}
+
+// Returns the reviewer and the category of each verdict on an item.
+fn verdicts_on(item: Int) -> List<Text> {
+  ask_afresh("ITEM v {item}").lines().filter_map(line => {
     [reviewer, chose, ..] = line.words().list() else return none
     some("{try reviewer.strip_prefix("reviewer=")} {try chose.strip_prefix("chose=")}")
   })
@@ -70,13 +114,11 @@ fn verdicts_on(item: Int) -> List<Text> {
 test "a policy version's categories are declared once, and survive a power failure" {
   with_server(() => {
     expect send("lead", "POLICY v spam fine") == "OK"
-    power_loss()
-    start([])
-    sign_in_lead("again")
-    expect send("again", "POLICY v fine spam") == "OK"
-    expect send("again", "POLICY v fine spam hate") == "ERR policy_exists"
-    expect send("again", "POLICY w fine spam hate") == "OK"
-    expect send("again", "POLICIES") == "OK 2\nv fine spam\nw fine hate spam"
+    restart_after_power_loss()
+    expect send("lead", "POLICY v fine spam") == "OK"
+    expect send("lead", "POLICY v fine spam hate") == "ERR policy_exists"
+    expect send("lead", "POLICY w fine spam hate") == "OK"
+    expect send("lead", "POLICIES") == "OK 2\nv fine spam\nw fine hate spam"
   })
 }
 
@@ -91,11 +133,9 @@ test "when two leads declare one version differently at once, only one succeeds"
 test "a replayed verdict doesn't undo its correction, even after a power failure" {
   with_policy("fine spam", () => {
     expect send("tool", "VERDICT v 7 ann spam 2020-01-01T09:05:00Z") == "OK"
-    power_loss()
-    start([])
-    sign_in_tool("again")
-    expect send("again", "VERDICT v 7 ANN fine 2020-01-01T09:00:00Z") == "OK outdated"
-    expect send("again", "VERDICT v 7 ann fine 9999-01-01T00:00:00Z") == "ERR future_time"
+    restart_after_power_loss()
+    expect send("tool", "VERDICT v 7 ANN fine 2020-01-01T09:00:00Z") == "OK outdated"
+    expect send("tool", "VERDICT v 7 ann fine 9999-01-01T00:00:00Z") == "ERR future_time"
   })
 }
 
@@ -123,16 +163,13 @@ test "an item shows its expert answer and its latest verdicts, under one policy 
   })
 }
 
-// Sends a verdict under v for each line of the form "item reviewer category".
-fn send_verdicts(lines: [Str]) {
-  for line in lines { expect send("tool", "VERDICT v {line} {any_time}") == "OK" }
-}
-
 test "leads read the doubtful items, until an expert or a correction settles them" {
   with_server(() => {
     expect send("lead", "POLICY v fine hate spam\nDOUBTS v") == "OK\nOK 0"
-    send_verdicts(["1 ann spam", "1 bob spam", "2 ann fine", "2 bob hate"])
-    send_verdicts(["3 cy fine", "3 di spam", "4 ann hate"])
+    send_items(1, 1, ["ann spam", "bob spam"])
+    send_items(2, 2, ["ann fine", "bob hate"])
+    send_items(3, 3, ["cy fine", "di spam"])
+    send_items(4, 4, ["ann hate"])
 
     first = "item=3 reason=uncertain answer=spam confidence=64.9% runner_up=fine"
     second = "item=2 reason=uncertain answer=fine confidence=66.9% runner_up=hate"
@@ -155,33 +192,30 @@ test "leads read the doubtful items, until an expert or a correction settles the
 
 // Eve answers 20 insults and 20 spam posts. Each of three reviewers calls a different five of the
 // insults hate. Cy also passes eight of the spam posts as fine, and Bob passes one.
-fn send_audit() {
-  expect send("lead", "POLICY v fine hate insult spam") == "OK"
-  for item in 0..40 {
-    truth = if item < 20 { "insult" } else { "spam" }
-    var stream = "EXPERT v {item} eve {truth} {any_time}"
-    for i, name in ["ann", "bob", "cy"] {
-      is_lax = (name == "cy" and 20 <= item < 28) or (name == "bob" and item == 39)
-      choice = if item / 5 == i { "hate" } else if is_lax { "fine" } else { truth }
-      stream.add("\nVERDICT v {item} {name} {choice} {any_time}")
-    }
-
-    expect send("tool", stream) == "OK\nOK\nOK\nOK"
-  }
+fn with_audit(scenario: fn()) {
+  with_policy("fine hate insult spam", () => {
+    send_items(0, 4, ["ann hate", "bob insult", "cy insult"], answer: "insult")
+    send_items(5, 9, ["ann insult", "bob hate", "cy insult"], answer: "insult")
+    send_items(10, 14, ["ann insult", "bob insult", "cy hate"], answer: "insult")
+    send_items(15, 19, ["ann insult", "bob insult", "cy insult"], answer: "insult")
+    send_items(20, 27, ["ann spam", "bob spam", "cy fine"], answer: "spam")
+    send_items(28, 38, ["ann spam", "bob spam", "cy spam"], answer: "spam")
+    send_items(39, 39, ["ann spam", "bob fine", "cy spam"], answer: "spam")
+    scenario()
+  })
 }
 
 test "leads read the pair that confuses everyone, and not one reviewer's habit" {
-  with_server(() => {
-    send_audit()
+  with_audit(() => {
     expect send("lead", "PAIRS v")
       == "OK 1\na=hate b=insult reviewers=3/3 a_as_b=unknown b_as_a=25.0%"
   })
 }
 
 test "leads read each reviewer's mistakes, and what's behind them" {
-  with_server(() => {
-    send_audit()
-    send_verdicts(["100 ann fine", "101 di fine"])  // Nobody else judges these.
+  with_audit(() => {
+    send_items(100, 100, ["ann fine"])  // Nobody else judges these two.
+    send_items(101, 101, ["di fine"])
     expect send("lead", "REVIEWERS v") == """
       OK 3
       reviewer=ann rated=40 accuracy=87.5% habits=0 doubted=0
@@ -210,18 +244,15 @@ test "leads read each reviewer's mistakes, and what's behind them" {
 // pass three quarters.
 test "the only reviewer who has seen much of a category isn't blamed for finding it hard" {
   with_policy("fine hate", () => {
-    var item = 0
+    var sent = 0
     for (name, caught, missed) in [("ann", 6, 6), ("bob", 1, 3), ("cy", 1, 3)] {
       for (truth, choice, count) in [
         ("fine", "fine", 5),
         ("hate", "hate", caught),
         ("hate", "fine", missed),
       ] {
-        for _ in 0..count {
-          item += 1
-          send_verdicts(["{item} {name} {choice}"])
-          expect send("tool", "EXPERT v {item} eve {truth} {any_time}") == "OK"
-        }
+        send_items(sent + 1, sent + count, ["{name} {choice}"], answer: truth)
+        sent += count
       }
     }
 
@@ -316,22 +347,22 @@ test "whatever fails, a confirmed decision is kept, and sending it again counts 
     confirmed = confirmed_count(replies)
     expect verdicts_on(7).first_items(confirmed) == sent[..confirmed]
 
-    sign_in_tool("again")
-    expect send("again", stream) == "OK\nOK"
+    reconnect()
+    expect send("tool", stream) == "OK\nOK"
     expect verdicts_on(7) == sent
   })
 }
 
 test "whatever fails, a confirmed expert answer and correction replace what a lead read before" {
   with_policy("fine spam", () => {
-    send_verdicts(["7 ann fine"])
+    send_items(7, 7, ["ann fine"])
     expect verdicts_on(7) == ["ann fine"]  // This leaves an analysis in the cache.
     stream = "EXPERT v 7 eve spam {later_time}\nVERDICT v 7 ann spam {later_time}"
     replies = simulate(() => send("tool", stream))
 
-    sign_in_lead("again")
-    for line in stream.lines()[confirmed_count(replies)..] { expect send("again", line) == "OK" }
-    expect send("again", "ITEM v 7")
+    reconnect()
+    for line in stream.lines()[confirmed_count(replies)..] { expect send("lead", line) == "OK" }
+    expect send("lead", "ITEM v 7")
       == "OK 2\nanswer=spam basis=expert expert=eve\nreviewer=ann chose=spam"
   })
 }
@@ -376,14 +407,8 @@ test "a tool can't do what only leads may" {
 // and Eve has answered them with another.
 fn told_to_outsiders(verdict: Str, answer: Str) -> List<List<u8>> {
   var told = List<List<u8>>()
-  with_server(() => {
-    var stream = "POLICY v fine hate spam"
-    for item in 0..5 {
-      stream.add("\nVERDICT v {item} ann {verdict} {any_time}")
-      stream.add("\nEXPERT v {item} eve {answer} {any_time}")
-    }
-
-    expect send("lead", stream) == "OK" + "\nOK".repeat(10)
+  with_policy("fine hate spam", () => {
+    send_items(0, 4, ["ann {verdict}"], answer)
     accuracy = if verdict == answer { "100.0%" } else { "0.0%" }
     expect send("lead", "REVIEWERS v").contains("reviewer=ann rated=5 accuracy={accuracy}")
 
@@ -459,19 +484,6 @@ test "a shutdown doesn't wait for an idle client" {
 }
 
 // ## A rare category
-
-// Each of `verdicts` is a reviewer and a category, and is given on every item from `first` to
-// `last`. So is eve's expert answer, if there is one.
-fn send_items(first: Int, last: Int, verdicts: [Str], answer: Str? = none) {
-  var lines = List<Text>()
-  for item in first..=last {
-    for verdict in verdicts { lines.push("VERDICT v {item} {verdict} {any_time}") }
-
-    if answer is some(category) { lines.push("EXPERT v {item} eve {category} {any_time}") }
-  }
-
-  expect send("tool", lines.join("\n")) == lines.map(_ => "OK").join("\n")
-}
 
 // Starts with 20 items that r1 to r8 and eve all call fine.
 fn with_team_of_eight(scenario: fn()) {
@@ -561,23 +573,29 @@ test "duels don't get a category listed that only three of eight get" {
 
 // ## Following a mixup
 
-// Ann passes some spam as fine in each of two weeks. Item 41 is the only doubt.
-fn with_anns_mixup(scenario: fn()) {
-  var lines: List<Text> = ["POLICY v fine hate spam"]
-  for item in 1..=40 {
-    day = if item <= 30 { "05" } else { "12" }
-    for name in ["ann", "bob", "cy"] {
-      is_passed = item <= 20 or (name == "ann" and item is 21 | 22 | 23 | 31)
-      choice = if is_passed { "fine" } else { "spam" }
-      lines.push("VERDICT v {item} {name} {choice} 2026-01-{day}T09:00:00Z")
-    }
+// Ann, Bob and Cy judge 20 fine posts and 10 spam posts on January 5, and 10 more spam posts a week
+// later, when Ann is called `later_name`. She passes the first few of each week's spam as fine, and
+// Eve answers the first of those.
+fn send_two_weeks(passed: (Int, Int), later_name: Str = "ann", version: Str = "v") {
+  (january_5, january_12) = ("2026-01-05T09:00:00Z", "2026-01-12T09:00:00Z")
+  send_items(1, 20, ["ann fine", "bob fine", "cy fine"], at: january_5, version: version)
+  for (first, count, ann, at) in [
+    (21, passed.0, "ann", january_5),
+    (31, passed.1, later_name, january_12),
+  ] {
+    send_items(first, first + count - 1, ["{ann} fine"], at: at, version: version)
+    send_items(first + count, first + 9, ["{ann} spam"], at: at, version: version)
+    send_items(first, first + 9, ["bob spam", "cy spam"], at: at, version: version)
   }
 
-  lines.push("VERDICT v 41 ann fine 2026-01-12T09:00:00Z")
-  lines.push("VERDICT v 41 bob spam 2026-01-12T09:00:00Z")
-  lines.push("EXPERT v 21 eve spam 2026-01-19T09:00:00Z")
-  with_server(() => {
-    expect send("lead", lines.join("\n")) == lines.map(_ => "OK").join("\n")
+  send_items(21, 21, [], answer: "spam", at: "2026-01-19T09:00:00Z", version: version)
+}
+
+// Item 41 is the only doubt.
+fn with_anns_mixup(scenario: fn()) {
+  with_policy("fine hate spam", () => {
+    send_two_weeks(passed: (3, 1))
+    send_items(41, 41, ["ann fine", "bob spam"], at: "2026-01-12T09:00:00Z")
     scenario()
   })
 }
@@ -627,10 +645,7 @@ test "leads read a mixup's trend, whose rates are unknown under five verdicts" {
   with_anns_mixup(() => {
     expect send("lead", anns_trend) == anns_weeks
     for count in 1..=5 {
-      for name in ["ann", "bob"] {
-        expect send("tool", "VERDICT v {100 + count} {name} spam 2026-01-19T09:00:00Z") == "OK"
-      }
-
+      send_items(100 + count, 100 + count, ["ann spam", "bob spam"], at: "2026-01-19T09:00:00Z")
       rate = if count < 5 { "unknown" } else { "0.0%" }
       expect send("lead", anns_trend).lines()[3]
         == "from=2026-01-19T00:00:00Z dissents=0/{count} doubted=0 rate={rate} others={rate}"
@@ -655,17 +670,15 @@ test "a corrected verdict is no dissent, even after a replay and a restart" {
     expect send("lead", anns_examples) == anns_lines_for([21, 31, 22, 23, 41])
     expect send("tool", "VERDICT v 22 ann spam 2026-01-19T09:00:00Z") == "OK"
     expect send("tool", "VERDICT v 22 ann fine 2026-01-05T09:00:00Z") == "OK outdated"
-    for connection in ["before", "after"] {
-      sign_in_lead(connection)
-      expect send(connection, anns_examples) == anns_lines_for([21, 31, 23, 41])
-      expect send(connection, anns_trend) == """
+    for _ in 0..2 {
+      expect send("lead", anns_examples) == anns_lines_for([21, 31, 23, 41])
+      expect send("lead", anns_trend) == """
         OK 3
         from=2026-01-05T00:00:00Z dissents=2/9 doubted=0 rate=22.2% others=0.0%
         from=2026-01-12T00:00:00Z dissents=2/11 doubted=1 rate=18.2% others=0.0%
         from=2026-01-19T00:00:00Z dissents=0/1 doubted=0 rate=unknown others=unknown
         """
-      power_loss()
-      start([])
+      restart_after_power_loss()
     }
   })
 }
@@ -760,46 +773,26 @@ test "a request to follow a mixup is refused with its reason, and the connection
 
 // ## Renaming
 
-fn send_accepted(connection: Str, lines: [Text]) {
-  expect send(connection, lines.join("\n")) == lines.map(_ => "OK").join("\n")
-}
-
-// Ann passes four spam posts as fine in each of two weeks, and in the second she's called anne.
-fn send_split_record(version: Str) {
-  var lines: List<Text> = ["POLICY {version} fine hate spam"]
-  for item in 1..=40 {
-    (day, ann) = if item <= 30 { ("05", "ann") } else { ("12", "anne") }
-    for name in [ann, "bob", "cy"] {
-      is_passed = item <= 20 or (name == ann and item is 21..=24 | 31..=34)
-      choice = if is_passed { "fine" } else { "spam" }
-      lines.push("VERDICT {version} {item} {name} {choice} 2026-01-{day}T09:00:00Z")
-    }
-  }
-
-  lines.push("EXPERT {version} 21 eve spam 2026-01-19T09:00:00Z")
-  send_accepted("lead", lines)
-}
-
 const join = "RENAME v anne ann"
 
 fn with_split_record(scenario: fn()) {
-  with_server(() => {
-    send_split_record("v")
+  with_policy("fine hate spam", () => {
+    send_two_weeks(passed: (4, 4), later_name: "anne")
     scenario()
   })
 }
 
-fn rated_names(connection: Str) -> List<Text> {
-  send(connection, "REVIEWERS v").lines()[1..].map(line => line.cut(' ').0.trim_prefix("reviewer="))
+fn rated_names() -> List<Text> {
+  send("lead", "REVIEWERS v").lines()[1..].map(line => line.cut(' ').0.trim_prefix("reviewer="))
 }
 
-fn expect_joined_record(connection: Str) {
-  expect rated_names(connection) == ["ann", "bob", "cy"]
+fn expect_joined_record() {
+  expect rated_names() == ["ann", "bob", "cy"]
   for request in ["REVIEWER v anne", "EXAMPLES v anne * *", "TREND v anne * * {any_time} 7 3"] {
-    expect send(connection, request) == "ERR unrated"
+    expect send("lead", request) == "ERR unrated"
   }
 
-  expect send(connection, "REVIEWER v ann") == """
+  expect send("lead", "REVIEWER v ann") == """
     OK 2
     reviewer=ann rated=40 accuracy=80.0% habits=1 doubted=0
     right=spam chose=fine items=8/20 rate=40.0% typical=0.0% cause=habit
@@ -814,19 +807,18 @@ test "joined records show a habit that neither did, also after a repeat and a re
 
     for _ in 0..2 {
       expect send("lead", join) == "OK"
-      expect_joined_record("lead")
+      expect_joined_record()
     }
 
-    power_loss()
-    start([])
-    sign_in_lead("again")
-    expect_joined_record("again")
+    restart_after_power_loss()
+    expect_joined_record()
   })
 }
 
 test "an item shows its reviewers and its expert by their new names, in that version alone" {
   with_split_record(() => {
-    send_split_record("w")
+    send_accepted("lead", ["POLICY w fine hate spam"])
+    send_two_weeks(passed: (4, 4), later_name: "anne", version: "w")
     before = send("lead", "ITEM w 21")
     expect before.contains("expert=eve\n") and before.contains("reviewer=cy ")
     expect send("lead", "RENAME v CY al\nRENAME v eve eva") == "OK\nOK"
@@ -845,13 +837,10 @@ test "an item shows its reviewers and its expert by their new names, in that ver
 test "after a restart, an earlier name still corrects a verdict, and a replay doesn't undo that" {
   with_split_record(() => {
     expect send("lead", join) == "OK"
-    power_loss()
-    start([])
-    sign_in_tool("queue")
-    sign_in_lead("again")
-    expect send("queue", "VERDICT v 31 anne spam 2026-01-19T09:00:00Z") == "OK"
-    expect send("queue", "VERDICT v 31 anne fine 2026-01-12T09:00:00Z") == "OK outdated"
-    expect send("again", "TREND v ann spam fine 2026-01-05T00:00:00Z 7 3") == """
+    restart_after_power_loss()
+    expect send("tool", "VERDICT v 31 anne spam 2026-01-19T09:00:00Z") == "OK"
+    expect send("tool", "VERDICT v 31 anne fine 2026-01-12T09:00:00Z") == "OK outdated"
+    expect send("lead", "TREND v ann spam fine 2026-01-05T00:00:00Z 7 3") == """
       OK 3
       from=2026-01-05T00:00:00Z dissents=4/10 doubted=0 rate=40.0% others=0.0%
       from=2026-01-12T00:00:00Z dissents=3/9 doubted=0 rate=33.3% others=0.0%
@@ -897,10 +886,8 @@ test "a rename to an unused name changes no pair or cause, also after a restart"
     expect send("lead", "RENAME v ann zoe") == "OK"
     expect send("lead", requests) == before
 
-    power_loss()
-    start([])
-    sign_in_lead("again")
-    expect send("again", requests) == before
+    restart_after_power_loss()
+    expect send("lead", requests) == before
   })
 }
 
@@ -935,14 +922,15 @@ test "a rename is refused with its reason, changes nothing, and leaves the conne
 
     expect send("tool", "RENAME v9 bob BOB") == "ERR same_name"
     expect send("tool", "{join}\nRENAME v9 bob rob") == "ERR forbidden\nERR forbidden"
-    expect_joined_record("lead")
+    expect_joined_record()
   })
 }
 
 // Anne has a verdict of her own, an expert answer, and a later verdict than Ann's on item 7.
 fn with_two_names(scenario: fn()) {
   with_policy("fine spam", () => {
-    send_verdicts(["7 ann fine", "7 anne spam", "8 anne fine"])
+    send_items(7, 7, ["ann fine", "anne spam"])
+    send_items(8, 8, ["anne fine"])
     expect send("tool", "EXPERT v 9 anne spam {any_time}") == "OK"
     expect names_shown() == names_apart  // This leaves an analysis in the cache.
     scenario()
@@ -953,9 +941,8 @@ const names_apart: List<Text> = ["ann fine", "anne spam", "anne fine", "expert=a
 const names_joined: List<Text> = ["ann spam", "ann fine", "expert=ann"]
 
 fn names_shown() -> List<Text> {
-  sign_in_lead("expert-reader")
-  expert = send("expert-reader", "ITEM v 9").cut_last(' ').1 else ""
-  close("expert-reader")
+  answer = ask_afresh("ITEM v 9")
+  expert = answer.cut_last(' ').1 else ""
   verdicts_on(7) + verdicts_on(8) + ["{expert}"]
 }
 
@@ -965,10 +952,9 @@ test "whatever fails, a rename is whole or not done, and a confirmed one is kept
     shown = names_shown()
     expect shown == names_joined or (reply != "OK" and shown == names_apart)
 
-    sign_in_lead("again")
-    expect send("again", "RENAME v anne ann") == "OK"
-    power_loss()
-    start([])
+    reconnect()
+    expect send("lead", "RENAME v anne ann") == "OK"
+    restart_after_power_loss()
     expect names_shown() == names_joined
   })
 }
@@ -1180,11 +1166,9 @@ test "a habit's chance is at most 2%, shared among the records with a mistake" {
 
 test "a reviewer is rated against their own expert answer only if someone else judged the item" {
   with_policy(four_categories, () => {
-    send_verdicts(["1 ann spam", "1 bob fine", "2 ann fine"])
-    for item in 1..=2 {
-      expect send("tool", "EXPERT v {item} ann spam {any_time}") == "OK"
-    }
-
+    send_items(1, 1, ["ann spam", "bob fine"])
+    send_items(2, 2, ["ann fine"])
+    send_accepted("tool", [1, 2].map(item => "EXPERT v {item} ann spam {any_time}"))
     expect send("lead", "REVIEWERS v") == """
       OK 2
       reviewer=ann rated=1 accuracy=100.0% habits=0 doubted=0
@@ -1255,7 +1239,7 @@ fn send_anns_two_months() {
     }
   }
 
-  expect send("lead", lines.join("\n")) == lines.map(_ => "OK").join("\n")
+  send_accepted("lead", lines)
 }
 
 // A session is an indented block, whose requests are marked with ">".
