@@ -4,112 +4,14 @@ import server/scenarios {
   checkpoint, close, power_loss, send_sigterm, set_disk_fault, start, write_bytes,
   write_bytes_until,
 }
+import ./scenes/stage {
+  any_time, ask_afresh, later_time, lead_token, mixups_of, rating_of, reconnect,
+  restart_after_power_loss, send, send_accepted, send_answered, send_items, send_two_weeks,
+  sign_in_lead, sign_in_tool, tool_token, verdicts_on, with_policy, with_server,
+  without_explanations,
+}
 
 with scenarios
-
-const tool_token = "tool-0123456789abcdef"
-const lead_token = "lead-0123456789abcdef"
-
-// These are for decisions whose dates don't matter.
-const any_time = "2020-01-01T09:00:00Z"
-const later_time = "2020-01-01T10:00:00Z"
-
-// Starts the server, and signs in the connections "tool" and "lead".
-fn with_server(scenario: fn()) {
-  settings: List<Text> = [
-    "--listen",
-    "127.0.0.1:8090",
-    "TOOL_TOKENS=queue:{tool_token}",
-    "LEAD_TOKENS=lee:{lead_token}",
-  ]
-
-  scenarios.run(main, settings: settings.map(setting => setting[..]), () => {
-    sign_in_both()
-    scenario()
-  })
-}
-
-// The same, with the version `v` declared. Every helper works on that one, unless it's given
-// another.
-fn with_policy(categories: Str, scenario: fn()) {
-  with_server(() => {
-    expect send("lead", "POLICY v {categories}") == "OK"
-    scenario()
-  })
-}
-
-fn sign_in_both() {
-  sign_in_tool("tool")
-  sign_in_lead("lead")
-}
-
-// Replaces "tool" and "lead", which a failure may have closed, with new connections.
-fn reconnect() {
-  for connection in ["tool", "lead"] { close(connection) }
-  sign_in_both()
-}
-
-fn restart_after_power_loss() {
-  power_loss()
-  start([])
-  reconnect()
-}
-
-fn sign_in_tool(connection: Str) { expect send(connection, "AUTH tool {tool_token}") == "OK" }
-
-fn sign_in_lead(connection: Str) { expect send(connection, "AUTH lead {lead_token}") == "OK" }
-
-// Sends lines on the named connection, which stays open, and returns the replies.
-fn send(connection: Str, lines: Str) -> Text {
-  without_explanations(write_bytes(connection, "{lines}\n", 10s).bytes())
-}
-
-fn without_explanations(replies: [u8]) -> Text {
-  replies.utf8_lossy().lines().map(line => without_explanation(line)).join("\n")
-}
-
-fn without_explanation(line: Str) -> Text {
-  if line.words().list() is ["ERR", code, ..] { "ERR {code}" } else { line }
-}
-
-fn send_accepted(connection: Str, lines: [Text]) {
-  expect send(connection, lines.join("\n")) == lines.map(_ => "OK").join("\n")
-}
-
-// Each of `verdicts` is a reviewer and a category, and is given on every item from `first` to
-// `last`. So is eve's expert answer, if there is one.
-fn send_items(
-  first: Int,
-  last: Int,
-  verdicts: [Str],
-  answer: Str? = none,
-  at: Str = any_time,
-  version: Str = "v",
-) {
-  var lines = List<Text>()
-  for item in first..=last {
-    for verdict in verdicts { lines.push("VERDICT {version} {item} {verdict} {at}") }
-    if answer is some(category) { lines.push("EXPERT {version} {item} eve {category} {at}") }
-  }
-
-  send_accepted("tool", lines)
-}
-
-// Sends a lead's request on a new connection, which no earlier failure can have closed.
-fn ask_afresh(request: Str) -> Text {
-  sign_in_lead("reader")
-  reply = send("reader", request)
-  close("reader")
-  reply
-}
-
-// Returns the reviewer and the category of each verdict on an item.
-fn verdicts_on(item: Int) -> List<Text> {
-  ask_afresh("ITEM v {item}").lines().filter_map(line => {
-    [reviewer, chose, ..] = line.words().list() else return none
-    some("{try reviewer.strip_prefix("reviewer=")} {try chose.strip_prefix("chose=")}")
-  })
-}
 
 test "a policy version's categories are declared once, and survive a power failure" {
   with_server(() => {
@@ -494,10 +396,6 @@ fn with_team_of_eight(scenario: fn()) {
   })
 }
 
-fn mixups_of(reviewer: Str) -> Text {
-  send("lead", "REVIEWER v {reviewer}").lines()[2..].join("\n")
-}
-
 test "a category that only three of eight get is listed if they all miss half of it" {
   with_team_of_eight(() => {
     send_items(21, 26, ["r1 fine", "r2 fine", "r3 fine"], answer: "hate")
@@ -572,24 +470,6 @@ test "duels don't get a category listed that only three of eight get" {
 }
 
 // ## Following a mixup
-
-// Ann, Bob and Cy judge 20 fine posts and 10 spam posts on January 5, and 10 more spam posts a week
-// later, when Ann is called `later_name`. She passes the first few of each week's spam as fine, and
-// Eve answers the first of those.
-fn send_two_weeks(passed: (Int, Int), later_name: Str = "ann", version: Str = "v") {
-  (january_5, january_12) = ("2026-01-05T09:00:00Z", "2026-01-12T09:00:00Z")
-  send_items(1, 20, ["ann fine", "bob fine", "cy fine"], at: january_5, version: version)
-  for (first, count, ann, at) in [
-    (21, passed.0, "ann", january_5),
-    (31, passed.1, later_name, january_12),
-  ] {
-    send_items(first, first + count - 1, ["{ann} fine"], at: at, version: version)
-    send_items(first + count, first + 9, ["{ann} spam"], at: at, version: version)
-    send_items(first, first + 9, ["bob spam", "cy spam"], at: at, version: version)
-  }
-
-  send_items(21, 21, [], answer: "spam", at: "2026-01-19T09:00:00Z", version: version)
-}
 
 // Item 41 is the only doubt.
 fn with_anns_mixup(scenario: fn()) {
@@ -1012,8 +892,6 @@ fn send_two_queues(usual_count: Int) {
   send_accepted("lead", lines)
 }
 
-fn rating_of(reviewer: Str) -> Text { send("lead", "REVIEWER v {reviewer}").lines()[1] }
-
 fn accuracy_of(reviewer: Str) -> F64? {
   (try rating_of(reviewer).cut_text("accuracy=").1).cut('%').0.to_float()
 }
@@ -1061,16 +939,6 @@ test "a rating that rests on duels says how many are doubts, until an expert ans
       send_items(0, 19, [], answer: "spam")
     }
   })
-}
-
-// Eve answers the items from `first` to `last`, and everyone in `wrong_counts` judges them all.
-// Each calls that many of them `chosen`, from the first on.
-fn send_answered(first: Int, last: Int, truth: Str, chosen: Str, wrong_counts: [(Str, Int)]) {
-  send_items(first, last, [], answer: truth)
-  for (name, count) in wrong_counts {
-    if count > 0 { send_items(first, first + count - 1, ["{name} {chosen}"]) }
-    send_items(first + count, last, ["{name} {truth}"])
-  }
 }
 
 test "one reviewer's gross error is a habit, though the whole team errs the other way" {
