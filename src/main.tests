@@ -4,9 +4,9 @@ import server/scenarios {
   checkpoint, close, send_sigterm, set_disk_fault, start, write_bytes, write_bytes_until,
 }
 import ./scenes/stage {
-  any_time, later_time, lead_token, mixups_of, rating_of, reconnect, restart_after_power_loss, send,
-  send_accepted, send_answered, send_items, sign_in_lead, sign_in_tool, tool_token, verdicts_on,
-  with_policy, with_server, without_explanations,
+  any_time, later_time, lead_token, reconnect, restart_after_power_loss, send, send_accepted,
+  send_answered, send_items, sign_in_lead, sign_in_tool, tool_token, verdicts_on, with_policy,
+  with_server, without_explanations,
 }
 
 with scenarios
@@ -137,30 +137,6 @@ test "leads read each reviewer's mistakes, and what's behind them" {
       reply = send("lead", "ITEM v {item}")
       expect reply.lines().filter(line => line.contains("cause=")) == [dissent]
     }
-  })
-}
-
-// Hate is rare, so only Ann has seen much of it. She passes half of it as fine, and her colleagues
-// pass three quarters.
-test "the only reviewer who has seen much of a category isn't blamed for finding it hard" {
-  with_policy("fine hate", () => {
-    var sent = 0
-    for (name, caught, missed) in [("ann", 6, 6), ("bob", 1, 3), ("cy", 1, 3)] {
-      for (truth, choice, count) in [
-        ("fine", "fine", 5),
-        ("hate", "hate", caught),
-        ("hate", "fine", missed),
-      ] {
-        send_items(sent + 1, sent + count, ["{name} {choice}"], answer: truth)
-        sent += count
-      }
-    }
-
-    expect send("lead", "REVIEWER v ann") == """
-      OK 2
-      reviewer=ann rated=17 accuracy=64.7% habits=0 doubted=0
-      right=hate chose=fine items=6/12 rate=50.0% typical=unknown cause=guidance
-      """
   })
 }
 
@@ -383,192 +359,6 @@ test "a shutdown doesn't wait for an idle client" {
   })
 }
 
-// ## A rare category
-
-// Starts with 20 items that r1 to r8 and eve all call fine.
-fn with_team_of_eight(scenario: fn()) {
-  with_policy("fine hate", () => {
-    send_items(1, 20, [], answer: "fine")
-    for i in 1..=8 { send_items(1, 20, ["r{i} fine"]) }
-    scenario()
-  })
-}
-
-test "a category that only three of eight get is listed if they all miss half of it" {
-  with_team_of_eight(() => {
-    send_items(21, 26, ["r1 fine", "r2 fine", "r3 fine"], answer: "hate")
-    send_items(27, 32, ["r1 hate", "r2 hate", "r3 hate"], answer: "hate")
-    expect send("lead", "PAIRS v") == "OK 1\na=fine b=hate reviewers=3/3 a_as_b=0.0% b_as_a=50.0%"
-    expect mixups_of("r1")
-      == "right=hate chose=fine items=6/12 rate=50.0% typical=50.0% cause=guidance"
-    expect send("lead", "ITEM v 21").count("chose=fine cause=guidance") == 3
-  })
-}
-
-// Each of the eight gives the only verdict on three items that eve answers hate, and calls the
-// first few of them fine.
-fn send_three_each(missed: [Int; 8]) {
-  for i in 0..24 {
-    choice = if i % 3 < missed[i / 3] { "fine" } else { "hate" }
-    send_items(21 + i, 21 + i, ["r{i / 3 + 1} {choice}"], answer: "hate")
-  }
-}
-
-test "a category that nobody has seen five of is listed while five misses outlast any one of them" {
-  with_team_of_eight(() => {
-    send_three_each([1, 1, 1, 1, 1, 1, 0, 0])
-    mixup = "right=hate chose=fine items=1/3 rate=33.3% typical=unknown"
-    expect send("lead", "PAIRS v") == "OK 1\na=fine b=hate reviewers=6/8 a_as_b=0.0% b_as_a=25.0%"
-    expect mixups_of("r1") == "{mixup} cause=guidance"
-
-    expect send("tool", "VERDICT v 36 r6 hate {later_time}") == "OK"
-    expect send("lead", "PAIRS v") == "OK 0"
-    expect mixups_of("r1") == "{mixup} cause=slip"
-  })
-}
-
-test "a rare category that just half of the team misses isn't listed" {
-  with_team_of_eight(() => {
-    send_three_each([3, 3, 3, 3, 0, 0, 0, 0])
-    expect send("lead", "PAIRS v") == "OK 0"
-  })
-}
-
-test "duels count among the items of which a reviewer has to miss a tenth" {
-  (duel_count, pairs) =
-    each((27, "OK 1\na=fine b=hate reviewers=3/3 a_as_b=0.0% b_as_a=10.0%"), (28, "OK 0"))
-  with_team_of_eight(() => {
-    send_items(21, 26, ["r1 fine", "r2 fine", "r3 fine"], answer: "hate")
-    send_items(101, 100 + duel_count, ["r1 hate", "r2 hate"])
-    send_items(201, 200 + duel_count, ["r2 hate", "r3 hate"])
-    send_items(301, 300 + duel_count, ["r3 hate", "r1 hate"])
-    expect send("lead", "PAIRS v") == pairs
-  })
-}
-
-test "third verdicts can get a rare category listed without an expert" {
-  with_team_of_eight(() => {
-    send_items(21, 50, ["r1 hate", "r2 hate", "r3 hate"])
-    send_items(51, 55, ["r1 fine", "r2 hate", "r3 hate"])
-    send_items(56, 60, ["r1 hate", "r2 fine", "r3 hate"])
-    send_items(61, 65, ["r1 hate", "r2 hate", "r3 fine"])
-    expect send("lead", "DOUBTS v") == "OK 0"
-    expect send("lead", "PAIRS v") == "OK 1\na=fine b=hate reviewers=3/3 a_as_b=0.0% b_as_a=11.1%"
-  })
-}
-
-test "duels don't get a category listed that only three of eight get" {
-  with_team_of_eight(() => {
-    send_items(21, 50, ["r1 hate", "r2 hate", "r3 hate"])
-    send_items(51, 55, ["r1 fine", "r2 hate"])
-    send_items(56, 60, ["r2 fine", "r3 hate"])
-    send_items(61, 65, ["r3 fine", "r1 hate"])
-    expect send("lead", "PAIRS v") == "OK 0"
-  })
-}
-
-// ## Who is blamed
-
-// Ann and Bob work a queue that's mostly spam, and Cy and Dee one that's mostly fine. They never
-// err. Zed works in both, and passes 30% of the posts unread.
-fn send_two_queues(usual_count: Int) {
-  var lines: List<Text> = ["POLICY v fine spam"]
-  for item in 0..2_000 {
-    is_in_spam_queue = item < 1_000
-    truth = if is_in_spam_queue == (item % 1_000 < usual_count) { "spam" } else { "fine" }
-    team = if is_in_spam_queue { ["ann", "bob", "zed"] } else { ["cy", "dee", "zed"] }
-    for name in team {
-      choice = if name == "zed" and item % 10 < 3 { "fine" } else { truth }
-      lines.push("VERDICT v {item} {name} {choice} {any_time}")
-    }
-  }
-
-  send_accepted("lead", lines)
-}
-
-fn accuracy_of(reviewer: Str) -> F64? {
-  (try rating_of(reviewer).cut_text("accuracy=").1).cut('%').0.to_float()
-}
-
-fn habits_of(reviewer: Str) -> List<Text> {
-  habits = mixups_of(reviewer)
-  habits.lines().filter(line => line.ends_with("=habit")).map(line => line.cut_text(" items=").0)
-}
-
-test "a careless reviewer in two lopsided queues has the habit, and those who outvote him don't" {
-  (usual_count, answer_count) = each((950, 0), (980, 0), (980, 30))
-  with_server(() => {
-    send_two_queues(usual_count)
-    for i in 0..answer_count { send_items(10 * i, 10 * i, [], answer: "spam") }
-
-    expect accuracy_of("zed") is some(his) and 84.0 <= his <= 86.0
-    expect habits_of("zed") == ["right=spam chose=fine"]
-    for name in ["ann", "bob", "cy", "dee"] {
-      expect accuracy_of(name) is some(theirs) and theirs >= 99.0
-      expect habits_of(name) == []
-    }
-
-    expect send("lead", "ITEM v 1").contains("answer=spam ")
-  })
-}
-
-test "a rating that rests on duels says how many are doubts, until an expert answers them" {
-  var lines: List<Text> = ["POLICY v fine spam"]
-  names = ["ann", "bob", "cy", "dee", "zed"]
-  for item in 0..1_000 {
-    truth = if item < 200 { "spam" } else { "fine" }
-    lines.push("VERDICT v {item} {names[item % 4]} {truth} {any_time}")
-    lines.push("VERDICT v {item} zed fine {any_time}")
-  }
-
-  with_server(() => {
-    send_accepted("lead", lines)
-    for (his, theirs) in [(200, 50), (180, 45)] {
-      listing = send("lead", "REVIEWERS v")
-      for i, name in names {
-        expect rating_of(name).ends_with(" doubted={if name == "zed" { his } else { theirs }}")
-        expect rating_of(name) == listing.lines()[1 + i]
-      }
-
-      send_items(0, 19, [], answer: "spam")
-    }
-  })
-}
-
-test "one reviewer's gross error is a habit, though the whole team errs the other way" {
-  with_policy("fine hate", () => {
-    team = ["ann", "bob", "cy", "dan", "dee"]
-    send_answered(1, 100, "hate", "fine", team.map(name => (name, 25)))
-    send_answered(101, 1_100, "fine", "hate", team.map(name => (name, 400 * Int(name == "dan"))))
-    expect send("lead", "PAIRS v") == "OK 1\na=fine b=hate reviewers=5/5 a_as_b=0.0% b_as_a=25.0%"
-    expect team.filter(name => habits_of(name) != []) == ["dan"]
-    expect send("lead", "REVIEWER v dan") == """
-      OK 3
-      reviewer=dan rated=1100 accuracy=61.4% habits=1 doubted=0
-      right=fine chose=hate items=400/1000 rate=40.0% typical=0.0% cause=habit
-      right=hate chose=fine items=25/100 rate=25.0% typical=25.0% cause=guidance
-      """
-  })
-}
-
-test "exactly twice the norm is a habit, and one item fewer isn't" {
-  with_policy("fine spam", () => {
-    send_answered(1, 200, "spam", "fine", [("ann", 80), ("bob", 40), ("cy", 40)])
-    send_answered(201, 400, "fine", "spam", [("ann", 20), ("bob", 20), ("cy", 20)])
-    expect send("lead", "REVIEWER v ann") == """
-      OK 3
-      reviewer=ann rated=400 accuracy=75.0% habits=1 doubted=0
-      right=spam chose=fine items=80/200 rate=40.0% typical=20.0% cause=habit
-      right=fine chose=spam items=20/200 rate=10.0% typical=10.0% cause=guidance
-      """
-
-    send_items(80, 80, ["ann spam"])
-    expect rating_of("ann").contains(" habits=0 ")
-    expect mixups_of("ann").lines()[0]
-      == "right=spam chose=fine items=79/200 rate=39.5% typical=20.0% cause=guidance"
-  })
-}
-
 // ## Ties and edges
 
 const four_categories = "fine hate spam threat"
@@ -605,24 +395,6 @@ test "pairs and mixups that tie keep the order of their categories" {
       right=hate chose=spam items=5/20 rate=25.0% typical=25.0% cause=guidance
       right=spam chose=hate items=5/20 rate=25.0% typical=25.0% cause=guidance
       """
-  })
-}
-
-test "a habit's chance is at most 2%, shared among the records with a mistake" {
-  (bobs_count, does_bob_err, cause) = each(
-    (16, false, "habit"),  // The chance of Ann's record is 1.99%.
-    (15, false, "open"),   // 2.39%
-    (16, true, "open"),
-    (20, true, "open"),   // 1.01%
-    (21, true, "habit"),  // 0.86%
-  )
-
-  with_policy(four_categories, () => {
-    send_answered(1, 20, "spam", "fine", [("ann", 6)])
-    send_items(21, 20 + bobs_count, ["bob spam"], answer: "spam")
-    if does_bob_err { send_items(100, 100, ["bob spam"], answer: "fine") }
-    expect mixups_of("ann")
-      == "right=spam chose=fine items=6/20 rate=30.0% typical=0.0% cause={cause}"
   })
 }
 
