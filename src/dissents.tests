@@ -5,7 +5,7 @@ import time
 import ./decision { Decision }
 import ./protocol
 import ./reports
-import ./state { State }
+import ./streams { analysis_after }
 
 // Times crowd around the midnights from 1969-12-30 to 1970-01-02, so that they often tie, fall on a
 // period's edge or differ only in their fraction.
@@ -24,13 +24,6 @@ fn drawn_stream(edit rng: random.Rng) -> List<Decision> {
     category: "c{rng.below(3)}",
     at: drawn_time(edit rng),
   })
-}
-
-fn analysis_after(stream: [Decision]) -> Analysis {
-  var state = State.new()
-  for version in ["v1", "v1.1"] { state.declare(version, Policy(["c0", "c1", "c2"])) }
-  expect state.record_all(stream, Moment.epoch() + 48h).all(receipt => receipt is not :refused(_))
-  analysis.analyze(Frozen.of(evidence.gather(state, "v1")))
 }
 
 // Returns the reply's lines, after "OK n".

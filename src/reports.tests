@@ -1,17 +1,14 @@
 // These tests take random streams of decisions from the store to the text that leads read.
 import random
 import ./decision { Decision, Kind, Receipt }
-import ./evidence
-import ./policy { Policy }
+import ./streams { analysis_after, analysis_of, now, state_after, versions }
 
 // There are few of everything, so that decisions often overlap.
 type Few = Int where 0 <= it < 3
 data Step { kind: Kind, is_under_v1: Bool, item: Few, judge: Few, category: Few, second: Few }
 
-fn analysis_after(steps: [Step]) -> Analysis {
-  var state = State.new()
-  for version in ["v1", "v1.1"] { state.declare(version, Policy(["c0", "c1", "c2"])) }
-  decisions = steps.map(step => Decision {
+fn decisions_of(steps: [Step]) -> List<Decision> {
+  steps.map(step => Decision {
     kind: step.kind,
     version: if step.is_under_v1 { "v1" } else { "v1.1" },
     item: ItemNumber(step.item),
@@ -19,22 +16,18 @@ fn analysis_after(steps: [Step]) -> Analysis {
     category: "c{step.category}",
     at: Moment.epoch() + 1s * step.second,
   })
-
-  receipts = state.record_all(decisions, Moment.epoch() + 1h)
-  expect receipts.all(receipt => receipt is not :refused(_))
-  analysis.analyze(Frozen.of(evidence.gather(state, "v1")))
 }
 
 // The reports that rate people or depend on their ratings.
 fn estimates_after(steps: [Step]) -> List<Text> {
-  found = analysis_after(steps)
+  found = analysis_after(decisions_of(steps))
   var reports: List<Report> = [:doubts(Page {}), :pairs, :reviewers]
   for name in found.findings.ratings.keys().sorted() { reports.push(:reviewer(name)) }
   reports.map(report => write(found, report))
 }
 
 fn items_after(steps: [Step]) -> List<Text> {
-  found = analysis_after(steps)
+  found = analysis_after(decisions_of(steps))
   found.evidence.items.keys().sorted().map(number => write(found, :item(number)))
     + [write(found, :summary)]
 }
@@ -74,7 +67,7 @@ test "items that only one person judged affect nobody's rating" (steps: [Step]) 
 
 test "each reviewer is rated once on each item that someone else judged too" (steps: [Step]) {
   shared = judged_by_others_too(latest_under_v1(steps))
-  ratings = analysis_after(steps).findings.ratings
+  ratings = analysis_after(decisions_of(steps)).findings.ratings
   for judge in 0..3 {
     expect (ratings.get("r{judge}")?.rated else 0)
       == shared.count(step => step.kind is :verdict and step.judge == judge)
@@ -84,7 +77,7 @@ test "each reviewer is rated once on each item that someone else judged too" (st
 test "a rating ends with how many of the listed doubts show that reviewer's verdict" (
   steps: [Step],
 ) {
-  found = analysis_after(steps)
+  found = analysis_after(decisions_of(steps))
   doubts = write(found, :doubts(Page {}))
   items = doubts.lines()[1..].map(line => {
     number = line.cut(' ').0.trim_prefix("item=").to_u64() else panic("a doubt names its item")
@@ -100,7 +93,7 @@ test "a rating ends with how many of the listed doubts show that reviewer's verd
 }
 
 test "an item's answer is the expert's, and every verdict against it is marked" (steps: [Step]) {
-  found = analysis_after(steps)
+  found = analysis_after(decisions_of(steps))
   latest = latest_under_v1(steps)
   for answer in latest.filter(step => step.kind is :expert_answer) {
     reply = write(found, :item(ItemNumber(answer.item)))
@@ -136,7 +129,7 @@ test "where experts answer everything, a reviewer's report counts just their own
 
   judge = each(0, 1)
   own = steps.filter(step => step.judge == judge).map(step => (truths[step.item], step.category))
-  found = analysis_after(steps)
+  found = analysis_after(decisions_of(steps))
   if own.is_empty() {
     expect write(found, :reviewer("r{judge}")) fails :unrated
     return
@@ -189,22 +182,13 @@ fn Model.rename(edit self, old_name: Name, new_name: Name) -> Refusal? {
   none
 }
 
-const now = Moment.epoch() + 1h
-const versions: List<Name> = ["v1", "v1.1"]
-
-fn empty_versions() -> State {
-  var state = State.new()
-  for version in versions { state.declare(version, Policy(["c0", "c1", "c2"])) }
-  state
-}
-
 fn refusal_of_rename(edit state: State, version: Name, old_name: Name, new_name: Name) -> Refusal? {
   state.rename(version, old_name, new_name) catch reason { return reason }
   none
 }
 
 fn every_report(state: State, version: Name) -> List<Text> {
-  found = analysis.analyze(Frozen.of(evidence.gather(state, version)))
+  found = analysis_of(state, version)
   anyone = dissents.Subject { reviewer: none, right: none, chose: none }
   var reports: List<Report> = [:summary, :doubts(Page {}), :pairs, :reviewers]
   reports.push(:examples(anyone, Page {}))
@@ -216,7 +200,7 @@ fn every_report(state: State, version: Name) -> List<Text> {
 // There are few names, items and times, so people are often joined and renamed back, and their
 // verdicts often overlap and tie.
 test "after any renames, it's as if everyone had always used their current name" (seed: Int) {
-  var rng = random.new(seed), state = empty_versions(), models = [Model {}, Model {}]
+  var rng = random.new(seed), state = state_after([]), models = [Model {}, Model {}]
   (name_count, item_count, step_count) = (2 + rng.below(9), 1 + rng.below(8), rng.below(120))
   rename_odds = 2 + rng.below(20)
   for _ in 0..step_count {
@@ -242,7 +226,7 @@ test "after any renames, it's as if everyone had always used their current name"
 
   for which, model in models {
     version = versions[which]
-    var plain = empty_versions()
+    var plain = state_after([])
     expect plain.record_all(model.decisions, now).all(receipt => receipt is :recorded)
     shown = every_report(state, version)
     expect shown == every_report(plain, version)
@@ -279,7 +263,7 @@ fn evenly_split_decisions(edit rng: random.Rng, take people: List<Name>) -> List
 
 // All that's found of the team, and of each of these people in turn, with no name in it.
 fn findings_on(state: State, people: [Name]) -> List<Text> {
-  found = analysis.analyze(Frozen.of(evidence.gather(state, "v1")))
+  found = analysis_of(state)
   var lines: List<Text> = [write(found, :pairs), write(found, :summary), "{found.doubts}"]
   for name in people {
     rating = found.findings.ratings.get(name) else continue
@@ -296,7 +280,7 @@ fn findings_on(state: State, people: [Name]) -> List<Text> {
 test "renaming people to unused names changes no pair, rating or cause, to the last digit" (
   seed: u32,
 ) {
-  var rng = random.new(seed), state = empty_versions()
+  var rng = random.new(seed), state = state_after([])
   var people = List.filled_by(3 + rng.below(4), i => Name("r{i}"))
   decisions = evenly_split_decisions(edit rng, people)
   expect state.record_all(decisions, now).all(receipt => receipt is :recorded)
