@@ -1,6 +1,6 @@
 import random
 import ./policy { Category }
-import ./teams { evidence_of, fine, hate, insult, judged, opinion, spam }
+import ./teams { AnyCategory, evidence_of, fine, hate, insult, judged, opinion, spam }
 
 test "an expert outranks any number of reviewers" {
   expert = opinion("eve", hate)
@@ -85,7 +85,6 @@ test "a team that only gets abusive posts isn't overruled because another's are 
   expect found.findings.confusions.is_empty() and found.doubts.size < 50
 }
 
-type AnyCategory = Int where 0 <= it < 4
 type QueueSize = Int where 300 <= it <= 1_500
 type FloaterCount = Int where 0 <= it <= 6
 
@@ -99,9 +98,7 @@ test "careful reviewers are rated as such, and their agreement stands, whichever
     items += queue(number, mix.map(category => Category(category)), size, floaters)
   }
 
-  if not has_third_verdicts {
-    for edit item in items { item.verdicts.truncate(2) }
-  }
+  if not has_third_verdicts { items = teams.two_verdicts_each(items) }
 
   found = analyze(evidence_of(items))
   expect found.findings.ratings.all((_, rating) => rating.accuracy > 0.85)

@@ -4,7 +4,9 @@ import ./evidence { Item, Opinion }
 import ./habits { Cause }
 import ./policy { Category }
 import ./tallies { Tally }
-import ./teams { audited, evidence_of, fine, hate, insult, judged, opinion, simulated, spam }
+import ./teams {
+  audited, evidence_of, fine, hate, insult, judged, opinion, simulated, spam, two_verdicts_each,
+}
 
 fn confused(items: [Item]) -> List<(Size, Size)> {
   found = analysis.analyze(evidence_of(items)).findings.confusions
@@ -44,10 +46,6 @@ test "a pair that everyone guesses between is found, and nobody is blamed" {
   })
 
   expect confused(items) == [(1, 2)] and habits(items) == []
-}
-
-fn two_verdicts_each(items: [Item]) -> List<Item> {
-  items.map(item => Item { verdicts: item.verdicts[..2] })
 }
 
 test "two verdicts on each item are enough to find a pair, though not its direction" {
@@ -292,10 +290,10 @@ test "equally good reviewers get no habit when most items are fine, and have two
 test "hardly any team of careful reviewers has one blamed, however their items are shared out" {
   set_time_limit(120s)
   mix: List<Category> = each([fine, hate, insult, spam], [hate, insult], mostly_fine)
-  (verdicts_each, checked_count) = (each(2, 3), each(0, 1_000))
+  (has_third_verdicts, checked_count) = (each(false, true), each(0, 1_000))
   blaming = List.filled_by(20, seed => seed).count(seed => {
     team = simulated(seed, 8, 4_000, (_, truth, _) => truth, mix)
-    items = team.map(item => Item { verdicts: item.verdicts[..verdicts_each] })
+    items = (if has_third_verdicts { team } else { two_verdicts_each(team) })
       + teams.checked_by_hub(seed, 5, checked_count, 0.33)
     habits(items).any(((name, _, _)) => name != "hub")
   })

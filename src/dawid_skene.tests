@@ -1,4 +1,5 @@
 import random
+import ./teams { OneOfThree }
 
 // Reviewer i chose `choices[i]`.
 fn case_of(choices: [Int]) -> Case {
@@ -73,9 +74,7 @@ fn harmonic_mean(case: Case, mixes: [List<F64>]) -> List<F64> {
 
 fn scaled_to_one(weights: [F64]) -> List<F64> { weights.map(weight => weight / weights.sum()) }
 
-type Small = Int where 0 <= it < 3
-
-test "the fit is the textbook's" (drawn: [(Small, Small?, Small?, Small?)]) {
+test "the fit is the textbook's" (drawn: [(OneOfThree, OneOfThree?, OneOfThree?, OneOfThree?)]) {
   cases = drawn.map(((first, second, third, known)) => {
     var case = Case { ..case_of([first]), known: known.map(truth => Size(truth)) }
     if second is some(category) { case.votes.push(Vote { reviewer: 1, category }) }

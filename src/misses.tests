@@ -7,7 +7,7 @@ import ./evidence { Opinion }
 import ./findings { Findings, study }
 import ./policy { Category }
 import ./reports
-import ./teams { audited, evidence_of, fine, hate, insult, opinion, spam }
+import ./teams { AnyCategory, audited, evidence_of, fine, hate, insult, opinion, spam }
 
 // A shared item, as a lead reads it in ITEM and DOUBTS.
 data Reported { item: Item, answer: Size, is_duel_or_doubt: Bool }
@@ -152,7 +152,6 @@ test "misses change no rating, except that a listed pair's slips and open mixups
   expect found.findings.ratings == ratings
 }
 
-type AnyCategory = Int where 0 <= it < 4
 type UpToNine = Int where 1 <= it <= 9
 type UpToFifty = Int where 0 <= it <= 50
 

@@ -2,10 +2,17 @@
 import random
 import ./decision { Decision, Kind, Receipt }
 import ./streams { analysis_after, analysis_of, now, state_after, versions }
+import ./teams { OneOfThree }
 
 // There are few of everything, so that decisions often overlap.
-type Few = Int where 0 <= it < 3
-data Step { kind: Kind, is_under_v1: Bool, item: Few, judge: Few, category: Few, second: Few }
+data Step {
+  kind: Kind,
+  is_under_v1: Bool,
+  item: OneOfThree,
+  judge: OneOfThree,
+  category: OneOfThree,
+  second: OneOfThree,
+}
 
 fn decisions_of(steps: [Step]) -> List<Decision> {
   steps.map(step => Decision {
@@ -105,8 +112,8 @@ test "an item's answer is the expert's, and every verdict against it is marked" 
 }
 
 test "where experts answer everything, a reviewer's report counts just their own verdicts" (
-  choices: [[Few?; 2]; 3],
-  truths: [Few; 3],
+  choices: [[OneOfThree?; 2]; 3],
+  truths: [OneOfThree; 3],
 ) {
   var steps = List<Step>()
   for item, truth in truths {

@@ -1,10 +1,9 @@
-import ./teams { evidence_of, opinion }
+import ./teams { evidence_of, OneOfThree, opinion }
 
-type Choice = Int where 0 <= it < 3
 type Person = r0 | r1 | r2 | eve  // Anyone may answer as an expert, and eve does nothing else.
 
 test "the splits are those left when any one reviewer's verdicts are taken out" (
-  drawn: [([Choice?; 3], (Person, Choice)?)],
+  drawn: [([OneOfThree?; 3], (Person, OneOfThree)?)],
   is_prone_reviewer: [Bool; 3],
 ) {
   items = drawn.map(((choices, answer)) => {

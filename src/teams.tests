@@ -10,6 +10,10 @@ pub const hate: Category = 1
 pub const insult: Category = 2
 pub const spam: Category = 3
 
+// These are for generated inputs.
+pub type AnyCategory = Int where 0 <= it < 4
+pub type OneOfThree = Int where 0 <= it < 3
+
 pub fn evidence_of(
   items: [Item],
   categories: List<Name> = ["fine", "hate", "insult", "spam"],
@@ -54,6 +58,10 @@ pub fn simulated(
 
     Item { verdicts }
   })
+}
+
+pub fn two_verdicts_each(items: [Item]) -> List<Item> {
+  items.map(item => Item { verdicts: item.verdicts[..2] })
 }
 
 // Returns items of the category `truth`, which an expert answered and one reviewer judged. The
