@@ -1,5 +1,6 @@
 // Made-up teams, for tests of the analysis.
 import random
+import ./analysis
 import ./decision { ItemNumber }
 import ./evidence { Evidence, Item, Opinion }
 import ./names { Name }
@@ -89,4 +90,42 @@ pub fn checked_by_hub(seed: Int, reviewer_count: Size, item_count: Size, share: 
     second = opinion("hub", if rng.float() < share { other } else { truth })
     Item { verdicts: [first, second] }
   })
+}
+
+// Calls this share of the insults hate.
+pub fn harsh(truth: Category, roll: F64, share: F64) -> Category {
+  if truth == insult and roll < share { hate } else { truth }
+}
+
+// How many items of one category a reviewer got right, and how many wrong.
+pub type ItemCount = Int where 0 <= it <= 12
+pub data Audit { right: ItemCount, wrong: ItemCount }
+
+// Takes each reviewer's record on hate and on insults, which they only mistake for each other.
+pub fn audited_team(team: [(Audit, Audit)]) -> List<Item> {
+  var items = List<Item>()
+  for i, (on_hate, on_insults) in team {
+    items += audited("r{i}", hate, insult, on_hate.right, on_hate.wrong)
+    items += audited("r{i}", insult, hate, on_insults.right, on_insults.wrong)
+  }
+
+  items
+}
+
+// ## What's found
+
+// Returns each reviewer who has a habit, with the habit.
+pub fn habits_on(items: [Item]) -> List<(Name, Size, Size)> { habits_in(evidence_of(items)) }
+
+pub fn habits_in(gathered: Frozen<Evidence>) -> List<(Name, Size, Size)> {
+  var found = List<(Name, Size, Size)>()
+  for name, rating in analysis.analyze(gathered).findings.ratings {
+    for tendency in rating.tendencies {
+      if tendency.cause is :habit {
+        found.push((name, tendency.mixup.truth, tendency.mixup.chosen))
+      }
+    }
+  }
+
+  found.sorted()
 }
