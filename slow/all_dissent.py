@@ -7,7 +7,7 @@ import select
 import sys
 
 sys.path.append(str(pathlib.Path(__file__).resolve().parent.parent / "test"))
-from run import MAX_ANSWERS, MAX_VERDICTS, WHEN, Client, start_server
+from harness import MAX_ANSWERS, MAX_VERDICTS, WHEN, Client, Server
 
 
 def decisions():
@@ -19,8 +19,7 @@ def decisions():
             yield f"VERDICT v1 {item} {reviewer:064} fine {at.isoformat()}Z\n"
 
 
-server = start_server()
-try:
+with Server():
     lead, tool = Client("lead"), Client("tool")
     assert set(lead.stream(["POLICY v1 fine spam\n", "POLICY v2 a b\n", *decisions()])) == {"OK"}
     lead.report("SUMMARY v1")
@@ -38,5 +37,3 @@ try:
         writes += 1
     print(f"{writes} writes were confirmed during one EXAMPLES")
     assert writes >= 5, "EXAMPLES held up the writes"
-finally:
-    server.kill()

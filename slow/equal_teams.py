@@ -3,14 +3,12 @@
 
 Set PROGRAM to the built server's full path and PORT to a free port.
 """
-import os
 import pathlib
 import random
 import sys
-import tempfile
 
 sys.path.append(str(pathlib.Path(__file__).resolve().parent.parent / "test"))
-from run import WHEN, Client, start_server
+from harness import WHEN, Client, Server
 
 TEAMS = 200
 CATEGORIES = ["fine", "hate", "scam", "spam", "threat"]
@@ -29,32 +27,21 @@ def decisions(seed, reviewers=8, items=4_000, per_item=3, unread=0.1, expert=Fal
             yield f"VERDICT v{seed} {item} r{who} {chose} {WHEN}\n"
 
 
-def listing(lead, request):
-    count = int(lead.ask(request).removeprefix("OK "))
-    return [lead.replies.readline().strip() for _ in range(count)]
-
-
 def blames_anyone(lead, seed):
-    return any(" habits=0 " not in line for line in listing(lead, f"REVIEWERS v{seed}"))
+    return any(row["habits"] != "0" for row in lead.listing(f"REVIEWERS v{seed}"))
 
 
 def finds_r0s_habit(lead, seed):
-    lines = listing(lead, f"REVIEWER v{seed} r0")
-    return any(it.startswith("right=spam chose=fine ") and it.endswith("=habit") for it in lines)
+    mixups = lead.listing(f"REVIEWER v{seed} r0")[1:]
+    return ("spam", "fine", "habit") in [(it["right"], it["chose"], it["cause"]) for it in mixups]
 
 
 def count_teams(check, **kind):
-    with tempfile.TemporaryDirectory() as folder:
-        os.environ["DATA"] = f"{folder}/data"
-        server = start_server()
-        try:
-            lead, count = Client("lead"), 0
-            for seed in range(TEAMS):
-                assert set(lead.stream(list(decisions(seed, **kind)))) == {"OK"}
-                count += check(lead, seed)
-        finally:
-            server.kill()
-            server.wait()
+    with Server():
+        lead, count = Client("lead"), 0
+        for seed in range(TEAMS):
+            assert set(lead.stream(list(decisions(seed, **kind)))) == {"OK"}
+            count += check(lead, seed)
     print(f"{check.__name__} in {count} teams of {TEAMS}: {kind}")
     return count
 

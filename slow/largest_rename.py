@@ -5,7 +5,7 @@ import sys
 import time
 
 sys.path.append(str(pathlib.Path(__file__).resolve().parent.parent / "test"))
-from run import MAX_ANSWERS, MAX_VERDICTS, WHEN, Client, start_server
+from harness import MAX_ANSWERS, MAX_VERDICTS, WHEN, Client, Server
 
 NAMES = ["v", "ann", "anne", "zoe", "eve", "eva"]
 VERSION, ANN, ANNE, ZOE, EVE, EVA = (name.ljust(64, "x") for name in NAMES)
@@ -52,18 +52,13 @@ def check_freed_room():
     rename(ZOE, ANN)  # She now has a million verdicts.
 
 
-server = start_server()
-try:
+with Server() as server:
     load()
     assert Client("tool").ask(verdict(MAX_VERDICTS, ANN).strip()).startswith("ERR full")
     rename(ZOE, ANN, "ERR no_person")
     rename(EVE, EVA)
     rename(ANN, ZOE)
     rename(ANNE, ZOE)
-    server.kill()  # What was confirmed has to survive this.
-    server.wait()
-    server = start_server()
+    server.kill_and_restart()  # What was confirmed has to survive this.
     check_joined()
     check_freed_room()
-finally:
-    server.kill()

@@ -6,64 +6,15 @@ The test runner sets PROGRAM and PORT. The arguments set the size, for slow/larg
     run.py [VERDICTS REVIEWERS CATEGORIES VERDICTS_PER_ITEM]
 """
 import functools
-import os
 import random
-import socket
-import subprocess
 import sys
 import threading
 import time
 
-MAX_VERDICTS = 1_000_000
-MAX_ANSWERS = 100_000
+from harness import MAX_ANSWERS, MAX_VERDICTS, WHEN, Client, Server
+
 VERDICTS, REVIEWERS, CATEGORIES, PER_ITEM = map(int, sys.argv[1:] or [MAX_VERDICTS, 40, 8, 4])
 ITEMS = VERDICTS // PER_ITEM
-TOKENS = {"tool": "tool-0123456789abcdef", "lead": "lead-0123456789abcdef"}
-WHEN = "2020-01-01T09:00:00Z"
-
-
-def start_server():
-    server = subprocess.Popen(
-        [os.environ["PROGRAM"], "--listen", f"127.0.0.1:{os.environ['PORT']}"],
-        env=dict(os.environ, TOOL_TOKENS=f"t:{TOKENS['tool']}", LEAD_TOKENS=f"l:{TOKENS['lead']}"),
-        stdout=subprocess.PIPE,
-    )
-    assert server.stdout.readline().startswith(b"listening"), "the server didn't start"
-    return server
-
-
-class Client:
-    def __init__(self, role):
-        self.socket = socket.create_connection(("127.0.0.1", int(os.environ["PORT"])), timeout=600)
-        self.replies = self.socket.makefile()
-        assert self.ask(f"AUTH {role} {TOKENS[role]}") == "OK"
-
-    def ask(self, line):
-        self.socket.sendall(f"{line}\n".encode())
-        return self.replies.readline().strip()
-
-    def stream(self, lines):
-        """Sends the lines without waiting, and returns their replies."""
-        sender = threading.Thread(target=self.socket.sendall, args=["".join(lines).encode()])
-        sender.start()
-        replies = [self.replies.readline().strip() for _ in lines]
-        sender.join()
-        return replies
-
-    def report(self, line):
-        started = time.monotonic()
-        head = self.ask(line)
-        assert head.startswith("OK "), f"{line} gave {head!r}"
-        rows = [self.replies.readline().split() for _ in range(int(head[3:]))]
-        print(f"{line}: {len(rows)} lines in {time.monotonic() - started:.2f} s")
-        return [dict(field.split("=") for field in row) for row in rows]
-
-    def quick_report(self, line):
-        """For a version that's already analyzed."""
-        started = time.monotonic()
-        rows = self.report(line)
-        assert time.monotonic() - started < 2, f"{line} took over two seconds"
-        return rows
 
 
 @functools.cache
@@ -166,18 +117,11 @@ def check_join():
         assert replies[:-1] == ["OK"] * overlap and replies[-1].startswith("ERR full")
 
 
-if __name__ == "__main__":
-    server = start_server()
-    try:
-        load()
-        server.kill()  # What was confirmed has to survive this.
-        server.wait()
-        server = start_server()
-        check_reports()
-        check_dissents()
-        check_quotas()
-        check_join()
-        server.terminate()
-        assert server.wait(20) == 0, "the server didn't stop cleanly"
-    finally:
-        server.kill()
+with Server() as server:
+    load()
+    server.kill_and_restart()  # What was confirmed has to survive this.
+    check_reports()
+    check_dissents()
+    check_quotas()
+    check_join()
+    server.stop()
