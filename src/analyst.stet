@@ -7,6 +7,7 @@ import server/saved_state
 import server/slots
 import ./analysis { Analysis }
 import ./evidence { Evidence }
+import ./gathering
 import ./names { Name }
 import ./refusal { Refusal }
 import ./state { database, State }
@@ -71,7 +72,7 @@ fn analyze(version: Name) -> Frozen<Analysis> {
 
   // What's analyzed is just what was gathered from the store.
   claim before analysis.analyze(given) {
-    any evidence.gather(source, _) returned gathered {
+    any gathering.gather(source, _) returned gathered {
       identical(gathered, given.value)
         and any saved_state.Database<State>.state(_) returned stored {
           identical(stored.value, source)
@@ -80,7 +81,7 @@ fn analyze(version: Name) -> Frozen<Analysis> {
   }
 
   saved = database.state()
-  found = cores.compute(() => Frozen.of(evidence.gather(saved, version))) else fail Refusal.busy
+  found = cores.compute(() => Frozen.of(gathering.gather(saved, version))) else fail Refusal.busy
   prove found.version == version
 
   // This is a separate call, because work that reads the store can't move to another thread.

@@ -1,4 +1,4 @@
-import ./evidence
+import ./gathering
 
 const now = Moment.epoch() + 1h
 
@@ -123,7 +123,7 @@ test "a verdict under any of a person's names corrects their latest one, or is o
 
 // Returns each verdict that a report on item 7 would go by.
 fn counted_verdicts(state: State) -> List<Text> {
-  found = evidence.gather(state, "v1")
+  found = gathering.gather(state, "v1")
   found.items[7].verdicts.map(it => "{it.judge} {found.policy.categories[it.category]}")
 }
 
@@ -158,9 +158,9 @@ test "a tie between verdicts that were saved with no arrival goes the same way u
 test "an item isn't shared once everyone who judged it turns out to be one person" {
   var state = state_with_verdicts_by(["ann"])
   _ = state.record(each(verdict("anne", "spam", 1), answer("anne", "spam", 1)), now)
-  expect evidence.gather(state, "v1").items[7].is_shared()
+  expect gathering.gather(state, "v1").items[7].is_shared()
   state.rename("v1", "anne", "ann")
-  expect not evidence.gather(state, "v1").items[7].is_shared()
+  expect not gathering.gather(state, "v1").items[7].is_shared()
 }
 
 test "a verdict that gives way in a join frees its room, and does so once" {

@@ -1,7 +1,7 @@
 // Takes streams of decisions through the store to an analysis, for tests of the reports.
 import ./analysis { Analysis }
 import ./decision { Decision }
-import ./evidence
+import ./gathering
 import ./names { Name }
 import ./policy { Policy }
 import ./state { State }
@@ -20,7 +20,7 @@ pub fn state_after(decisions: [Decision]) -> State {
 }
 
 pub fn analysis_of(state: State, version: Name = "v1") -> Analysis {
-  analysis.analyze(Frozen.of(evidence.gather(state, version)))
+  analysis.analyze(Frozen.of(gathering.gather(state, version)))
 }
 
 pub fn analysis_after(decisions: [Decision]) -> Analysis { analysis_of(state_after(decisions)) }
