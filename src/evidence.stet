@@ -6,6 +6,7 @@ import ./policy { Category, Policy }
 // A verdict or an expert answer. `arrival` is a verdict's, as it's stored.
 pub data Opinion { judge: Name, category: Category, at: Moment, arrival: Int = 0 }
 
+// This alone decides which of a joined person's verdicts on an item counts.
 pub fn Opinion.is_later_than(self, other: Opinion) -> Bool {
   (@at, @arrival) > (other.at, other.arrival)
 }

@@ -204,7 +204,8 @@ fn use_current_names(edit items: Map<ItemNumber, Item>, state: State, version: N
 }
 
 // Returns the item as it would be if everyone had always used their current name: with each
-// person's latest verdict, in the order of their names.
+// person's latest verdict, in the order of their names. Only verdicts that were saved with no
+// arrival can tie, and then the first stays, which is the one whose stored name sorts first.
 fn under_current_names(item: Item, state: State, version: Name) -> Item {
   claim is_renamed_item(result, item, state, version)
 

@@ -118,8 +118,8 @@ proof fn steps_agree(one: State, other: State, sent: Decision, other_sent: Decis
 
 proof fn lookups_agree(one: State, other: State, version: Name, item: ItemNumber, person: Name) {
   require are_alike(one, other)
-  claim if one.name_on_latest_verdict(version, item, person) returns found {
-    if other.name_on_latest_verdict(version, item, person) returns other_found {
+  claim if one.name_with_latest_time(version, item, person) returns found {
+    if other.name_with_latest_time(version, item, person) returns other_found {
       found == other_found
     }
   }

@@ -265,7 +265,19 @@ pub fn State.record(edit self, decision: Decision, now: Moment) -> Receipt fails
     }
   }
 
-  // The same goes for the expert answers on an item.
+  // Whichever of their stored verdicts it replaces, it outranks them all, by time or by arrival.
+  claim if succeeds
+      and decision.kind is :verdict
+      and result is :recorded
+      and (old self).is_valid() {
+    every name: Name {
+      if (old self).rival_of(decision, name) is some(earlier) {
+        (earlier.at, earlier.arrival) < (decision.at, @revision_of(decision.version))
+      }
+    }
+  }
+
+  // The latest of the expert answers on an item is kept in the same way.
   spec answer_key = (decision.version, decision.item)
   claim if succeeds and decision.kind is :expert_answer {
     if old @answers.row(answer_key) is some(earlier) and earlier.at > decision.at {
@@ -371,7 +383,7 @@ fn State.record_verdict(edit self, decision: Decision, category: Category, arriv
     fails Refusal {
   Decision { version, item, at, .. } = decision
   person = @current_name(version, decision.judge)
-  key = (version, item, @name_on_latest_verdict(version, item, person) else person)
+  key = (version, item, @name_with_latest_time(version, item, person) else person)
   if @verdicts.get(key) is some(kept) {
     if kept.at > at { return :outdated }
   } else {
@@ -388,8 +400,14 @@ pub fn State.verdict_count(self, version: Name) -> Int {
   @verdicts.count_under(version) - (@superseded.get(version) else 0)
 }
 
-// Returns none if the person has no verdict on the item, under any of their names.
-pub fn State.name_on_latest_verdict(self, version: Name, item: ItemNumber, person: Name) -> Name? {
+// Returns a name under which the person's verdict on the item has the latest time, or none if they
+// have no verdict on it. Their next verdict is compared with that time, and stored in that place.
+//
+// This doesn't say which verdict counts, which is `Opinion.is_later_than`'s job. If joined records
+// tie on time, any of them will do here, since the next verdict arrives after them all, and so
+// outranks whichever are left. It takes the last name, so that the choice rests on times and names
+// alone, which is what privacy.stet needs.
+pub fn State.name_with_latest_time(self, version: Name, item: ItemNumber, person: Name) -> Name? {
   claim every other: Name {
     if @verdict_as(version, item, person, other) is some(rival) {
       result is some(name)
