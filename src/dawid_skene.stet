@@ -54,18 +54,22 @@ pub data Fit {
   has_settled: Bool,
 }
 
-// A number for each right answer, and one for each reviewer, chosen category and right answer.
-type Grid { by_truth: List<F64>, cells: List<F64> }
+// The expected number of items with each right answer, and a cell for the expected number of votes
+// with each reviewer, chosen category and right answer. An item that may be in either of two
+// categories counts partly for each.
+type Sums { by_truth: List<F64>, cells: List<F64> }
 
-// The expected numbers of items and of votes. An item that may be in either of two categories
-// counts partly for each.
-pub type Counts { grid: Grid, guesses: ProofOnly<List<Guess>> }
+// Sums, along with the guesses that they add up, which only the proofs look at.
+pub type Counts { sums: Sums, guesses: ProofOnly<List<Guess>> }
 
 // A case's votes, and the probability that it was given for each category.
 spec data Guess { votes: List<Vote>, chances: List<F64> }
 
-// `shares` has each category's share of all the items.
-type Model { rates: Grid, mixes: List<Mix>, shares: List<F64> }
+type Model {
+  rates: List<F64>,  // for each of the sums' cells, the chance of that vote on such an item
+  mixes: List<Mix>,
+  shares: List<F64>,  // each category's share of all the items
+}
 
 // A reviewer's rarity for a category is n if one in n of their items belongs to it. Items are
 // predicted from the `adjusted` rarities.
@@ -117,7 +121,7 @@ pub fn fit(cases: [Case], reviewer_count: Size, category_count: Size) -> Fit {
 pub fn Counts.votes(self, reviewer: Size, truth: Size, chosen: Size) -> F64 {
   claim identical(result, @cell(reviewer, truth, chosen))
 
-  @grid.cells[@grid.start_of(Vote { reviewer, category: chosen }) + truth]
+  @sums.cells[start_of(Vote { reviewer, category: chosen }, @sums.by_truth.size) + truth]
 }
 
 // How many items of the category `truth` the reviewer is expected to have judged.
@@ -125,13 +129,13 @@ pub fn Counts.seen(self, reviewer: Size, truth: Size) -> F64 {
   claim identical(result, @row_total(reviewer, truth))
 
   var total = 0.0
-  for chosen in 0..@grid.by_truth.size { total += @votes(reviewer, truth, chosen) }
+  for chosen in 0..@sums.by_truth.size { total += @votes(reviewer, truth, chosen) }
   total
 }
 
 // A vote's cells are side by side, one for each right answer, since the hot loops go along them.
-fn Grid.start_of(self, vote: Vote) -> Int {
-  (vote.reviewer * @by_truth.size + vote.category) * @by_truth.size
+fn start_of(vote: Vote, category_count: Size) -> Int {
+  (vote.reviewer * category_count + vote.category) * category_count
 }
 
 // ## From the reviewers' rates to the right answers
@@ -172,8 +176,8 @@ fn make_certain(truth: Size, edit chances: [F64]) {
 fn Model.multiply_rates(self, votes: [Vote], edit products: [F64]) {
   products.fill(1.0)
   for vote in votes {
-    start = @rates.start_of(vote)
-    multiply_by(edit products, @rates.cells[start..start + products.size])
+    start = start_of(vote, products.size)
+    multiply_by(edit products, @rates[start..start + products.size])
   }
 }
 
@@ -234,7 +238,7 @@ fn tally(
   claim result.are_of(cases, reviewer_count, category_count)
 
   var chances = List.filled(category_count, 0.0)
-  var grid = Grid {
+  var sums = Sums {
     by_truth: List.filled(category_count, 0.0),
     cells: List.filled(reviewer_count * category_count * category_count, 0.0),
   }
@@ -243,19 +247,19 @@ fn tally(
   for done, case in cases {
     invariant guesses.size == done and every i in 0..done { guesses[i].votes == cases[i].votes }
 
-    // The grid has each vote of the cases so far, once.
-    invariant grid.adds_up(guesses, reviewer_count)
+    // The sums have each vote of the cases so far, once.
+    invariant sums.adds_up(guesses, reviewer_count)
 
     guess(case, edit chances)
-    add_to(edit grid.by_truth, chances)
-    grid.add_votes(case.votes, chances)
+    add_to(edit sums.by_truth, chances)
+    sums.add_votes(case.votes, chances)
     spec guesses = guesses + [Guess { votes: case.votes, chances }]
   }
 
-  Counts { grid, guesses: proof_only(guesses) }
+  Counts { sums, guesses: proof_only(guesses) }
 }
 
-fn Grid.add_votes(edit self, votes: [Vote], chances: [F64]) {
+fn Sums.add_votes(edit self, votes: [Vote], chances: [F64]) {
   proved require chances.size == @by_truth.size
   proved require every vote in votes { vote.category < chances.size }
   claim @by_truth.size == chances.size
@@ -273,7 +277,7 @@ fn Grid.add_votes(edit self, votes: [Vote], chances: [F64]) {
   for vote in votes { @add_vote(vote, chances) }
 }
 
-fn Grid.add_vote(edit self, vote: Vote, chances: [F64]) {
+fn Sums.add_vote(edit self, vote: Vote, chances: [F64]) {
   proved require chances.size == @by_truth.size and vote.category < chances.size
   claim @by_truth.size == chances.size
   claim every other: Vote {
@@ -291,26 +295,24 @@ fn Grid.add_vote(edit self, vote: Vote, chances: [F64]) {
     }
   }
 
-  start = @start_of(vote)
+  start = start_of(vote, @by_truth.size)
   add_to(edit @cells[start..start + chances.size], chances)
 }
 
 fn Counts.model(take self) -> Model {
-  var grid = take @grid
-  size = grid.by_truth.size
+  Sums { by_truth, cells } = take @sums
+  size = by_truth.size
 
   // Each category starts with one imaginary item, so none is ever ruled out.
-  item_count = grid.by_truth.sum() + F64(size)
-  shares = grid.by_truth.map(count => (count + 1.0) / item_count)
+  item_count = by_truth.sum() + F64(size)
+  shares = by_truth.map(count => (count + 1.0) / item_count)
 
-  var mixes = List<Mix>()
-  for start in 0..grid.cells.size by size * size {
-    rarities = rarities_in(grid.cells[start..start + size * size], shares)
-    mixes.push(Mix { rarities, adjusted: rarities })
-    to_rates(edit grid.cells[start..start + size * size], size)
-  }
+  mixes = cells.chunks(size * size).map(own => {
+    rarities = rarities_in(own, shares)
+    Mix { rarities, adjusted: rarities }
+  })
 
-  Model { rates: grid, mixes, shares }
+  Model { rates: into_rates(cells, size), mixes, shares }
 }
 
 // Takes one reviewer's counts, and each category's share of all the items.
@@ -341,6 +343,15 @@ fn Mix.adjust(edit self, earlier: Mix, predicted: [F64], shares: [F64]) {
   for edit rarity in @adjusted { rarity *= total_share }
 }
 
+// Takes the sums' cells, and reuses their memory.
+fn into_rates(take cells: List<F64>, size: Size) -> List<F64> {
+  for start in 0..cells.size by size * size {
+    to_rates(edit cells[start..start + size * size], size)
+  }
+
+  cells
+}
+
 // Turns one reviewer's counts into their rates.
 fn to_rates(edit cells: [F64], size: Size) {
   imaginary_right = imaginary_odds * imaginary_errors * F64(size - 1)
@@ -357,7 +368,7 @@ fn to_rates(edit cells: [F64], size: Size) {
 }
 
 fn Model.distance_from(self, other: Model) -> F64 {
-  max(largest_gap(@rarities(), other.rarities()), largest_gap(@rates.cells, other.rates.cells))
+  max(largest_gap(@rarities(), other.rarities()), largest_gap(@rates, other.rates))
 }
 
 fn Model.rarities(self) -> List<F64> { @mixes.flat_map(mix => mix.rarities) }
@@ -390,8 +401,8 @@ simd fn multiply_by(edit products: [F64], factors: [F64]) {
 pub spec fn Counts.are_of(self, cases: [Case], reviewer_count: Size, category_count: Size) -> Bool {
   @guesses.size == cases.size
     and every i, case in cases { @guesses[i].votes == case.votes }
-    and @grid.by_truth.size == category_count
-    and @grid.adds_up(@guesses, reviewer_count)
+    and @sums.by_truth.size == category_count
+    and @sums.adds_up(@guesses, reviewer_count)
 }
 
 pub spec fn Counts.go_by_known_answers(self, cases: [Case]) -> Bool {
@@ -411,7 +422,7 @@ spec fn goes_by_known_answer(case: Case, chances: [F64]) -> Bool {
   }
 }
 
-spec fn Grid.adds_up(self, guesses: [Guess], reviewer_count: Size) -> Bool {
+spec fn Sums.adds_up(self, guesses: [Guess], reviewer_count: Size) -> Bool {
   every vote: Vote {
     every truth in 0..@by_truth.size {
       if vote.reviewer < reviewer_count and vote.category < @by_truth.size {
@@ -436,12 +447,12 @@ spec fn plus_each(total: F64, votes: [Vote], vote: Vote, chance: F64) -> F64 {
 }
 
 pub spec fn Counts.cell(self, reviewer: Size, truth: Size, chosen: Size) -> F64 {
-  @grid.cell(Vote { reviewer, category: chosen }, truth)
+  @sums.cell(Vote { reviewer, category: chosen }, truth)
 }
 
 // The reviewer's cells for one right answer, added up over all that they might have chosen.
 pub spec fn Counts.row_total(self, reviewer: Size, truth: Size) -> F64 {
-  @total_below(reviewer, truth, @grid.by_truth.size)
+  @total_below(reviewer, truth, @sums.by_truth.size)
 }
 
 spec fn Counts.total_below(self, reviewer: Size, truth: Size, end: Size) -> F64 {
@@ -449,7 +460,7 @@ spec fn Counts.total_below(self, reviewer: Size, truth: Size, end: Size) -> F64 
   @total_below(reviewer, truth, end - 1) + @cell(reviewer, truth, end - 1)
 }
 
-spec fn Grid.cell(self, vote: Vote, truth: Int) -> F64 {
+spec fn Sums.cell(self, vote: Vote, truth: Int) -> F64 {
   @cells.get(first_cell(vote, @by_truth.size) + truth) else 0.0
 }
 
