@@ -10,15 +10,18 @@ import ./second_fit
 import ./splits { outlasts_any_one }
 import ./tallies { min_items, Mixup }
 
-// A pair of categories that needs clearer guidance, with the typical rate in each direction and in
-// both together. If only its misses list it, `team` and one direction's rate come from those.
+// A pair of categories that needs clearer guidance, with the typical rate in each direction. If
+// only its misses list it, `team` and one direction's rate come from those.
+//
+// `ranking_rate` only sets its place in the list. Habits are always measured against the estimates'
+// `pair_rate`, which may differ from it.
 pub data Confusion {
   a: Size,
   b: Size,
   team: TeamRecord,
   a_as_b: F64?,
   b_as_a: F64?,
-  pair_rate: F64,
+  ranking_rate: F64,
 }
 
 fn Confusion.of(pair: Pair, team: TeamRecord) -> Confusion {
@@ -28,7 +31,7 @@ fn Confusion.of(pair: Pair, team: TeamRecord) -> Confusion {
     team,
     a_as_b: pair.typical.one_way?.to_float(),
     b_as_a: pair.typical.other_way?.to_float(),
-    pair_rate: pair.typical.pair_rate.to_float(),
+    ranking_rate: pair.typical.pair_rate.to_float(),
   }
 }
 
@@ -77,7 +80,7 @@ pub fn listed_by_misses(pair: Pair, evidence: Evidence, misses: Misses) -> Confu
     Confusion { ..Confusion.of(pair, miss.team), a_as_b: miss.rate }
   }
 
-  Confusion { ..shown, pair_rate: (shown.a_as_b else 0.0) + (shown.b_as_a else 0.0) }
+  Confusion { ..shown, ranking_rate: (shown.a_as_b else 0.0) + (shown.b_as_a else 0.0) }
 }
 
 data CommonMiss { team: TeamRecord, rate: F64 }

@@ -6,9 +6,9 @@ fn case_of(choices: [Int]) -> Case {
   Case { votes: List.filled_by(choices.size, i => Vote { reviewer: i, category: choices[i] }) }
 }
 
-// The method as a textbook has it, apart from each reviewer's own mix, with products of rates and
-// nothing shared with the code. Returns the probability of each category for each case.
-fn textbook(cases: [Case], reviewers: Size, categories: Size, rounds: Int) -> List<List<F64>> {
+// A slow model of the fit, with our own first guess and adjusted mixes. It multiplies the rates
+// plainly, and shares no code with the fit. Returns the probability of each category for each case.
+fn slow_model(cases: [Case], reviewers: Size, categories: Size, rounds: Int) -> List<List<F64>> {
   var chances = cases.map(case => List.filled_by(categories, truth => {
     if case.known is some(known) { return F64(Int(truth == known)) }
     support = List.filled_by(categories, it => case.votes.count(vote => vote.category == it))
@@ -74,7 +74,7 @@ fn harmonic_mean(case: Case, mixes: [List<F64>]) -> List<F64> {
 
 fn scaled_to_one(weights: [F64]) -> List<F64> { weights.map(weight => weight / weights.sum()) }
 
-test "the fit is the textbook's" (drawn: [(OneOfThree, OneOfThree?, OneOfThree?, OneOfThree?)]) {
+test "the fit is the slow model's" (drawn: [(OneOfThree, OneOfThree?, OneOfThree?, OneOfThree?)]) {
   cases = drawn.map(((first, second, third, known)) => {
     var case = Case { ..case_of([first]), known: known.map(truth => Size(truth)) }
     if second is some(category) { case.votes.push(Vote { reviewer: 1, category }) }
@@ -83,7 +83,7 @@ test "the fit is the textbook's" (drawn: [(OneOfThree, OneOfThree?, OneOfThree?,
   })
 
   found = fit(cases, 3, 3)
-  expected = textbook(cases, 3, 3, found.rounds + 1)
+  expected = slow_model(cases, 3, 3, found.rounds + 1)
   expect found.estimates.size == cases.size
   for i, estimate in found.estimates {
     ranked = expected[i].sorted_by(chance => -chance)
@@ -101,12 +101,12 @@ test "the fit is the textbook's" (drawn: [(OneOfThree, OneOfThree?, OneOfThree?,
   expect (found.counts.votes(0, truth: 1, chosen: 2) - ones_called_two).abs() < 1e-6
 }
 
-test "the fit is the textbook's however many votes an item has" {
+test "the fit is the slow model's however many votes an item has" {
   reviewer_count = each(max_factors, max_factors + 1, 3 * max_factors)
   var rng = random.new(1)
   cases = List.filled_by(6, _ => case_of(List.filled_by(reviewer_count, _ => rng.below(3))))
   found = fit(cases, reviewer_count, 3)
-  expected = textbook(cases, reviewer_count, 3, found.rounds + 1)
+  expected = slow_model(cases, reviewer_count, 3, found.rounds + 1)
   for truth in 0..3 {
     for chosen in 0..3 {
       own = [0, 1, 2, 3, 4, 5].filter(i => cases[i].votes[0].category == chosen)

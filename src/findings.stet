@@ -57,7 +57,7 @@ pub fn study(
     add_tendencies(edit ratings, pair.reversed(), listed is not none, plain)
   }
 
-  confusions.sort_by(confusion => -confusion.pair_rate)
+  confusions.sort_by(confusion => -confusion.ranking_rate)
   for edit rating in ratings {
     invariant are_from(ratings, counts, category_count)
 

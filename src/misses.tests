@@ -128,13 +128,13 @@ test "the first way's pairs keep their lines, and just the model's are added" (s
       (wanted, shown) = if is_a_as_b { (a_as_b, added.a_as_b) } else { (b_as_a, added.b_as_a) }
       expect shown is some(rate)
         and wanted == Modeled { prone: added.team.prone, compared: added.team.compared, rate }
-      expect added.pair_rate == (added.a_as_b else 0.0) + (added.b_as_a else 0.0)
+      expect added.ranking_rate == (added.a_as_b else 0.0) + (added.b_as_a else 0.0)
     } else {
       expect a_as_b is none and b_as_a is none
     }
   }
 
-  expect found.findings.confusions.map(it => -it.pair_rate).is_sorted()
+  expect found.findings.confusions.map(it => -it.ranking_rate).is_sorted()
 }
 
 test "misses change no rating, except that a listed pair's slips and open mixups become guidance" (

@@ -259,7 +259,7 @@ pub fn State.record(edit self, decision: Decision, now: Moment) -> Receipt fails
         @rival_of(decision, name) is some(kept)
           and kept.at == decision.at
           and kept.arrival == @revision_of(decision.version)
-          and @names(decision, kept.category)
+          and @is_category_of(decision, kept.category)
           and @verdicts.differs_only_at(old @verdicts, (decision.version, decision.item, name))
       }
     }
@@ -287,7 +287,7 @@ pub fn State.record(edit self, decision: Decision, now: Moment) -> Receipt fails
         and @answers.row(answer_key) is some(kept)
         and kept.at == decision.at
         and kept.expert == decision.judge
-        and @names(decision, kept.category)
+        and @is_category_of(decision, kept.category)
     }
   }
 
@@ -373,8 +373,8 @@ spec fn State.has_verdict_after(self, decision: Decision) -> Bool {
   }
 }
 
-// Whether `category` is the one that the decision names.
-spec fn State.names(self, decision: Decision, category: Category) -> Bool {
+// Whether `category` is the one that the decision chose.
+spec fn State.is_category_of(self, decision: Decision, category: Category) -> Bool {
   @policies.row(decision.version) is some(policy)
     and policy.categories.get(category) == some(decision.category)
 }
