@@ -30,18 +30,21 @@ pub data Vote { reviewer: Size, category: Size }
 // One item. If its right answer is `known`, that's used in place of an estimate.
 pub data Case { votes: List<Vote>, known: Size? = none } where votes.size > 0
 
-// The known answer, or else each category that no other has more votes than.
-pub fn Case.leaders(self, category_count: Size) -> List<Size> {
-  if @known is some(truth) { return [truth] }
+// Marks each leading category with 1, and the others with 0. The known answer leads, or else each
+// category that no other has more votes than.
+pub fn Case.mark_leaders(self, edit marks: [F64]) {
+  claim goes_by_known_answer(self, marks)
 
-  var support = List.filled(category_count, 0), found = List<Size>()
-  for vote in @votes { support[vote.category] += 1 }
-  most = support.max()
-  for category, count in support {
-    if count == most { found.push(category) }
+  marks.fill(0.0)
+  if @known is some(truth) {
+    marks[truth] = 1.0
+  } else {
+    for vote in @votes { marks[vote.category] += 1.0 }
+    most = marks.max() else panic("there are at least two categories")
+    for edit mark in marks {
+      mark = if mark == most { 1.0 } else { 0.0 }
+    }
   }
-
-  found
 }
 
 // An item's two likeliest categories. `confidence` is the probability of the first.
@@ -146,17 +149,14 @@ fn start_of(vote: Vote, category_count: Size) -> Int {
 fn follow_majority(case: Case, edit chances: [F64]) {
   claim goes_by_known_answer(case, chances)
 
-  if case.known is some(truth) { return make_certain(truth, edit chances) }
-
-  leaders = case.leaders(chances.size)
-  chances.fill(0.0)
-  for leader in leaders { chances[leader] = 1.0 / F64(leaders.size) }
+  case.mark_leaders(edit chances)
+  if case.known is none { normalize(edit chances) }
 }
 
 fn Model.weigh_votes(self, case: Case, priors: [F64], edit chances: [F64]) {
   claim goes_by_known_answer(case, chances)
 
-  if case.known is some(truth) { return make_certain(truth, edit chances) }
+  if case.known is not none { return case.mark_leaders(edit chances) }
 
   if case.votes.size <= max_factors {
     @multiply_rates(case.votes, edit chances)
@@ -166,11 +166,6 @@ fn Model.weigh_votes(self, case: Case, priors: [F64], edit chances: [F64]) {
 
   multiply_by(edit chances, priors)
   normalize(edit chances)
-}
-
-fn make_certain(truth: Size, edit chances: [F64]) {
-  chances.fill(0.0)
-  chances[truth] = 1.0
 }
 
 fn Model.multiply_rates(self, votes: [Vote], edit products: [F64]) {
@@ -300,19 +295,22 @@ fn Sums.add_vote(edit self, vote: Vote, chances: [F64]) {
 }
 
 fn Counts.model(take self) -> Model {
-  Sums { by_truth, cells } = take @sums
+  by_truth = take @sums.by_truth
   size = by_truth.size
 
   // Each category starts with one imaginary item, so none is ever ruled out.
   item_count = by_truth.sum() + F64(size)
   shares = by_truth.map(count => (count + 1.0) / item_count)
 
-  mixes = cells.chunks(size * size).map(own => {
-    rarities = rarities_in(own, shares)
-    Mix { rarities, adjusted: rarities }
-  })
+  // There may be millions of cells, so they're turned into rates where they are, in one pass.
+  var cells = take @sums.cells, mixes = List<Mix>()
+  for start in 0..cells.size by size * size {
+    rarities = rarities_in(cells[start..start + size * size], shares)
+    mixes.push(Mix { rarities, adjusted: rarities })
+    to_rates(edit cells[start..start + size * size], size)
+  }
 
-  Model { rates: into_rates(cells, size), mixes, shares }
+  Model { rates: cells, mixes, shares }
 }
 
 // Takes one reviewer's counts, and each category's share of all the items.
@@ -341,15 +339,6 @@ fn Mix.adjust(edit self, earlier: Mix, predicted: [F64], shares: [F64]) {
 
   total_share = @adjusted.map(rarity => 1.0 / rarity).sum()
   for edit rarity in @adjusted { rarity *= total_share }
-}
-
-// Takes the sums' cells, and reuses their memory.
-fn into_rates(take cells: List<F64>, size: Size) -> List<F64> {
-  for start in 0..cells.size by size * size {
-    to_rates(edit cells[start..start + size * size], size)
-  }
-
-  cells
 }
 
 // Turns one reviewer's counts into their rates.

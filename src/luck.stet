@@ -62,9 +62,12 @@ fn Records.of(
 ) -> Records {
   var seen = List.filled(category_count, List.filled(reviewer_count, u32(0)))
   var made = List.filled(category_count, seen), flawed_count = 0
+  var marks = List.filled(category_count, 0.0)
   for case in cases {
     if not is_counted(case) { continue }
-    for leader in case.leaders(category_count) {
+    case.mark_leaders(edit marks)
+    for leader, mark in marks {
+      if mark == 0.0 { continue }
       for vote in case.votes {
         seen[leader][vote.reviewer] += 1
         if vote.category == leader { continue }
