@@ -83,6 +83,8 @@ fn is_prone(both: BothWays) -> Bool {
 }
 
 pub fn Comparison.team(self) -> TeamRecord {
+  claim result.compared == @compared and result.prone == @prone.size
+
   TeamRecord { compared: @compared, prone: @prone.size }
 }
 

@@ -54,6 +54,7 @@ pub fn TallySheet.of(counts: Counts, reviewer_count: Size, category_count: Size)
 
 // Returns each reviewer's tallies, in the order of their numbers.
 pub fn TallySheet.both_ways(self, mixup: Mixup) -> List<BothWays> {
+  claim result.size == @seen.size
   claim every reviewer, both in result {
     both.one_way.is_from(@counts, reviewer, mixup)
       and both.other_way.is_from(@counts, reviewer, mixup.reversed())
