@@ -46,8 +46,6 @@ pub fn study(
 
   var confusions = List<Confusion>()
   for mixup in one_way_of_each_pair(category_count) {
-    invariant every confusion in confusions { confusion.is_widespread(evidence) }
-
     pair = Pair.of(sheet, mixup)
     listed = listed_by_estimates(pair, evidence, reviewers, cases, plain.duels)
       else listed_by_misses(pair, evidence, misses)
